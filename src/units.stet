@@ -1,0 +1,54 @@
+// Times and values are whole millionths, so that a comparison with a tolerance is exact.
+
+pub const one = 1_000_000
+pub const second = 1_000_000
+
+// Millionths of a channel's unit, or the code of a state. The range leaves room for sums of a few.
+pub type Value = Int where -max_value <= it <= max_value
+const max_value = 1_000_000_000_000 * one
+
+// This is over 300 years, so a log may count its seconds from 1970.
+const max_time = 10_000_000_000 * second
+
+fn parse_millionths(text: Str, limit: Int) -> Int? {
+  require limit >= 0
+
+  ((try text.to_float()) * F64(one)).round().to_int(-limit, limit)
+}
+
+pub fn parse_value(text: Str) -> Value? { Value.of(try parse_millionths(text, max_value)) }
+
+// Reads seconds, and returns microseconds.
+pub fn parse_time(text: Str) -> Int? { parse_millionths(text, max_time) }
+
+// Writes a number of millionths, rounded to so many decimal places.
+pub fn fixed(millionths: Int, places: Int) -> Text {
+  require 0 <= places <= 6
+
+  step = 10.pow(6 - places)
+  rounded = (millionths.abs() + step / 2) / step * step
+  sign = if millionths < 0 and rounded > 0 { "-" } else { "" }
+  if places == 0 { return "{sign}{rounded / one}" }
+  "{sign}{rounded / one}.{(rounded % one / step).zero_pad(places)}"
+}
+
+pub fn exact(millionths: Int) -> Text { fixed(millionths, 6).without_trailing_zeros() }
+
+pub fn with_sign(number: Str) -> Text {
+  if number.starts_with("-") { number } else { "+{number}" }
+}
+
+// A stretch of time, in microseconds, which includes both of its ends.
+pub data Span { start: Int, end: Int }
+
+pub fn Span.length(self) -> Int { @end - @start }
+pub fn Span.has(self, time: Int) -> Bool { @start <= time <= @end }
+
+expect parse_value("-1.5e2") == -150 * one
+expect parse_value("NaN") is none
+expect parse_value("3.4e38") is none
+expect parse_time("1799359520.000001") == 1_799_359_520_000_001
+expect fixed(-1_999_600, 3) == "-2.000"
+expect fixed(-400, 3) == "0.000"
+expect fixed(2_500_000, 0) == "3"
+expect exact(100_050_000) == "100.05"
