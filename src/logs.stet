@@ -1,0 +1,84 @@
+// Reads a log, whose rows are the samples of all of its channels.
+import csv
+import ./channels { Channel }
+import ./sheets { bad, cell }
+import ./units { Value }
+
+// `number` is the sample's number in the log that it came from.
+pub data Sample { number: Int, time: Int, value: Value }
+
+// A sample that was stored without a usable value.
+pub data Blank { number: Int, time: Int }
+
+// One channel of one log, in order of time.
+pub data Track { samples: List<Sample> = [], blanks: List<Blank> = [] }
+
+pub data Logbook {
+  tracks: List<Track>,  // one for each listed channel, in the list's order
+  unlisted: Set<Text>,  // the names of the other channels
+}
+
+pub type Source = bench | recorder
+
+// Both logs are read with the same StateNames, so that a state has the same code in each.
+pub type StateNames { codes: Map<Text, Value> }
+
+pub fn StateNames.new() -> StateNames { StateNames { codes: Map() } }
+
+// A state's code is its position in this list.
+pub fn StateNames.list(self) -> List<Text> { @codes.keys() }
+
+fn StateNames.code(edit self, name: Str) -> Value {
+  next = @codes.size
+  @codes.get_or_insert(name, next)
+}
+
+pub fn parse(text: Str, source: Source, listed: [Channel], edit states: StateNames) -> Logbook {
+  var positions = Map<Text, Int>()
+  for at, channel in listed { positions[channel.name] = at }
+
+  var log = Logbook { tracks: listed.map(_ => Track {}), unlisted: Set() }
+  sheets.each_row(text, ["time", "channel", "value"], row => {
+    name = cell(row, "channel")
+    at = positions.get(name) else {
+      log.unlisted.add(name)
+      return
+    }
+
+    value = parse_value(cell(row, "value"), listed[at], edit states)
+    if value is none and source is :bench { fail bad(row, "{name} has no usable value") }
+    log.tracks[at].add(row, value)
+  })
+
+  log
+}
+
+fn parse_value(text: Str, channel: Channel, edit states: StateNames) -> Value? {
+  if text.is_empty() { return none }
+  if channel.kind is :state { states.code(text) } else { units.parse_value(text) }
+}
+
+fn Track.add(edit self, row: csv.Reader, reading: Value?) {
+  time = units.parse_time(cell(row, "time"))
+    else fail bad(row, "the time must be a number of seconds from -1e10 to 1e10")
+  if @reaches(time) {
+    fail bad(row, "the time isn't after that of the channel's previous sample")
+  }
+
+  number = if row.get("sample") is some(given) {
+    given.trim().to_int() else fail bad(row, "the sample number must be a whole number")
+  } else {
+    @samples.size + @blanks.size + 1
+  }
+
+  if reading is some(value) {
+    @samples.push(Sample { number, time, value })
+  } else {
+    @blanks.push(Blank { number, time })
+  }
+}
+
+fn Track.reaches(self, time: Int) -> Bool {
+  (@samples.last() is some(sample) and sample.time >= time)
+    or (@blanks.last() is some(blank) and blank.time >= time)
+}

@@ -1,0 +1,59 @@
+import ./sheets { BadLine }
+import ./units { one, second }
+
+fn read(text: Str, source: Source = :recorder) -> Logbook {
+  var states = StateNames.new()
+  listed = [Channel { name: "altitude", kind: :number }, Channel { name: "gear", kind: :state }]
+  parse(text, source, listed, edit states)
+}
+
+test "each channel's samples are numbered from 1, counting those with no value" {
+  log = read("""
+    time,channel,value
+    0,altitude,5
+    1,altitude,ERR
+    0.5,gear,UP
+    0,flaps,1
+    2,altitude,7
+    1.5,gear,DOWN
+    2.5,gear,UP
+    """)
+  expect log.tracks[0] == Track {
+    samples: [
+      Sample { number: 1, time: 0, value: 5 * one },
+      Sample { number: 3, time: 2 * second, value: 7 * one },
+    ],
+    blanks: [Blank { number: 2, time: second }],
+  }
+
+  expect log.tracks[1].samples.map(sample => (sample.number, Int(sample.value)))
+    == [(1, 0), (2, 1), (3, 0)]
+  expect log.unlisted.keys() == ["flaps"]
+}
+
+test "a log's own sample numbers are kept" {
+  log = read("sample,time,channel,value\n900,0,gear,UP\n904,1,gear,UP\n")
+  expect log.tracks[1].samples.map(sample => sample.number) == [900, 904]
+}
+
+test "a row that can't be placed is refused with its line" {
+  row = each(
+    "2,1,gear,UP",
+    "2,0.5,gear,UP",
+    "2,soon,gear,UP",
+    "2,1e11,gear,UP",
+    "x,2,gear,UP",
+    "2,2",
+  )
+  expect read("sample,time,channel,value\n1,1,gear,{each("UP", "")}\n{row}\n") fails BadLine {
+    line: 3,
+    ..,
+  }
+}
+
+test "a test signal has to be known" {
+  expect read("time,channel,value\n0,altitude,NaN\n", :bench) fails BadLine {
+    line: 2,
+    reason: "altitude has no usable value",
+  }
+}
