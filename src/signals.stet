@@ -1,0 +1,95 @@
+// A test signal: what the bench fed to one channel at any time, on the bench's clock.
+import ./channels { Channel, Kind }
+import ./compass
+import ./logs { Sample }
+import ./units { Span, Value }
+
+pub type Signal {
+  pub readonly channel: Channel,
+  pub readonly samples: List<Sample>,
+  pub readonly span: Span,  // when the signal is known
+}
+  claim @samples.size > 0 and @span.start == @samples[0].time
+
+// A state may be logged only when it changes, so its last sample lasts until the bench log ends.
+pub fn Signal.new(take channel: Channel, take samples: List<Sample>, log_end: Int) -> Signal {
+  require samples.size > 0
+
+  end = if channel.kind is :state { log_end } else { samples[samples.size - 1].time }
+  span = Span { start: samples[0].time, end }
+  Signal { channel, samples, span }
+}
+
+// Returns how far `end` is above `start`. Two states are only the same, which is 0, or not, which
+// is 1.
+pub fn change(kind: Kind, start: Value, end: Value) -> Int {
+  claim if kind is :heading { result == compass.turn(start, end) }
+
+  match kind {
+    :number => end - start
+    :heading => compass.turn(start, end)
+    :state => if start == end { 0 } else { 1 }
+  }
+}
+
+// Returns the position of the latest sample at `time`, or of the first if they're all later.
+pub fn Signal.position(self, time: Int) -> Int {
+  claim 0 <= result < @samples.size
+  claim if time >= @span.start { @samples[result].time <= time }
+  claim if time >= @span.start and result + 1 < @samples.size { time < @samples[result + 1].time }
+
+  max(@samples.partition_point(sample => sample.time <= time) - 1, 0)
+}
+
+// Numbers move in a straight line between samples, and headings turn the shorter way.
+pub fn Signal.value_at(self, time: Int) -> Value {
+  // A state is never interpolated.
+  claim if @channel.kind is :state { result == @samples[@position(time)].value }
+
+  at = @position(time)
+  before = @samples[at]
+  if @channel.kind is :state or time <= before.time { return before.value }
+  after = @samples.get(at + 1) else return before.value
+  moved = change(@channel.kind, before.value, after.value)
+      .mul_div(time - before.time, after.time - before.time, :half_even)
+    else panic("a part of a change is smaller than the whole")
+
+  if @channel.kind is :heading {
+    compass.bearing(before.value + moved)
+  } else {
+    before.value + moved
+  }
+}
+
+pub fn Signal.error_at(self, time: Int, recorded: Value) -> Int {
+  claim if @channel.kind is :heading { result == compass.turn(@value_at(time), recorded) }
+
+  change(@channel.kind, @value_at(time), recorded)
+}
+
+// Returns true if the signal comes within the channel's tolerance of a recorded value, at some time
+// that's within the channel's slack.
+pub fn Signal.agrees(self, time: Int, recorded: Value) -> Bool {
+  claim if @error_at(time, recorded).abs() <= @channel.tolerance { result }
+
+  if @error_at(time, recorded).abs() <= @channel.tolerance { return true }
+
+  (earliest, latest) = (time - @channel.slack, time + @channel.slack)
+  var previous = @value_at(earliest)
+  for at in @position(earliest) + 1..=@position(latest) {
+    if passes_near(@channel, previous, @samples[at].value, recorded) { return true }
+    previous = @samples[at].value
+  }
+
+  passes_near(@channel, previous, @value_at(latest), recorded)
+}
+
+fn passes_near(channel: Channel, start: Value, end: Value, recorded: Value) -> Bool {
+  if channel.kind is :state { return recorded == start or recorded == end }
+  if change(channel.kind, end, recorded).abs() <= channel.tolerance { return true }
+
+  step = change(channel.kind, start, end)
+  min(step, 0) - channel.tolerance
+    <= change(channel.kind, start, recorded)
+    <= max(step, 0) + channel.tolerance
+}
