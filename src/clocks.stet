@@ -1,0 +1,58 @@
+// The correction that moves the recorder's times onto the bench's clock.
+import ./logs { Blank, Sample, Track }
+
+pub const billion = 1_000_000_000
+
+// Parts per billion by which the recorder's clock runs fast, up to a half.
+pub type Drift = Int where -billion / 2 <= it <= billion / 2
+
+// The recorder's clock reads `offset` more than the bench's when the bench's reads `origin`.
+pub data Correction { origin: Int, offset: Int, drift: Drift }
+
+pub fn Correction.bench_time(self, recorder_time: Int) -> Int {
+  elapsed = (recorder_time - @offset - @origin).mul_div(billion, billion + @drift, :floor)
+    else panic("twice a log's time fits in an Int")
+  @origin + elapsed
+}
+
+// A correction never changes the order of two samples.
+pub proof fn order_is_kept(correction: Correction, earlier: Int, later: Int) {
+  require earlier <= later
+
+  claim correction.bench_time(earlier) <= correction.bench_time(later)
+}
+
+// Each sample has its corrected time, and keeps its number and its value.
+pub spec fn is_corrected(aligned: [Sample], original: [Sample], correction: Correction) -> Bool {
+  aligned.size == original.size and every at in 0..original.size {
+    aligned[at].number == original[at].number
+      and aligned[at].value == original[at].value
+      and aligned[at].time == exact_bench_time(correction, original[at].time)
+  }
+}
+
+pub spec fn exact_bench_time(correction: Correction, recorder_time: Int) -> Int {
+  correction.origin + ((recorder_time - correction.offset - correction.origin) * billion).floor_div(
+    billion + correction.drift
+  )
+}
+
+pub fn Correction.apply(self, track: Track) -> Track {
+  claim is_corrected(result.samples, track.samples, self)
+
+  Track {
+    samples: track.samples.map(sample => Sample { ..sample, time: @bench_time(sample.time) }),
+    blanks: track.blanks.map(blank => Blank { ..blank, time: @bench_time(blank.time) }),
+  }
+}
+
+test "a clock that starts 5 s ahead and gains 1,000 ppm is 6 s ahead after 1,000 s" {
+  correction = Correction { origin: 100_000_000, offset: 5_000_000, drift: 1_000_000 }
+  aligned = correction.apply(Track {
+    samples: [Sample { number: 7, time: 105_000_000, value: 1 }],
+    blanks: [Blank { number: 8, time: 1_106_000_000 }],
+  })
+
+  expect aligned.samples == [Sample { number: 7, time: 100_000_000, value: 1 }]
+  expect aligned.blanks == [Blank { number: 8, time: 1_100_000_000 }]
+}
