@@ -10,6 +10,8 @@ pub type Drift = Int where -billion / 2 <= it <= billion / 2
 pub data Correction { origin: Int, offset: Int, drift: Drift }
 
 pub fn Correction.bench_time(self, recorder_time: Int) -> Int {
+  claim result == exact_bench_time(self, recorder_time)
+
   elapsed = (recorder_time - @offset - @origin).mul_div(billion, billion + @drift, :floor)
     else panic("twice a log's time fits in an Int")
   @origin + elapsed
@@ -19,7 +21,7 @@ pub fn Correction.bench_time(self, recorder_time: Int) -> Int {
 pub proof fn order_is_kept(correction: Correction, earlier: Int, later: Int) {
   require earlier <= later
 
-  claim correction.bench_time(earlier) <= correction.bench_time(later)
+  claim exact_bench_time(correction, earlier) <= exact_bench_time(correction, later)
 }
 
 // Each sample has its corrected time, and keeps its number and its value.
