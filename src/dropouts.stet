@@ -1,0 +1,56 @@
+// Finds the times at which a signal was fed in, and the recorder stored nothing usable.
+import ./channels { Channel }
+import ./logs { Blank, Track }
+import ./units { Span }
+
+// `after` and `before` are the numbers of the usable samples on either side, if there are any.
+pub data Dropout { span: Span, after: Int?, before: Int?, blanks: List<Int> }
+
+// Returns the declared time between samples, or else the median one. It's 0 if there's no telling.
+pub fn period_of(channel: Channel, track: Track) -> Int {
+  if channel.period is some(declared) { return declared }
+  samples = track.samples
+  if samples.size < 2 { return 0 }
+
+  steps = List.filled_by(samples.size - 1, at => samples[at + 1].time - samples[at].time).sorted()
+  steps[(steps.size - 1) / 2]
+}
+
+// One lost sample doubles a gap, so this is halfway between a sound gap and a dropout.
+fn is_too_long(gap: Int, period: Int) -> Bool { 2 * gap > 3 * period }
+
+fn blanks_in(track: Track, span: Span) -> [Blank] {
+  later = track.blanks[track.blanks.partition_point(blank => blank.time < span.start)..]
+  later[..later.partition_point(blank => blank.time <= span.end)]
+}
+
+// Returns true if nothing was lost between the sample at this position and the one before it.
+pub fn follows_on(track: Track, period: Int, position: Int) -> Bool {
+  if position == 0 { return false }
+  gap = Span { start: track.samples[position - 1].time, end: track.samples[position].time }
+  not is_too_long(gap.length(), period) and blanks_in(track, gap).is_empty()
+}
+
+pub fn find(track: Track, period: Int, tested: Span) -> List<Dropout> {
+  var found = List<Dropout>()
+  for at in 0..=track.samples.size {
+    previous = track.samples.get(at - 1)
+    next = track.samples.get(at)
+    span = Span {
+      start: max(previous?.time else tested.start, tested.start),
+      end: min(next?.time else tested.end, tested.end),
+    }
+
+    blanks = blanks_in(track, span).map(blank => blank.number)
+    if is_too_long(span.length(), period) or not blanks.is_empty() {
+      found.push(Dropout { span, after: previous?.number, before: next?.number, blanks })
+    }
+  }
+
+  // However short the test was, a channel can't pass it without one sample being checked.
+  if found.is_empty() and not track.samples.any(sample => tested.has(sample.time)) {
+    found.push(Dropout { span: tested, after: none, before: none, blanks: [] })
+  }
+
+  found
+}

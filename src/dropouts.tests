@@ -1,0 +1,42 @@
+import ./fixtures { samples_of }
+import ./units { second }
+
+fn track_at(times: [F64]) -> Track {
+  Track { samples: samples_of(times.map(time => (time, 0.0))) }
+}
+
+fn seconds(start: Int, end: Int) -> Span { Span { start: start * second, end: end * second } }
+
+test "one lost sample is a dropout, and jitter isn't" {
+  expect find(track_at([0.0, 1.4, 2.0, 4.0, 5.0]), second, seconds(0, 6))
+    == [Dropout { span: seconds(2, 4), after: 3, before: 4, blanks: [] }]
+}
+
+test "a late start and an early stop are dropouts" {
+  expect find(track_at([3.0, 4.0]), second, seconds(0, 9)) == [
+    Dropout { span: seconds(0, 3), after: none, before: 1, blanks: [] },
+    Dropout { span: seconds(4, 9), after: 2, before: none, blanks: [] },
+  ]
+}
+
+test "a channel that was never stored is one dropout, whatever its rate" {
+  expect find(Track {}, each(0, second, 60 * second), seconds(0, 9))
+    == [Dropout { span: seconds(0, 9), after: none, before: none, blanks: [] }]
+}
+
+test "gaps outside the test don't count" {
+  expect find(track_at([-9.0, 0.0, 1.0, 2.0, 20.0, 40.0]), second, seconds(0, 2)).is_empty()
+}
+
+test "a sample with no value is a dropout, even if the gap is short" {
+  track = Track { ..track_at([0.0, 1.0]), blanks: [Blank { number: 9, time: second / 2 }] }
+  expect find(track, second, seconds(0, 1))
+    == [Dropout { span: seconds(0, 1), after: 1, before: 2, blanks: [9] }]
+  expect not follows_on(track, second, 1)
+}
+
+test "the period is the usual gap, unless the channel list gives one" {
+  track = track_at([0.0, 1.0, 9.0, 10.0])
+  expect period_of(Channel { name: "a", kind: :number }, track) == second
+  expect period_of(Channel { name: "a", kind: :number, period: 5 }, track) == 5
+}
