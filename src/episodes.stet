@@ -29,6 +29,7 @@ pub fn gather(found: [Mismatch], signal: Signal, track: Track, period: Int) -> L
   var episodes = List<Episode>()
   for at, mismatch in found {
     invariant episodes.flat_map(episode => episode.mismatches) == found[..at]
+
     continues = at > 0
       and holds[at] == holds[at - 1]
       and (holds[at] is not none or are_close(found[at - 1], mismatch, period))
