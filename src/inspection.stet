@@ -58,7 +58,12 @@ pub fn tested_span(pairs: [Pair]) -> Span {
 }
 
 pub type Evidence = lost(Dropout) | wrong(Episode)
-pub type Fault = dropout | stuck | mismatch
+
+pub table Fault | noun: Str     | plural: Str {
+  dropout       | "dropout"     | "dropouts"
+  stuck         | "stuck value" | "stuck values"
+  mismatch      | "mismatch"    | "mismatches"
+}
 
 // `number` names a finding in both the report and the pages. `strip` is its channel's position.
 pub data Finding { number: Int = 0, strip: Int, span: Span, evidence: Evidence }

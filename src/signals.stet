@@ -61,6 +61,13 @@ pub fn Signal.value_at(self, time: Int) -> Value {
   }
 }
 
+// Returns the numbers of the samples that `value_at` takes its answer from.
+pub fn Signal.sources(self, time: Int) -> List<Int> {
+  at = @position(time)
+  is_between = @channel.kind is not :state and time > @samples[at].time
+  @samples[at..].first_items(if is_between { 2 } else { 1 }).map(sample => sample.number)
+}
+
 pub fn Signal.error_at(self, time: Int, recorded: Value) -> Int {
   claim if @channel.kind is :heading { result == compass.turn(@value_at(time), recorded) }
 

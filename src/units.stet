@@ -21,6 +21,10 @@ pub fn parse_value(text: Str) -> Value? { Value.of(try parse_millionths(text, ma
 // Reads seconds, and returns microseconds.
 pub fn parse_time(text: Str) -> Int? { parse_millionths(text, max_time) }
 
+pub fn nearest(number: F64) -> Int {
+  number.round().to_int() else panic("ranges are checked where numbers come in")
+}
+
 // Writes a number of millionths, rounded to so many decimal places.
 pub fn fixed(millionths: Int, places: Int) -> Text {
   require 0 <= places <= 6

@@ -1,0 +1,48 @@
+// One run on the bench, from its two logs to its report.
+import ./channels { Channel }
+import ./clocks { Correction, Drift }
+import ./inspection { Pair }
+import ./logs { Logbook, StateNames }
+import ./report { Report }
+import ./signals { Signal }
+
+pub type Problem = no_signal(channel: Text)
+
+pub data KnownClock { offset: Int, drift: Drift }
+
+pub fn compare(
+  listed: [Channel],
+  fed: Logbook,
+  stored: Logbook,
+  states: StateNames,
+  known: KnownClock,
+) -> Report {
+  require listed.size > 0
+
+  pairs = pair_up(listed, fed, stored)
+  span = inspection.tested_span(pairs)
+  var warnings = List<Text>()
+  correction = Correction { origin: span.start, offset: known.offset, drift: known.drift }
+
+  unlisted = fed.unlisted.union(stored.unlisted).keys()
+  if not unlisted.is_empty() {
+    warnings.push("Warning: not in the channel list, so not checked: {unlisted.join(", ")}.")
+  }
+
+  strips = inspection.inspect(pairs, correction)
+  findings = inspection.list_findings(strips)
+  Report { span, correction, strips, findings, state_names: states.list(), warnings }
+}
+
+fn pair_up(listed: [Channel], fed: Logbook, stored: Logbook) -> List<Pair> {
+  var log_end = Int.min_value()
+  for at, channel in listed {
+    last = fed.tracks[at].samples.last() else fail Problem.no_signal(channel.name)
+    log_end = max(log_end, last.time)
+  }
+
+  List.filled_by(listed.size, at => Pair {
+    signal: Signal(listed[at], fed.tracks[at].samples, log_end),
+    recorded: stored.tracks[at],
+  })
+}

@@ -1,0 +1,127 @@
+// Puts the findings into words, for both the printed report and the pages.
+import printf
+import ./channels { Channel }
+import ./clocks { Correction }
+import ./dropouts { Dropout }
+import ./inspection { Fault, Finding, Strip }
+import ./mismatches { Mismatch }
+import ./signals { Signal }
+import ./units { Span, Value, exact, fixed, with_sign }
+
+pub data Report {
+  span: Span,
+  correction: Correction,
+  strips: List<Strip>,
+  findings: List<Finding>,
+  state_names: List<Text>,
+  warnings: List<Text>,
+}
+
+pub fn Report.printed(self) -> Text {
+  var lines: List<Text> = [@clock_line()]
+  lines.extend(@warnings)
+  lines.push(@summary())
+  for finding in @findings {
+    lines.push("")
+    lines.push(@headline(finding))
+    for line in @evidence(finding) { lines.push("  {line}") }
+  }
+
+  lines.map(line => printf.replace_control_chars(line)).join("\n") + "\n"
+}
+
+pub fn Report.clock_line(self) -> Text {
+  offset = with_sign(fixed(@correction.offset, 3))
+  drift = with_sign(fixed(@correction.drift * 1000, 1))
+  "Recorder clock: offset {offset} s at bench time {fixed(@correction.origin, 3)} s, drift {drift} ppm."
+}
+
+pub fn Report.summary(self) -> Text {
+  checked =
+    @strips.sum(strip => strip.recorded.samples.count(sample => strip.signal.span.has(sample.time)))
+  counts = Fault.all.map(fault => {
+    @findings.count(finding => finding.fault() == fault).with_noun(fault.noun, fault.plural)
+  })
+
+  "Checked {checked.with_noun("sample")} in {@strips.size.with_noun("channel")}: {counts.join(", ")}."
+}
+
+pub fn Report.headline(self, finding: Finding) -> Text {
+  (start, end) = (fixed(finding.span.start, 3), fixed(finding.span.end, 3))
+  when = if start == end { "at {start} s" } else { "from {start} to {end} s" }
+  "#{finding.number} {@strips[finding.strip].signal.channel.name}: {finding.fault().noun} {when}"
+}
+
+// A citation that needs more than `max_ranges` ranges of sample numbers is cut short.
+pub fn Report.evidence(self, finding: Finding, max_ranges: Size? = none) -> List<Text> {
+  match finding.evidence {
+    :lost(dropout) => {
+      if dropout.blanks.is_empty() { return [describe_gap(dropout)] }
+      [describe_gap(dropout), "No value in recorded {cite(dropout.blanks, max_ranges)}."]
+    }
+    :wrong(episode) => {
+      signal = @strips[finding.strip].signal
+      cited = cite(episode.mismatches.map(mismatch => mismatch.sample.number), max_ranges)
+      held = @quantity(signal.channel, episode.first().sample.value)
+      verdict: Text = if episode.is_stuck { "Stuck at {held}" } else { "Wrong" }
+      ["{verdict} in recorded {cited}.", @describe_mismatch(signal, episode.worst())]
+    }
+  }
+}
+
+fn describe_gap(dropout: Dropout) -> Text {
+  match (dropout.after, dropout.before) {
+    (some(after), some(before)) => "Nothing usable between recorded samples {after} and {before}."
+    (some(after), none) => "Nothing usable after recorded sample {after}."
+    (none, some(before)) => "Nothing usable before recorded sample {before}."
+    (none, none) => "Nothing usable was recorded."
+  }
+}
+
+fn Report.describe_mismatch(self, signal: Signal, mismatch: Mismatch) -> Text {
+  channel = signal.channel
+  stored = "Sample {mismatch.sample.number} has {@quantity(channel, mismatch.sample.value)}"
+  fed =
+    "{@quantity(channel, mismatch.expected)} (signal {cite(signal.sources(mismatch.sample.time))})"
+  if channel.kind is :state { return "{stored} for {fed}." }
+  "{stored} for {fed}, off by {with_sign(@quantity(channel, mismatch.error))}."
+}
+
+fn Report.quantity(self, channel: Channel, value: Int) -> Text {
+  if channel.kind is :state { return @state_names[value] }
+  if channel.unit.is_empty() { exact(value) } else { "{exact(value)} {channel.unit}" }
+}
+
+// Writes "samples 3-5, 9". A range stands for every number in it.
+fn cite(numbers: [Int], max_ranges: Size? = none) -> Text {
+  var runs = List<(Int, Int)>()
+  for number in numbers {
+    if runs.last() is some((_, last)) and last.checked_add(1) == number {
+      runs[runs.size - 1].1 = number
+    } else {
+      runs.push((number, number))
+    }
+  }
+
+  ranges = runs.map(((first, last)) => if first == last { "{first}" } else { "{first}-{last}" })
+  if max_ranges is some(limit) and ranges.size > limit + 1 {
+    return "samples {ranges[..limit].join(", ")}, …, {ranges[ranges.size - 1]} (the report lists all)"
+  }
+
+  "{if numbers.size == 1 { "sample" } else { "samples" }} {ranges.join(", ")}"
+}
+
+expect cite([7]) == "sample 7"
+expect cite([3, 4, 5, 9, 65535, 0, 1]) == "samples 3-5, 9, 65535, 0-1"
+expect cite([1, 3, 5, 7, 8], 2) == "samples 1, 3, …, 7-8 (the report lists all)"
+
+test "a citation reads back as the numbers that it was given" (first: u8, rest: List<u8>) {
+  numbers = ([first] + rest).map(number => Int(number % 8))
+  var read_back = List<Int>()
+  for word in cite(numbers).words().list()[1..] {
+    (low, high) = word.trim_suffix(",").cut('-')
+    for number in (try low.to_int())..=(try (high else low).to_int()) { read_back.push(number) }
+  }
+
+  expect read_back == numbers
+}
