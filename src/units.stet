@@ -21,6 +21,8 @@ pub fn parse_value(text: Str) -> Value? { Value.of(try parse_millionths(text, ma
 // Reads seconds, and returns microseconds.
 pub fn parse_time(text: Str) -> Int? { parse_millionths(text, max_time) }
 
+pub fn in_seconds(time: Int) -> F64 { F64(time) / F64(second) }
+
 pub fn nearest(number: F64) -> Int {
   number.round().to_int() else panic("ranges are checked where numbers come in")
 }
