@@ -1,0 +1,91 @@
+import ./fixtures { millionths }
+import ./rig { Feed, Rig }
+import ./units { one }
+
+fn estimate_for(pairs: [Pair]) -> Estimate { estimate(pairs) else panic("no estimate") }
+
+// Returns how many seconds the estimate is off by, at the worse end of the test.
+fn Estimate.error(self, rig: Rig) -> F64 {
+  errors = [0.0, rig.length].map(time => {
+    (in_seconds(@correction.bench_time(millionths(rig.recorder_time(time)))) - time).abs()
+  })
+
+  max(errors[0], errors[1])
+}
+
+fn faulty_channels(pairs: [Pair], found: Estimate) -> List<Text> {
+  inspection.inspect(pairs, found.correction)
+    .filter(strip => strip.episodes.size + strip.dropouts.size > 0)
+    .map(strip => strip.signal.channel.name)
+}
+
+type Ppm = Int where -20_000 <= it <= 20_000
+
+test "a sound recorder's clock is found, and nothing is reported" (
+  offset: i32,
+  ppm: Ppm,
+  seed: u8,
+) {
+  set_time_limit(120s)
+  rig = Rig { offset: F64(offset) / 7.0, ppm: F64(ppm), length: 30.0, seed }
+  pairs = Feed.all.map(feed => rig.record(feed))
+  found = estimate_for(pairs)
+  expect found.error(rig) < 0.02 and not found.is_weak and not found.is_ambiguous
+  expect faulty_channels(pairs, found).is_empty()
+}
+
+test "a crystal's small drift is measured over a long test" {
+  rig = Rig { offset: 1.8e9, ppm: 23.0, length: 1800.0 }
+  found = estimate_for(Feed.all.map(feed => rig.record(feed)))
+  expect (found.correction.drift - 23_000).abs() < 500
+}
+
+test "states alone line up well enough to pass" {
+  rig = Rig { offset: 40.0, ppm: each(0.0, 8000.0), seed: each(0..10) }
+  pairs = [rig.record(:gear)]
+  expect faulty_channels(pairs, estimate_for(pairs)).is_empty()
+}
+
+test "a channel that lags is reported, and doesn't get a clock of its own" {
+  rig = Rig { offset: -12.0, ppm: 400.0 }
+  late: Feed = each(:altitude, :heading, :gear, :wave, :steps)
+  lag = each(0.9, 3.0)
+  pairs = Feed.all.map(feed => rig.record(feed, if feed == late { lag } else { 0.0 }))
+  found = estimate_for(pairs)
+  expect found.error(rig) < 0.01
+  expect faulty_channels(pairs, found) == [late.name]
+}
+
+test "faults on every channel don't move the clock" {
+  rig = Rig { offset: 3600.0, ppm: -900.0, seed: each(0..3) }
+  var pairs = Feed.all.map(feed => rig.record(feed))
+  for at, edit pair in pairs {
+    edit samples = pair.recorded.samples
+    tenth = samples.size / 10
+    for stuck in at * tenth..(at + 2) * tenth { samples[stuck].value = samples[at * tenth].value }
+    for spike in 0..samples.size by 37 { samples[spike].value = 99_999 * one }
+    samples.remove_range(7 * tenth, 8 * tenth)
+  }
+
+  expect estimate_for(pairs).error(rig) < 0.01
+}
+
+test "a recording of some other test is called weak" {
+  rig = Rig {}
+  var pairs = List<Pair>()
+  for at, feed in [Feed.altitude, Feed.heading, Feed.gear, Feed.steps] {
+    pairs.push(rig.record(feed, lag: 1000.0 + 777.0 * F64(at)))
+  }
+
+  expect estimate_for(pairs).is_weak
+}
+
+test "a signal that repeats is ambiguous, until another channel settles it" {
+  set_time_limit(120s)
+  rig = Rig { offset: 1234.5, ppm: 5000.0, length: each(300.0, 20_000.0) }
+  alone = estimate_for([rig.record(:wave)])
+  expect alone.is_ambiguous and alone.error(rig) < 0.05
+
+  together = estimate_for([rig.record(:wave), rig.record(:steps)])
+  expect not together.is_ambiguous and together.error(rig) < 0.05
+}

@@ -1,0 +1,202 @@
+// Finds the clock roughly, by matching the recorder's landmarks with the signals'. Times are in
+// seconds.
+//
+// The clocks may be any distance apart, so the search doesn't scan offsets. It takes a recorded
+// landmark as an anchor, supposes that it's each signal landmark of the same event in turn, and
+// tries those guesses on more and more of the log, keeping only the best as it goes.
+import ./inspection { Pair }
+import ./landmarks { Event }
+import ./units { Span, in_seconds }
+
+// A straight line from the recorder's time to the bench's.
+pub data Line { recorder_time: F64, bench_time: F64, slope: F64 }
+
+pub fn Line.at(self, time: F64) -> F64 { @bench_time + (time - @recorder_time) * @slope }
+
+pub data Match {
+  lines: List<Line>,  // the best, and then any different ones that are about as good
+  share: F64,         // of all landmarks, how many line up, from 0 to 1
+  doubt: F64,         // that of a typical landmark, on the channel where it's largest
+}
+
+// A recorded landmark. `targets` is where `Clues` keeps the signal's times for the same event. Each
+// channel's weights add up to at most 1, so that a busy channel can't outvote the others.
+data Clue { time: F64, doubt: F64, weight: F64, targets: Int }
+
+data Clues {
+  all: List<Clue>,
+  targets: List<List<F64>>,
+  channel_count: Int,
+  tested: Span,
+  doubt: F64 = 0.0,
+}
+
+// The variances say how far off the line may be, at its `recorder_time` and in its slope.
+data Guess { line: Line, time_variance: F64, slope_variance: F64, score: F64 = 0.0 }
+
+const plausible_drift = 0.01
+const anchor_count = 16
+const max_lines = 32
+
+// How many clues each round may try, over all of its guesses.
+const round_budget = 40_000
+
+// Returns none if the logs have no event in common.
+pub fn find(pairs: [Pair]) -> Match? {
+  clues = gather_clues(pairs)
+  guesses = clues.anchors()
+    .flat_map(anchor => clues.grow_from(anchor))
+    .sorted_by(guess => clues.rank(guess))
+  best = try guesses.first()
+
+  resolution = 2.0 * median(clues.all.map(clue => clue.doubt))
+  var lines = List<Line>()
+  for guess in guesses {
+    if guess.score < 0.9 * best.score or lines.size == max_lines { break }
+    is_new = lines.all(
+      line => (line.at(guess.line.recorder_time) - guess.line.bench_time).abs() > resolution
+    )
+    if is_new { lines.push(guess.line) }
+  }
+
+  Match { lines, share: best.score / F64(clues.channel_count), doubt: clues.doubt }
+}
+
+fn median(numbers: [F64]) -> F64 { numbers.sorted()[numbers.size / 2] }
+
+// Of guesses that fit equally well, as they do when a signal repeats, the best puts the most of the
+// recording inside the test, or else has the clocks closest together.
+fn Clues.rank(self, guess: Guess) -> (F64, Int, F64) {
+  line = guess.line
+  inside = @all.partition_point(clue => line.at(clue.time) <= in_seconds(@tested.end))
+    - @all.partition_point(clue => line.at(clue.time) < in_seconds(@tested.start))
+  (-guess.score.round_to(9), -inside, (line.recorder_time - line.bench_time).abs())
+}
+
+fn gather_clues(pairs: [Pair]) -> Clues {
+  var clues = Clues {
+    all: [],
+    targets: [],
+    channel_count: 0,
+    tested: inspection.tested_span(pairs),
+  }
+
+  for pair in pairs { clues.add_channel(pair) }
+  clues.all.sort_by(clue => clue.time)
+  clues
+}
+
+fn Clues.add_channel(edit self, pair: Pair) {
+  fed = landmarks.find(pair.signal, pair.signal.samples)
+  if fed.is_empty() { return }
+  @channel_count += 1
+
+  var positions = Map<Event, Int>()
+  for landmark in fed {
+    position = positions.get_or_insert(landmark.event, @targets.size)
+    if position == @targets.size { @targets.push([]) }
+    @targets[position].push(landmark.time)
+  }
+
+  stored = landmarks.find(pair.signal, pair.recorded.samples)
+  if stored.is_empty() { return }
+  @doubt = max(@doubt, median(stored.map(landmark => landmark.doubt)))
+
+  weight = 1.0 / F64(max(fed.size, stored.size))
+  for landmark in stored {
+    targets = positions.get(landmark.event) else continue
+
+    // The recorder only sees a new state at its next sample, which is half a step late on average.
+    delay = if landmark.event is :switches(_, _) { landmark.doubt / 2.0 } else { 0.0 }
+    @all.push(Clue { time: landmark.time - delay, doubt: landmark.doubt, weight, targets })
+  }
+}
+
+// Rare events make the best anchors, but they may all be on a faulty channel, so every second
+// anchor is taken as it comes.
+fn Clues.anchors(self) -> List<Int> {
+  count = min(anchor_count, @all.size)
+  List.filled_by(count, part => {
+    start = @all.size * part / count
+    if part % 2 == 1 { return start }
+    rarest = @all[start..@all.size * min(part + 2, count) / count].find_min_by(
+      clue => @targets[clue.targets].size
+    )
+    start + (rarest else panic("no part is empty"))
+  })
+}
+
+fn Clues.grow_from(self, anchor: Int) -> List<Guess> {
+  clue = @all[anchor]
+  var guesses = @targets[clue.targets].map(bench_time => Guess {
+    line: Line { recorder_time: clue.time, bench_time, slope: 1.0 },
+    time_variance: clue.variance(),
+    slope_variance: plausible_drift.powi(2),
+  })
+
+  var reach = 8
+  loop {
+    nearby = @all[max(anchor - reach, 0)..min(anchor + reach + 1, @all.size)]
+    for edit guess in guesses {
+      guess = @refit(@refit(guess, nearby), nearby)
+      guess.score = @score(guess.line, nearby)
+    }
+
+    if nearby.size == @all.size { return guesses }
+    reach *= 2
+    guesses.sort_by(guess => @rank(guess))
+    guesses.truncate(max(round_budget / (2 * reach), 2))
+  }
+}
+
+// This is the variance of a time that's equally likely to be anywhere between the samples.
+fn Clue.variance(self) -> F64 { @doubt * @doubt / 12.0 }
+
+// Returns how long after the line's answer the nearest signal landmark of the same event is.
+fn Clues.miss(self, line: Line, clue: Clue) -> F64 {
+  times = @targets[clue.targets]
+  predicted = line.at(clue.time)
+  next = min(times.partition_point(time => time < predicted), times.size - 1)
+  (early, late) = (times[max(next - 1, 0)] - predicted, times[next] - predicted)
+  if early.abs() < late.abs() { early } else { late }
+}
+
+fn Clues.score(self, line: Line, nearby: [Clue]) -> F64 {
+  nearby.sum(clue => if @miss(line, clue).abs() <= clue.doubt { clue.weight } else { 0.0 })
+}
+
+// One round of weighted least squares, which trusts a clue less the more it surprises the guess.
+fn Clues.refit(self, guess: Guess, nearby: [Clue]) -> Guess {
+  line = guess.line
+  var total = 0.0, sum_x = 0.0, sum_y = 0.0, sum_xx = 0.0, sum_xy = 0.0
+  for clue in nearby {
+    (x, y) = (clue.time - line.recorder_time, @miss(line, clue))
+    surprise = y * y / (clue.variance() + guess.time_variance + x * x * guess.slope_variance)
+    if surprise > 9.0 { continue }
+
+    weight = 1.0 / (clue.variance() * (1.0 + surprise))
+    total += weight
+    sum_x += weight * x
+    sum_y += weight * y
+    sum_xx += weight * x * x
+    sum_xy += weight * x * y
+  }
+
+  if total == 0.0 { return guess }
+
+  // `prior` pulls the slope toward 1, so that a few clues close together can't suggest a wild
+  // drift.
+  prior = 1.0 / plausible_drift.powi(2)
+  spread = max(sum_xx - sum_x * sum_x / total, 0.0) + prior
+  tilt = (sum_xy - sum_x * sum_y / total + prior * (1.0 - line.slope)) / spread
+  center = line.recorder_time + sum_x / total
+  Guess {
+    line: Line {
+      recorder_time: center,
+      bench_time: line.at(center) + sum_y / total,
+      slope: line.slope + tilt,
+    },
+    time_variance: 1.0 / total,
+    slope_variance: 1.0 / spread,
+  }
+}
