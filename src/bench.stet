@@ -1,12 +1,13 @@
 // One run on the bench, from its two logs to its report.
 import ./channels { Channel }
 import ./clocks { Correction, Drift }
+import ./estimation
 import ./inspection { Pair }
 import ./logs { Logbook, StateNames }
 import ./report { Report }
 import ./signals { Signal }
 
-pub type Problem = no_signal(channel: Text)
+pub type Problem = no_signal(channel: Text) | no_landmarks
 
 pub data KnownClock { offset: Int, drift: Drift }
 
@@ -15,14 +16,18 @@ pub fn compare(
   fed: Logbook,
   stored: Logbook,
   states: StateNames,
-  known: KnownClock,
+  known: KnownClock?,
 ) -> Report {
   require listed.size > 0
 
   pairs = pair_up(listed, fed, stored)
   span = inspection.tested_span(pairs)
   var warnings = List<Text>()
-  correction = Correction { origin: span.start, offset: known.offset, drift: known.drift }
+  correction = if known is some(clock) {
+    Correction { origin: span.start, offset: clock.offset, drift: clock.drift }
+  } else {
+    estimate_clock(pairs, edit warnings)
+  }
 
   unlisted = fed.unlisted.union(stored.unlisted).keys()
   if not unlisted.is_empty() {
@@ -32,6 +37,17 @@ pub fn compare(
   strips = inspection.inspect(pairs, correction)
   findings = inspection.list_findings(strips)
   Report { span, correction, strips, findings, state_names: states.list(), warnings }
+}
+
+fn estimate_clock(pairs: [Pair], edit warnings: List<Text>) -> Correction {
+  estimate = estimation.estimate(pairs) else fail Problem.no_landmarks
+  if estimate.is_weak {
+    warnings.push("Warning: the clock may be wrong, as most changes in the logs don't line up.")
+  } else if estimate.is_ambiguous {
+    warnings.push("Warning: the clock may be wrong, as another offset fits about as well.")
+  }
+
+  estimate.correction
 }
 
 fn pair_up(listed: [Channel], fed: Logbook, stored: Logbook) -> List<Pair> {

@@ -26,10 +26,11 @@ const finest_step = 20  // microseconds
 pub fn estimate(pairs: [Pair]) -> Estimate? {
   span = inspection.tested_span(pairs)
   found = try matching.find(pairs)
-  contenders = best_fitting(found.lines, pairs, span.start)
+  everyone = pairs.map(pair => to_witness(pair))
+  contenders = best_fitting(found.lines, everyone, span.start)
   line = try contenders.first()
   rough = try to_correction(line, span.start)
-  witnesses = choose_witnesses(pairs, rough)
+  witnesses = thin_out(everyone, rough)
 
   steady_line = Line { ..line, slope: 1.0 }
   reach = nearest(2.0 * found.doubt * F64(second))
@@ -48,10 +49,10 @@ pub fn estimate(pairs: [Pair]) -> Estimate? {
 }
 
 // Landmarks can't always tell lines apart that the values can. This keeps the lines' order.
-fn best_fitting(lines: [Line], pairs: [Pair], origin: Int) -> List<Line> {
+fn best_fitting(lines: [Line], witnesses: [Witness], origin: Int) -> List<Line> {
   judged = lines.filter_map(line => {
     correction = try to_correction(line, origin)
-    some((line, misfit(correction, choose_witnesses(pairs, correction))))
+    some((line, misfit(correction, thin_out(witnesses, correction))))
   })
 
   (_, least) = judged.min_by(((_, cost)) => cost) else return []
@@ -65,26 +66,31 @@ fn to_correction(line: Line, origin: Int) -> Correction? {
 }
 
 // Only samples beside a change of value say anything about time.
-fn choose_witnesses(pairs: [Pair], rough: Correction) -> List<Witness> {
-  var witnesses = List<Witness>()
-  for pair in pairs {
-    all = pair.recorded.samples
-    var useful = List<Sample>()
-    for at, sample in all {
-      neighbors = all[max(at - 1, 0)..min(at + 2, all.size)]
-      is_changing = neighbors.any(other => other.value != sample.value)
-      if is_changing and pair.signal.span.has(rough.bench_time(sample.time)) { useful.push(sample) }
-    }
-
-    count = min(useful.size, sample_budget.ceil_div(pairs.size))
-    if count == 0 { continue }
-    witnesses.push(Witness {
-      signal: pair.signal,
-      samples: List.filled_by(count, at => useful[at * useful.size / count]),
-    })
+fn to_witness(pair: Pair) -> Witness {
+  all = pair.recorded.samples
+  var samples = List<Sample>()
+  for at, sample in all {
+    neighbors = all[max(at - 1, 0)..min(at + 2, all.size)]
+    if neighbors.any(other => other.value != sample.value) { samples.push(sample) }
   }
 
-  witnesses
+  Witness { signal: pair.signal, samples }
+}
+
+// Keeps an even spread of the samples that a rough correction puts inside the test.
+fn thin_out(witnesses: [Witness], rough: Correction) -> List<Witness> {
+  var thinned = List<Witness>()
+  for witness in witnesses {
+    span = witness.signal.span
+    start = witness.samples.partition_point(sample => rough.bench_time(sample.time) < span.start)
+    end = witness.samples.partition_point(sample => rough.bench_time(sample.time) <= span.end)
+    count = min(end - start, sample_budget.ceil_div(witnesses.size))
+    if count == 0 { continue }
+    samples = List.filled_by(count, at => witness.samples[start + at * (end - start) / count])
+    thinned.push(Witness { signal: witness.signal, samples })
+  }
+
+  thinned
 }
 
 // Each channel adds from 0 to 1. A sample that's just at its tolerance costs half of the most.

@@ -11,12 +11,12 @@ import ./units
 
 // Compares what a flight recorder stored with the test signals that it was fed.
 data Options {
-  signals: cli.File,   // the bench's log, a CSV of time, channel and value
+  signals: cli.File,  // the bench's log, a CSV of time, channel and value
   recorded: cli.File,  // the recorder's log, with the same columns
   channels: cli.File,  // a CSV of channel, kind and tolerance
-  offset: Seconds,     // how far the recorder's clock is ahead when the test starts
-  drift: Ppm?,         // how much the recorder's clock gains, in parts per million
-}
+  offset: Seconds?,  // how far the recorder's clock is ahead at the start, in place of the estimate
+  drift: Ppm?,  // how much the recorder's clock gains, in parts per million
+} where drift is none or offset is not none, "--drift needs --offset"
 
 type Seconds = F64 where -2e10 <= it <= 2e10, "must be from -2e10 to 2e10"
 type Ppm = F64 where -500_000.0 <= it <= 500_000.0, "must be from -500000 to 500000"
@@ -36,8 +36,11 @@ fn read_csv<T: Owned>(path: Path, name: Str, parse: fn(Str) -> T fails BadLine) 
   parse(text) catch e { fail Stop { message: "{name}: line {e.line}: {e.reason}" } }
 }
 
-fn Options.known_clock(self) -> KnownClock {
-  KnownClock { offset: units.nearest(@offset * 1e6), drift: units.nearest((@drift else 0.0) * 1e3) }
+fn Options.known_clock(self) -> KnownClock? {
+  KnownClock {
+    offset: units.nearest((try @offset) * 1e6),
+    drift: units.nearest((@drift else 0.0) * 1e3),
+  }
 }
 
 fn make_report(options: Options) -> Report {
@@ -59,6 +62,7 @@ fn make_report(options: Options) -> Report {
 fn explain(problem: bench.Problem) -> Text {
   match problem {
     :no_signal(channel) => "the bench's log has no test signal for {channel}"
+    :no_landmarks => "no change shows in both logs, so the clock can't be estimated: give --offset"
   }
 }
 

@@ -88,3 +88,16 @@ test "input that can't be used is refused" with scenarios {
     expect run_command(command) == refusal("the bench's log has no test signal for gear")
   })
 }
+
+test "the clock is estimated unless it's given" with scenarios {
+  with_logs(recorder_log.replace("359.5", "0"), () => {
+    estimating = command.replace(" --offset 100", "")
+    expect run_command(estimating) == run_command(command)
+    expect run_command("{estimating} --drift 5").stderr.contains("--drift needs --offset")
+
+    write_file("stored.csv", "time,channel,value\n")
+    expect run_command(estimating)
+      == refusal("no change shows in both logs, so the clock can't be estimated: give --offset")
+    expect run_command(command).stdout.count("Nothing usable was recorded.") == 2
+  })
+}

@@ -12,7 +12,7 @@ pub data Mismatch {
 
 // A sample from before or after the test has nothing to disagree with.
 pub fn disagrees(signal: Signal, sample: Sample) -> Bool {
-  signal.span.has(sample.time) and not signal.agrees(sample.time, sample.value)
+  signal.covers(sample.time) and not signal.agrees(sample.time, sample.value)
 }
 
 pub fn find(signal: Signal, recorded: [Sample]) -> List<Mismatch> {

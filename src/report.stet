@@ -38,7 +38,7 @@ pub fn Report.clock_line(self) -> Text {
 
 pub fn Report.summary(self) -> Text {
   checked =
-    @strips.sum(strip => strip.recorded.samples.count(sample => strip.signal.span.has(sample.time)))
+    @strips.sum(strip => strip.recorded.samples.count(sample => strip.signal.covers(sample.time)))
   counts = Fault.all.map(fault => {
     @findings.count(finding => finding.fault() == fault).with_noun(fault.noun, fault.plural)
   })

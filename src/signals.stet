@@ -20,6 +20,14 @@ pub fn Signal.new(take channel: Channel, take samples: List<Sample>, log_end: In
   Signal { channel, samples, span }
 }
 
+// An estimated clock is never exact, so a sample taken just as the test starts or ends may seem to
+// be outside it.
+const edge_margin = units.second / 1000
+
+pub fn Signal.covers(self, time: Int) -> Bool {
+  @span.start - edge_margin <= time <= @span.end + edge_margin
+}
+
 // Returns how far `end` is above `start`. Two states are only the same, which is 0, or not, which
 // is 1.
 pub fn change(kind: Kind, start: Value, end: Value) -> Int {
