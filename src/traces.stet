@@ -1,0 +1,66 @@
+// Turns samples into the strokes and bars that a strip shows, before any thought of pixels.
+import ./channels { Kind }
+import ./compass { full_turn, half_turn }
+import ./logs { Sample }
+import ./units { Span, Value }
+
+// `height` is how far above the bottom of the strip a point is, in the channel's own unit.
+pub data Point { time: Int, height: Int }
+pub data Stroke { start: Point, end: Point }
+
+// Returns the height of a value on a strip whose bottom edge stands for `bottom`.
+pub fn height_of(kind: Kind, bottom: Int, value: Value) -> Int {
+  if kind is :heading { compass.bearing(value - bottom) } else { value - bottom }
+}
+
+// Joins two samples. A heading that leaves by one edge of the strip comes back in by the other.
+pub fn join(kind: Kind, bottom: Int, before: Sample, after: Sample) -> List<Stroke> {
+  // The pen travels just as far as the heading turned, so no stroke spans over half of the compass.
+  claim if kind is :heading {
+    result.sum(stroke => (stroke.end.height - stroke.start.height).abs())
+      == compass.turn(before.value, after.value).abs()
+  }
+
+  claim if kind is :heading {
+    every stroke in result { (stroke.end.height - stroke.start.height).abs() <= half_turn }
+  }
+
+  start = Point { time: before.time, height: height_of(kind, bottom, before.value) }
+  end = Point { time: after.time, height: height_of(kind, bottom, after.value) }
+  if kind is not :heading { return [Stroke { start, end }] }
+  turn = compass.turn(before.value, after.value)
+  if start.height + turn == end.height { return [Stroke { start, end }] }
+
+  edge = if turn > 0 { full_turn } else { 0 }
+  to_edge = (end.time - start.time).mul_div((edge - start.height).abs(), turn.abs(), :floor)
+    else panic("the edge is reached before the turn ends")
+  time = start.time + to_edge
+  [
+    Stroke { start, end: Point { time, height: edge } },
+    Stroke { start: Point { time, height: full_turn - edge }, end },
+  ]
+}
+
+pub data Bar { span: Span, state: Value }
+
+// `ends` has the time that each sample lasts until. Samples that meet in the same state share a
+// bar.
+pub fn bars(samples: [Sample], ends: [Int]) -> List<Bar> {
+  require ends.size == samples.size
+
+  // A bar begins at a sample and shows that sample's state, so it never shows one in between.
+  claim every bar in result {
+    samples.any(sample => sample.time == bar.span.start and sample.value == bar.state)
+  }
+
+  var found = List<Bar>()
+  for at, sample in samples {
+    if found.last() is some(bar) and bar.state == sample.value and bar.span.end == sample.time {
+      found[found.size - 1].span.end = ends[at]
+    } else {
+      found.push(Bar { span: Span { start: sample.time, end: ends[at] }, state: sample.value })
+    }
+  }
+
+  found
+}
