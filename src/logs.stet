@@ -21,17 +21,14 @@ pub data Logbook {
 pub type Source = bench | recorder
 
 // Both logs are read with the same StateNames, so that a state has the same code in each.
-pub type StateNames { codes: Map<Text, Value> }
+pub type StateNames { codes: List<Map<Text, Value>> }
 
-pub fn StateNames.new() -> StateNames { StateNames { codes: Map() } }
-
-// A state's code is its position in this list.
-pub fn StateNames.list(self) -> List<Text> { @codes.keys() }
-
-fn StateNames.code(edit self, name: Str) -> Value {
-  next = @codes.size
-  @codes.get_or_insert(name, next)
+pub fn StateNames.new(listed: [Channel]) -> StateNames {
+  StateNames { codes: listed.map(_ => Map<Text, Value>()) }
 }
+
+// Returns each channel's states. A state's code is its position among them.
+pub fn StateNames.list(self) -> List<List<Text>> { @codes.map(codes => codes.keys()) }
 
 pub fn parse(text: Str, source: Source, listed: [Channel], edit states: StateNames) -> Logbook {
   var positions = Map<Text, Int>()
@@ -45,7 +42,7 @@ pub fn parse(text: Str, source: Source, listed: [Channel], edit states: StateNam
       return
     }
 
-    value = parse_value(cell(row, "value"), listed[at], edit states)
+    value = parse_value(cell(row, "value"), listed[at], edit states.codes[at])
     if value is none and source is :bench { fail bad(row, "{name} has no usable value") }
     log.tracks[at].add(row, value)
   })
@@ -53,9 +50,11 @@ pub fn parse(text: Str, source: Source, listed: [Channel], edit states: StateNam
   log
 }
 
-fn parse_value(text: Str, channel: Channel, edit states: StateNames) -> Value? {
+fn parse_value(text: Str, channel: Channel, edit codes: Map<Text, Value>) -> Value? {
   if text.is_empty() { return none }
-  if channel.kind is :state { states.code(text) } else { units.parse_value(text) }
+  if channel.kind is not :state { return units.parse_value(text) }
+  next = codes.size
+  codes.get_or_insert(text, next)
 }
 
 fn Track.add(edit self, row: csv.Reader, reading: Value?) {

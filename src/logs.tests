@@ -2,8 +2,8 @@ import ./sheets { BadLine }
 import ./units { one, second }
 
 fn read(text: Str, source: Source = :recorder) -> Logbook {
-  var states = StateNames.new()
   listed = [Channel { name: "altitude", kind: :number }, Channel { name: "gear", kind: :state }]
+  var states = StateNames(listed)
   parse(text, source, listed, edit states)
 }
 

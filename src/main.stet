@@ -44,8 +44,8 @@ fn Options.known_clock(self) -> KnownClock? {
 }
 
 fn make_report(options: Options) -> Report {
-  var states = StateNames()
   listed = read_csv(options.channels.path(), options.channels.text(), text => channels.parse(text))
+  var states = StateNames(listed)
   fed = read_csv(options.signals.path(), options.signals.text(), text => {
     logs.parse(text, :bench, listed, edit states)
   })

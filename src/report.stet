@@ -1,11 +1,9 @@
 // Puts the findings into words, for both the printed report and the pages.
 import printf
-import ./channels { Channel }
 import ./clocks { Correction }
 import ./dropouts { Dropout }
 import ./inspection { Fault, Finding, Strip }
 import ./mismatches { Mismatch }
-import ./signals { Signal }
 import ./units { Span, Value, exact, fixed, with_sign }
 
 pub data Report {
@@ -13,7 +11,7 @@ pub data Report {
   correction: Correction,
   strips: List<Strip>,
   findings: List<Finding>,
-  state_names: List<Text>,
+  state_names: List<List<Text>>,  // for each strip
   warnings: List<Text>,
 }
 
@@ -60,11 +58,10 @@ pub fn Report.evidence(self, finding: Finding, max_ranges: Size? = none) -> List
       [describe_gap(dropout), "No value in recorded {cite(dropout.blanks, max_ranges)}."]
     }
     :wrong(episode) => {
-      signal = @strips[finding.strip].signal
       cited = cite(episode.mismatches.map(mismatch => mismatch.sample.number), max_ranges)
-      held = @quantity(signal.channel, episode.first().sample.value)
+      held = @quantity(finding.strip, episode.first().sample.value)
       verdict: Text = if episode.is_stuck { "Stuck at {held}" } else { "Wrong" }
-      ["{verdict} in recorded {cited}.", @describe_mismatch(signal, episode.worst())]
+      ["{verdict} in recorded {cited}.", @describe_mismatch(finding.strip, episode.worst())]
     }
   }
 }
@@ -78,17 +75,18 @@ fn describe_gap(dropout: Dropout) -> Text {
   }
 }
 
-fn Report.describe_mismatch(self, signal: Signal, mismatch: Mismatch) -> Text {
-  channel = signal.channel
-  stored = "Sample {mismatch.sample.number} has {@quantity(channel, mismatch.sample.value)}"
+fn Report.describe_mismatch(self, strip: Int, mismatch: Mismatch) -> Text {
+  signal = @strips[strip].signal
+  stored = "Sample {mismatch.sample.number} has {@quantity(strip, mismatch.sample.value)}"
   fed =
-    "{@quantity(channel, mismatch.expected)} (signal {cite(signal.sources(mismatch.sample.time))})"
-  if channel.kind is :state { return "{stored} for {fed}." }
-  "{stored} for {fed}, off by {with_sign(@quantity(channel, mismatch.error))}."
+    "{@quantity(strip, mismatch.expected)} (signal {cite(signal.sources(mismatch.sample.time))})"
+  if signal.channel.kind is :state { return "{stored} for {fed}." }
+  "{stored} for {fed}, off by {with_sign(@quantity(strip, mismatch.error))}."
 }
 
-fn Report.quantity(self, channel: Channel, value: Int) -> Text {
-  if channel.kind is :state { return @state_names[value] }
+fn Report.quantity(self, strip: Int, value: Int) -> Text {
+  channel = @strips[strip].signal.channel
+  if channel.kind is :state { return @state_names[strip][value] }
   if channel.unit.is_empty() { exact(value) } else { "{exact(value)} {channel.unit}" }
 }
 
