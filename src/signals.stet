@@ -46,6 +46,14 @@ pub fn Signal.position(self, time: Int) -> Int {
   claim if time >= @span.start { @samples[result].time <= time }
   claim if time >= @span.start and result + 1 < @samples.size { time < @samples[result + 1].time }
 
+  // Most signals are logged at a steady rate, and guessing saves a long log's search its cache
+  // misses.
+  last = @samples.size - 1
+  guess = (time - @span.start).mul_div(last, @samples[last].time - @span.start, :floor)
+  if guess is some(at) and 0 <= at < last and @samples[at].time <= time < @samples[at + 1].time {
+    return at
+  }
+
   max(@samples.partition_point(sample => sample.time <= time) - 1, 0)
 }
 
