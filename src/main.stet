@@ -5,6 +5,7 @@ import system
 import ./bench { KnownClock }
 import ./channels
 import ./logs { StateNames }
+import ./pages
 import ./report { Report }
 import ./sheets { BadLine }
 import ./units
@@ -14,6 +15,7 @@ data Options {
   signals: cli.File,  // the bench's log, a CSV of time, channel and value
   recorded: cli.File,  // the recorder's log, with the same columns
   channels: cli.File,  // a CSV of channel, kind and tolerance
+  out: cli.File?,  // the folder to save the SVG pages in
   offset: Seconds?,  // how far the recorder's clock is ahead at the start, in place of the estimate
   drift: Ppm?,  // how much the recorder's clock gains, in parts per million
 } where drift is none or offset is not none, "--drift needs --offset"
@@ -25,6 +27,7 @@ Options is cli.Cli {
   signals as "SIGNALS",
   recorded as "RECORDED",
   channels as "-c --channels FILE",
+  out as "-o --out FOLDER",
   offset as "--offset SECONDS",
   drift as "--drift PPM"
 }
@@ -66,9 +69,26 @@ fn explain(problem: bench.Problem) -> Text {
   }
 }
 
+// An earlier run's pages are removed first, so that they can't be taken for this one's.
+fn save_pages(outcome: Report, path: Path) {
+  folder = io.Folder.open_or_create(path)
+  _lock = folder.lock()
+  for name in folder.list_names() {
+    if pages.is_page_name(name) { folder.remove(name, durable: false) }
+  }
+
+  for page in pages.list(outcome) {
+    folder.save(page.file_name(), pages.render(outcome, page), durable: false)
+  }
+}
+
 // Returns true if the recorder passed.
 fn run(options: Options) -> Bool {
   outcome = make_report(options)
+  if options.out is some(folder) {
+    save_pages(outcome, folder.path()) catch e { fail Stop { message: "{e.unquoted()}" } }
+  }
+
   io.with_stdout(add => add(outcome.printed())) catch e {
     fail Stop { message: "the report is incomplete: {e.unquoted()}" }
   }

@@ -1,5 +1,5 @@
 // These tests run the real main on a simulated machine.
-import server/scenarios { CommandResult, run_command, write_file }
+import server/scenarios { CommandResult, check_concurrent, read_file, run_command, write_file }
 
 const channel_list = "channel,kind,unit,tolerance\nheading,heading,deg,1\ngear,state,,\n"
 
@@ -100,4 +100,23 @@ test "the clock is estimated unless it's given" with scenarios {
       == refusal("no change shows in both logs, so the clock can't be estimated: give --offset")
     expect run_command(command).stdout.count("Nothing usable was recorded.") == 2
   })
+}
+
+test "the overview has a strip for each channel, and replaces only earlier pages" with scenarios {
+  with_logs(recorder_log, () => {
+    write_file("out/overview-2.svg", "stale")
+    write_file("out/logo.svg", "mine")
+    expect run_command("{command} -o out") == run_command(command)
+    page = read_file("out/overview-1.svg") else panic("no overview")
+    expect [">heading<", ">gear<", ">N<", ">DOWN<", ">UP<"].all(label => page.contains(label))
+    expect read_file("out/overview-2.svg") is none and read_file("out/logo.svg") == "mine"
+    expect run_command("{command} -o fed.csv").exit_code == 2 and read_file("fed.csv") == signal_log
+  })
+}
+
+test "two runs at once don't mix their pages" with scenarios {
+  with_logs(
+    recorder_log,
+    () => check_concurrent("{command} -o out", "{command} --drift 400000 -o out"),
+  )
 }

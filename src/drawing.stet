@@ -1,0 +1,185 @@
+// Draws one channel's strip: traces for a number or a heading, and bars for a state.
+import unicode
+import ./axes
+import ./channels { Kind }
+import ./dropouts
+import ./extents { Extent }
+import ./inspection { Strip }
+import ./logs { Sample }
+import ./signals { Signal }
+import ./svg { Canvas, Dot, Pen, Rect }
+import ./traces { Bar, Point }
+import ./units { Span, Value }
+
+// Where a strip goes on the page, and the time that it shows.
+pub data Frame { box: Rect, window: Span } where window.start < window.end
+
+pub fn Frame.x(self, time: Int) -> F64 {
+  @box.x + @box.width * (F64(time - @window.start) / F64(@window.length())).clamp(0.0, 1.0)
+}
+
+fn Frame.time_ticks(self) -> List<axes.Tick> {
+  // Times that count from 1970 need more room.
+  max_steps = if units.fixed(@window.end, 0).size > 6 { 9 } else { 15 }
+  axes.ticks(:number, Extent { low: @window.start, high: @window.end }, max_steps)
+}
+
+fn Frame.visible(self, samples: [Sample]) -> [Sample] {
+  from samples
+
+  later = samples[samples.partition_point(sample => sample.time < @window.start)..]
+  later[..later.partition_point(sample => sample.time <= @window.end)]
+}
+
+pub fn draw_time_axis(edit canvas: Canvas, frame: Frame) {
+  y = frame.box.bottom() + 16.0
+  canvas.text("end", frame.box.x - 50.0, y, "bench time, s")
+  for tick in frame.time_ticks() { canvas.text("middle", frame.x(tick.value), y, tick.label) }
+}
+
+pub fn draw_paper(edit canvas: Canvas, frame: Frame) {
+  canvas.rect("strip", frame.box)
+  for tick in frame.time_ticks() {
+    x = frame.x(tick.value)
+    canvas.line("grid", x, frame.box.y, x, frame.box.bottom())
+  }
+}
+
+// A frame with a vertical scale.
+data Plot { frame: Frame, kind: Kind, extent: Extent }
+
+// As on a pen recorder, a number that's off the scale runs along the edge.
+fn Plot.y(self, height: Int) -> F64 {
+  @frame.box.bottom() - @frame.box.height * (F64(height) / F64(@extent.width())).clamp(0.0, 1.0)
+}
+
+fn Plot.dot(self, point: Point) -> Dot { Dot { x: @frame.x(point.time), y: @y(point.height) } }
+
+fn Plot.trace(self, samples: [Sample], is_joined: fn(Int) -> Bool) -> Pen {
+  var pen = Pen()
+  for at, sample in samples {
+    // A sample that stands alone is joined to itself, which draws a dot.
+    previous = if at > 0 and is_joined(at) { samples[at - 1] } else { sample }
+    for stroke in traces.join(@kind, @extent.low, previous, sample) {
+      pen.stroke(@dot(stroke.start), @dot(stroke.end))
+    }
+  }
+
+  pen
+}
+
+pub fn draw_traces(edit canvas: Canvas, frame: Frame, strip: Strip) {
+  channel = strip.signal.channel
+  fed = visible_signal(strip.signal, frame)
+  stored = frame.visible(strip.recorded.samples)
+  if fed.is_empty() { return }
+
+  // One wild number mustn't flatten a whole trace. A heading can't be wild, and has to be on the
+  // scale for its strokes to take the shorter way.
+  var values = fed.map(sample => sample.value)
+  if channel.kind is :heading { values.extend(stored.map(sample => sample.value)) }
+  plot = Plot {
+    frame,
+    kind: channel.kind,
+    extent: scale_for(channel.kind, values, channel.tolerance),
+  }
+
+  for tick in axes.ticks(plot.kind, plot.extent, 6) {
+    y = plot.y(tick.value - plot.extent.low)
+    canvas.line("grid", frame.box.x, y, frame.box.right(), y)
+    canvas.text("end", frame.box.x - 6.0, y + 4.0, tick.label)
+  }
+
+  first = strip.recorded.samples.partition_point(sample => sample.time < frame.window.start)
+  canvas.path("signal", plot.trace(fed, _ => true))
+  canvas.path(
+    "recorded",
+    plot.trace(stored, at => dropouts.follows_on(strip.recorded, strip.period, first + at)),
+  )
+}
+
+fn scale_for(kind: Kind, values: [Value], tolerance: Int) -> Extent {
+  tight = extents.covering(kind, values)
+  room = max(tight.width() / 10, tolerance)
+  margin = if room == 0 { units.one } else { room }
+  roomy = Extent { low: tight.low - margin, high: tight.high + margin }
+  if kind is :heading and roomy.width() >= extents.whole_compass.width() {
+    extents.whole_compass
+  } else {
+    roomy
+  }
+}
+
+// A signal may have few samples or none in the window, so this adds its values at both edges.
+fn visible_signal(signal: Signal, frame: Frame) -> List<Sample> {
+  (start, end) =
+    (max(frame.window.start, signal.span.start), min(frame.window.end, signal.span.end))
+  if start > end { return [] }
+
+  var samples: List<Sample> = [resampled(signal, start)]
+  samples.extend(frame.visible(signal.samples))
+  samples.push(resampled(signal, end))
+  samples
+}
+
+fn resampled(signal: Signal, time: Int) -> Sample {
+  Sample { ..signal.samples[signal.position(time)], time, value: signal.value_at(time) }
+}
+
+pub fn draw_states(edit canvas: Canvas, frame: Frame, strip: Strip, names: [Text]) {
+  height = (frame.box.height - 18.0) / 2.0
+  upper = Frame { ..frame, box: Rect { ..frame.box, y: frame.box.y + 6.0, height } }
+  lower = Frame { ..frame, box: Rect { ..upper.box, y: upper.box.bottom() + 4.0 } }
+
+  fed = visible_signal(strip.signal, frame)
+  ends = List.filled_by(fed.size, at => fed[min(at + 1, fed.size - 1)].time)
+  draw_bars(edit canvas, upper, "signal", traces.bars(fed, ends), names)
+  draw_bars(edit canvas, lower, "recorded", recorded_bars(strip, frame.window), names)
+}
+
+// A recorded state lasts until the next sample, or for one period if that sample was lost.
+fn recorded_bars(strip: Strip, window: Span) -> List<Bar> {
+  all = strip.recorded.samples
+  first = max(all.partition_point(sample => sample.time <= window.start) - 1, 0)
+  samples = all[first..all.partition_point(sample => sample.time <= window.end)]
+  ends = List.filled_by(samples.size, at => {
+    due = samples[at].time + strip.period
+    next = all.get(first + at + 1) else return due
+    is_unbroken = dropouts.follows_on(strip.recorded, strip.period, first + at + 1)
+    if is_unbroken { next.time } else { min(due, next.time) }
+  })
+
+  traces.bars(samples, ends)
+}
+
+const state_colors = 8  // This is how many style.html has.
+
+fn draw_bars(edit canvas: Canvas, row: Frame, label: Str, bars: [Bar], names: [Text]) {
+  baseline = row.box.y + row.box.height / 2.0 + 4.0
+  canvas.text("end", row.box.x - 6.0, baseline, label)
+
+  // A bar is at least a pixel wide, and one that's hidden under the last of its state is left out.
+  var drawn_to = Map<Int, F64>()
+  for bar in bars {
+    (left, right) = (row.x(bar.span.start), row.x(bar.span.end))
+    if right <= (drawn_to.get(bar.state) else row.box.x) { continue }
+    box = Rect { ..row.box, x: left, width: max(right - left, 1.0) }
+    drawn_to[bar.state] = box.right()
+    canvas.rect("state{bar.state % state_colors}", box)
+
+    name = names[bar.state]
+    if F64(unicode.display_width(name)) * 7.5 + 4.0 <= box.width {
+      canvas.text("on-bar middle", left + box.width / 2.0, baseline, name)
+    }
+  }
+}
+
+// Names the colors, for bars that are too short to hold their names.
+pub fn draw_state_key(edit canvas: Canvas, box: Rect, names: [Text]) {
+  if names.size > state_colors { return }
+  for code, name in names {
+    (x, y) = (box.right() + 10.0 + F64(code / 4) * 58.0, box.y + 5.0 + F64(code % 4) * 14.0)
+    canvas.rect("state{code}", Rect { x, y, width: 10.0, height: 10.0 })
+    canvas.text("", x + 14.0, y + 9.0, unicode.truncate(name, if names.size > 4 { 5 } else { 13 }))
+  }
+}

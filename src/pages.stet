@@ -1,0 +1,139 @@
+// Lays the strips out on SVG pages.
+import unicode
+import ./drawing { Frame }
+import ./inspection { Fault, Finding }
+import ./report { Report }
+import ./svg { Canvas, Rect }
+import ./units { Span, exact }
+
+pub type Section = overview
+
+// `number` counts from 1 in each section.
+pub data Page { section: Section, number: Int }
+
+const strips_per_page = 8
+
+const page_width = 1400.0
+const margin = 24.0
+const strip_left = 240.0
+const strip_width = 1030.0
+
+pub fn Page.file_name(self) -> Text { "{@section.name}-{@number}.svg" }
+
+pub fn is_page_name(name: Str) -> Bool {
+  (word, some(rest)) = name.trim_suffix(".svg").cut('-') else return false
+  section = Section.from_name(word) else return false
+  number = rest.to_int() else return false
+  number > 0 and Page { section, number }.file_name() == name
+}
+
+pub fn list(outcome: Report) -> List<Page> {
+  List.filled_by(outcome.strips.size.ceil_div(strips_per_page), at => Page {
+    section: :overview,
+    number: at + 1,
+  })
+}
+
+pub fn render(outcome: Report, page: Page) -> Text {
+  var canvas = Canvas()
+  title = "Recorder test: {page.section.name}, page {page.number}"
+  top = draw_header(edit canvas, outcome, title)
+  bottom = draw_overview(edit canvas, outcome, page.number, top)
+  canvas.document(title, page_width, bottom + margin)
+}
+
+// This and the functions for the sections return how far down the page they reached.
+fn draw_header(edit canvas: Canvas, outcome: Report, title: Str) -> F64 {
+  canvas.text("title", margin, 38.0, title)
+  draw_legend(edit canvas, strip_left + strip_width - 500.0, 32.0)
+  canvas.text("note", margin, 62.0, outcome.clock_line())
+  canvas.text("note", margin, 80.0, outcome.summary())
+
+  var y = 80.0
+  for warning in outcome.warnings {
+    y += 18.0
+    canvas.text("warning", margin, y, unicode.truncate(warning, 180))
+  }
+
+  y + 12.0
+}
+
+fn draw_legend(edit canvas: Canvas, left: F64, y: F64) {
+  var x = left
+  for trace in ["signal", "recorded"] {
+    canvas.line(trace, x, y, x + 16.0, y)
+    canvas.text("note", x + 22.0, y + 4.0, trace)
+    x += 102.0
+  }
+
+  for fault in Fault.all {
+    canvas.rect(fault.name, Rect { x: x + 4.0, y: y - 6.0, width: 12.0, height: 12.0 })
+    canvas.text("note", x + 22.0, y + 4.0, fault.noun)
+    x += 102.0
+  }
+}
+
+fn draw_overview(edit canvas: Canvas, outcome: Report, number: Int, top: F64) -> F64 {
+  window = Span { ..outcome.span, end: max(outcome.span.end, outcome.span.start + 1) }
+  end = min(number * strips_per_page, outcome.strips.size)
+  var y = top
+  for strip in (number - 1) * strips_per_page..end {
+    frame = frame_for(outcome, strip, y + 24.0, window)
+    drawing.draw_paper(edit canvas, frame)
+    tag_findings(edit canvas, frame, outcome.findings, strip)
+    draw_strip(edit canvas, frame, outcome, strip)
+    if strip == end - 1 { drawing.draw_time_axis(edit canvas, frame) }
+    y = frame.box.bottom()
+  }
+
+  y + 16.0
+}
+
+fn frame_for(outcome: Report, strip: Int, y: F64, window: Span) -> Frame {
+  height = if outcome.strips[strip].signal.channel.kind is :state { 62.0 } else { 130.0 }
+  Frame { box: Rect { x: strip_left, y, width: strip_width, height }, window }
+}
+
+fn draw_strip(edit canvas: Canvas, frame: Frame, outcome: Report, at: Int) {
+  strip = outcome.strips[at]
+  channel = strip.signal.channel
+  canvas.text("name", margin, frame.box.y + 14.0, unicode.truncate(channel.name, 22))
+  if channel.kind is :state {
+    drawing.draw_states(edit canvas, frame, strip, outcome.state_names[at])
+    drawing.draw_state_key(edit canvas, frame.box, outcome.state_names[at])
+  } else {
+    tolerance = unicode.truncate("±{exact(channel.tolerance)} {channel.unit}", 22)
+    canvas.text("note", margin, frame.box.y + 32.0, tolerance)
+    drawing.draw_traces(edit canvas, frame, strip)
+  }
+}
+
+// Where findings crowd together, a shade or a number that would cover another is left out.
+fn tag_findings(edit canvas: Canvas, frame: Frame, findings: [Finding], strip: Int) {
+  var shaded_to = Map<Fault, F64>(), tagged_to = 0.0
+  for finding in findings {
+    fault = finding.fault()
+    if finding.strip != strip { continue }
+    if shaded_to.get(fault) is some(x) and frame.x(finding.span.end) < x { continue }
+    box = shade(edit canvas, frame, finding)
+    shaded_to[fault] = box.right()
+    if box.x < tagged_to { continue }
+
+    tag = "#{finding.number}"
+    canvas.text("tag {fault.name}", box.x, box.y - 7.0, tag)
+    tagged_to = box.x + F64(tag.size) * 7.0 + 4.0
+  }
+}
+
+// Returns the shaded area, which is wide enough to see however brief the finding was.
+fn shade(edit canvas: Canvas, frame: Frame, finding: Finding) -> Rect {
+  (left, right) = (frame.x(finding.span.start), frame.x(finding.span.end))
+  width = max(right - left, 4.0)
+  box = Rect { ..frame.box, x: (left + right - width) / 2.0, width }
+  canvas.rect("shade {finding.fault().name}", box)
+  canvas.rect(finding.fault().name, Rect { ..box, y: box.y - 3.0, height: 3.0 })
+  box
+}
+
+expect is_page_name("overview-12.svg")
+expect not is_page_name(each("overview-1", "overview-01.svg", "overview-old.svg", "photo-1.svg"))
