@@ -6,13 +6,15 @@ import ./dropouts
 import ./extents { Extent }
 import ./inspection { Strip }
 import ./logs { Sample }
+import ./mismatches
 import ./signals { Signal }
 import ./svg { Canvas, Dot, Pen, Rect }
 import ./traces { Bar, Point }
 import ./units { Span, Value }
 
 // Where a strip goes on the page, and the time that it shows.
-pub data Frame { box: Rect, window: Span } where window.start < window.end
+pub data Frame { box: Rect, window: Span, is_enlarged: Bool = false }
+  where window.start < window.end
 
 pub fn Frame.x(self, time: Int) -> F64 {
   @box.x + @box.width * (F64(time - @window.start) / F64(@window.length())).clamp(0.0, 1.0)
@@ -74,10 +76,13 @@ pub fn draw_traces(edit canvas: Canvas, frame: Frame, strip: Strip) {
   stored = frame.visible(strip.recorded.samples)
   if fed.is_empty() { return }
 
-  // One wild number mustn't flatten a whole trace. A heading can't be wild, and has to be on the
+  // One wild number mustn't flatten the overview. A heading can't be wild, and has to be on the
   // scale for its strokes to take the shorter way.
   var values = fed.map(sample => sample.value)
-  if channel.kind is :heading { values.extend(stored.map(sample => sample.value)) }
+  if frame.is_enlarged or channel.kind is :heading {
+    values.extend(stored.map(sample => sample.value))
+  }
+
   plot = Plot {
     frame,
     kind: channel.kind,
@@ -96,6 +101,23 @@ pub fn draw_traces(edit canvas: Canvas, frame: Frame, strip: Strip) {
     "recorded",
     plot.trace(stored, at => dropouts.follows_on(strip.recorded, strip.period, first + at)),
   )
+  mark_samples(
+    edit canvas,
+    frame,
+    strip,
+    sample => plot.y(traces.height_of(plot.kind, plot.extent.low, sample.value)),
+  )
+}
+
+// An enlargement has a dot for each sample and a ring around each wrong one, if there's room.
+fn mark_samples(edit canvas: Canvas, frame: Frame, strip: Strip, y_of: fn(Sample) -> F64) {
+  stored = frame.visible(strip.recorded.samples)
+  if not frame.is_enlarged or F64(stored.size) * 5.0 > frame.box.width { return }
+  for sample in stored {
+    (x, y) = (frame.x(sample.time), y_of(sample))
+    canvas.circle("sample", x, y, 2.0)
+    if mismatches.disagrees(strip.signal, sample) { canvas.circle("wrong", x, y, 4.5) }
+  }
 }
 
 fn scale_for(kind: Kind, values: [Value], tolerance: Int) -> Extent {
@@ -135,6 +157,7 @@ pub fn draw_states(edit canvas: Canvas, frame: Frame, strip: Strip, names: [Text
   ends = List.filled_by(fed.size, at => fed[min(at + 1, fed.size - 1)].time)
   draw_bars(edit canvas, upper, "signal", traces.bars(fed, ends), names)
   draw_bars(edit canvas, lower, "recorded", recorded_bars(strip, frame.window), names)
+  mark_samples(edit canvas, frame, strip, _ => lower.box.bottom())
 }
 
 // A recorded state lasts until the next sample, or for one period if that sample was lost.

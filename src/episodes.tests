@@ -1,9 +1,5 @@
 import ./channels { Channel, Kind }
-import ./fixtures { samples_of, signal_of }
-
-fn each_second(values: [Int]) -> List<(F64, F64)> {
-  List.filled_by(values.size, at => (F64(at), F64(values[at])))
-}
+import ./fixtures { each_second, samples_of, signal_of }
 
 fn describe(kind: Kind, fed: [Int], stored: [Int]) -> Text {
   // The samples fall exactly on the signal's changes, where any slack would excuse them.

@@ -5,6 +5,10 @@ import ./signals { Signal }
 
 pub fn millionths(number: F64) -> Int { (number * 1e6).round().to_int() else panic("too large") }
 
+pub fn each_second(values: [Int]) -> List<(F64, F64)> {
+  List.filled_by(values.size, at => (F64(at), F64(values[at])))
+}
+
 pub fn samples_of(points: [(F64, F64)]) -> List<Sample> {
   List.filled_by(points.size, at => Sample {
     number: at + 1,

@@ -120,3 +120,15 @@ test "two runs at once don't mix their pages" with scenarios {
     () => check_concurrent("{command} -o out", "{command} --drift 400000 -o out"),
   )
 }
+
+test "findings are enlarged, until a later run has none" with scenarios {
+  with_logs(recorder_log.replace("359.5", "357"), () => {
+    expect run_command("{command} -o out").exit_code == 1
+    expect read_file("out/details-1.svg") is some(page)
+      and page.contains("Wrong in recorded sample 12.")
+
+    write_file("stored.csv", recorder_log)
+    expect run_command("{command} -o out").exit_code == 0
+    expect read_file("out/details-1.svg") is none
+  })
+}

@@ -6,12 +6,13 @@ import ./report { Report }
 import ./svg { Canvas, Rect }
 import ./units { Span, exact }
 
-pub type Section = overview
+pub type Section = overview | details
 
 // `number` counts from 1 in each section.
 pub data Page { section: Section, number: Int }
 
 const strips_per_page = 8
+const findings_per_page = 4
 
 const page_width = 1400.0
 const margin = 24.0
@@ -27,18 +28,28 @@ pub fn is_page_name(name: Str) -> Bool {
   number > 0 and Page { section, number }.file_name() == name
 }
 
+fn page_count(outcome: Report, section: Section) -> Int {
+  match section {
+    :overview => outcome.strips.size.ceil_div(strips_per_page)
+    :details => outcome.findings.size.ceil_div(findings_per_page)
+  }
+}
+
 pub fn list(outcome: Report) -> List<Page> {
-  List.filled_by(outcome.strips.size.ceil_div(strips_per_page), at => Page {
-    section: :overview,
-    number: at + 1,
+  Section.all.flat_map(section => {
+    List.filled_by(page_count(outcome, section), at => Page { section, number: at + 1 })
   })
 }
 
 pub fn render(outcome: Report, page: Page) -> Text {
   var canvas = Canvas()
-  title = "Recorder test: {page.section.name}, page {page.number}"
+  title = "Recorder test: {page.section.name} {page.number} of {page_count(outcome, page.section)}"
   top = draw_header(edit canvas, outcome, title)
-  bottom = draw_overview(edit canvas, outcome, page.number, top)
+  bottom = match page.section {
+    :overview => draw_overview(edit canvas, outcome, page.number, top)
+    :details => draw_details(edit canvas, outcome, page.number, top)
+  }
+
   canvas.document(title, page_width, bottom + margin)
 }
 
@@ -46,16 +57,15 @@ pub fn render(outcome: Report, page: Page) -> Text {
 fn draw_header(edit canvas: Canvas, outcome: Report, title: Str) -> F64 {
   canvas.text("title", margin, 38.0, title)
   draw_legend(edit canvas, strip_left + strip_width - 500.0, 32.0)
-  canvas.text("note", margin, 62.0, outcome.clock_line())
-  canvas.text("note", margin, 80.0, outcome.summary())
 
-  var y = 80.0
+  var y = 62.0
+  canvas.text("note", margin, y, outcome.clock_line())
   for warning in outcome.warnings {
     y += 18.0
     canvas.text("warning", margin, y, unicode.truncate(warning, 180))
   }
 
-  y + 12.0
+  y
 }
 
 fn draw_legend(edit canvas: Canvas, left: F64, y: F64) {
@@ -74,9 +84,11 @@ fn draw_legend(edit canvas: Canvas, left: F64, y: F64) {
 }
 
 fn draw_overview(edit canvas: Canvas, outcome: Report, number: Int, top: F64) -> F64 {
+  canvas.text("note", margin, top + 18.0, outcome.summary())
+
   window = Span { ..outcome.span, end: max(outcome.span.end, outcome.span.start + 1) }
   end = min(number * strips_per_page, outcome.strips.size)
-  var y = top
+  var y = top + 30.0
   for strip in (number - 1) * strips_per_page..end {
     frame = frame_for(outcome, strip, y + 24.0, window)
     drawing.draw_paper(edit canvas, frame)
@@ -87,6 +99,50 @@ fn draw_overview(edit canvas: Canvas, outcome: Report, number: Int, top: F64) ->
   }
 
   y + 16.0
+}
+
+fn draw_details(edit canvas: Canvas, outcome: Report, number: Int, top: F64) -> F64 {
+  var y = top
+  for finding in outcome.findings[(number - 1) * findings_per_page..].first_items(
+    findings_per_page
+  ) {
+    y += 36.0
+    canvas.text("name {finding.fault().name}", strip_left, y, outcome.headline(finding))
+    for line in outcome.evidence(finding, max_ranges: 5) {
+      y += 17.0
+      canvas.text("note", strip_left, y, line)
+    }
+
+    window = surroundings(finding.span, outcome.strips[finding.strip].period)
+    frame = Frame { ..frame_for(outcome, finding.strip, y + 24.0, window), is_enlarged: true }
+    drawing.draw_paper(edit canvas, frame)
+    shaded = shade(edit canvas, frame, finding)
+    number_ends(edit canvas, shaded, finding)
+    draw_strip(edit canvas, frame, outcome, finding.strip)
+    drawing.draw_time_axis(edit canvas, frame)
+    y = frame.box.bottom() + 16.0
+  }
+
+  y
+}
+
+fn surroundings(span: Span, period: Int) -> Span {
+  room = max(max(span.length() / 3, 6 * period), units.second / 1000)
+  Span { start: span.start - room, end: span.end + room }
+}
+
+// Writes the number of the recorded sample at each end of a finding's shade.
+fn number_ends(edit canvas: Canvas, shaded: Rect, finding: Finding) {
+  (first, last) = match finding.evidence {
+    :lost(dropout) => (dropout.after, dropout.before)
+    :wrong(episode) => (some(episode.first().sample.number), some(episode.last().sample.number))
+  }
+
+  (class, y) = ("tag {finding.fault().name}", shaded.y - 6.0)
+  if first is some(number) { canvas.text("{class} end", shaded.x - 2.0, y, "{number}") }
+  if last is some(number) and last != first {
+    canvas.text(class, shaded.right() + 2.0, y, "{number}")
+  }
 }
 
 fn frame_for(outcome: Report, strip: Int, y: F64, window: Span) -> Frame {
@@ -134,6 +190,3 @@ fn shade(edit canvas: Canvas, frame: Frame, finding: Finding) -> Rect {
   canvas.rect(finding.fault().name, Rect { ..box, y: box.y - 3.0, height: 3.0 })
   box
 }
-
-expect is_page_name("overview-12.svg")
-expect not is_page_name(each("overview-1", "overview-01.svg", "overview-old.svg", "photo-1.svg"))

@@ -34,6 +34,8 @@ expect_text out usage
 # The example's clock and its seven faults are found.
 example=$(dirname "$0")/../example
 "$example/make-logs.sh" . 3600
-expect_exit 1 "$PROGRAM" signals.csv recorded.csv --channels "$example/channels.csv"
+expect_exit 1 "$PROGRAM" signals.csv recorded.csv --channels "$example/channels.csv" --out charts
 expect_text out '2 dropouts, 2 stuck values, 3 mismatches'
 awk 'NR == 1 && (($4 - 1234.5) ^ 2 > 0.005 ^ 2 || ($12 - 180) ^ 2 > 1) { print; exit 1 }' out
+expect_text charts/overview-1.svg '>landing gear<'
+expect_text charts/details-2.svg 'Wrong in recorded samples 537-544.'

@@ -1,0 +1,73 @@
+import ./channels { Kind }
+import ./clocks { Correction }
+import ./fixtures { samples_of, signal_of }
+import ./inspection { Pair }
+import ./logs { Track }
+
+fn pair_of(kind: Kind, fed: [Int], stored: [Int]) -> Pair {
+  Pair {
+    signal: signal_of(kind, fixtures.each_second(fed)),
+    recorded: Track { samples: samples_of(fixtures.each_second(stored)) },
+  }
+}
+
+fn report_on(pairs: [Pair]) -> Report {
+  correction = Correction { origin: 0, offset: 0, drift: 0 }
+  strips = inspection.inspect(pairs, correction)
+  findings = inspection.list_findings(strips)
+  Report {
+    span: inspection.tested_span(pairs),
+    correction,
+    strips,
+    findings,
+    state_names: [],
+    warnings: [],
+  }
+}
+
+// Reads the traces back from a page, and returns the most pixels that one line rises or falls.
+fn tallest_line(page: Str) -> F64 {
+  var tallest = 0.0, previous = 0.0
+  for line in page.lines().filter(line => line.starts_with("<path")) {
+    path = line.split_in(ascii_set("'\"")).get(3) else panic("no d attribute")
+    for step in path.words() {
+      y = step.cut(',').1?.to_float() else panic("no y")
+      if step.starts_with("L") { tallest = max(tallest, (y - previous).abs()) }
+      previous = y
+    }
+  }
+
+  tallest
+}
+
+type Degrees = Int where -360 <= it <= 720
+
+test "no heading draws a line across its strip" (fed: [Degrees; 4], stored: [Degrees; 4]) {
+  outcome =
+    report_on([pair_of(:heading, fed.map(angle => Int(angle)), stored.map(angle => Int(angle)))])
+  for page in list(outcome) { expect tallest_line(render(outcome, page)) < 110.0 }  // of 130
+}
+
+test "a steady turn through north draws only short lines" {
+  step = each(36, -36)
+  circling = List.filled_by(40, at => (5 + at * step).floor_mod(360))
+  outcome = report_on([pair_of(:heading, circling, circling)])
+  expect outcome.findings.is_empty()
+  expect tallest_line(render(outcome, list(outcome)[0])).is_near(13.0, 0.11)
+}
+
+test "every channel gets one strip, and every finding one enlargement" {
+  outcome = report_on(List.filled(9, pair_of(:number, [0, 0, 0], [0, 7, 0])))
+  names = list(outcome).map(page => page.file_name())
+  expect names
+    == ["overview-1.svg", "overview-2.svg", "details-1.svg", "details-2.svg", "details-3.svg"]
+  expect names.all(name => is_page_name(name))
+
+  rendered = list(outcome).map(page => render(outcome, page))
+  expect rendered.map(page => page.count(">number<")) == [8, 1, 4, 4, 1]
+  for number in 1..=9 {
+    expect rendered.join("").count("#{number} number: mismatch") == 1
+  }
+}
+
+expect not is_page_name(each("overview-1", "overview-01.svg", "overview-old.svg", "photo-1.svg"))
