@@ -65,11 +65,11 @@ test "each finding cites the log's own sample numbers" with scenarios {
 
       #2 heading: mismatch at 2.000 s
         Wrong in recorded sample 12.
-        Sample 12 has 357 deg for 0 deg (signal samples 1-2), off by -3 deg.
+        Sample 12 has 357 deg instead of 0 deg (signal samples 1-2), off by -3 deg.
 
       #3 gear: mismatch at 4.000 s
         Wrong in recorded sample 72.
-        Sample 72 has DOWN for UP (signal sample 2).
+        Sample 72 has DOWN instead of UP (signal sample 2).
 
       """
     expect run_command(command) == CommandResult { exit_code: 1, stdout }

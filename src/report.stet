@@ -77,12 +77,24 @@ fn describe_gap(dropout: Dropout) -> Text {
 
 fn Report.describe_mismatch(self, strip: Int, mismatch: Mismatch) -> Text {
   signal = @strips[strip].signal
-  stored = "Sample {mismatch.sample.number} has {@quantity(strip, mismatch.sample.value)}"
-  fed =
-    "{@quantity(strip, mismatch.expected)} (signal {cite(signal.sources(mismatch.sample.time))})"
-  if signal.channel.kind is :state { return "{stored} for {fed}." }
-  "{stored} for {fed}, off by {with_sign(@quantity(strip, mismatch.error))}."
+  sample = mismatch.sample
+  expected = @quantity(strip, tidy(mismatch.expected, signal.channel.tolerance))
+  stored = "Sample {sample.number} has {@quantity(strip, sample.value)}"
+  fed = "{expected} (signal {cite(signal.sources(sample.time))})"
+  if signal.channel.kind is :state { return "{stored} instead of {fed}." }
+
+  error = @quantity(strip, tidy(mismatch.error, signal.channel.tolerance))
+  "{stored} instead of {fed}, off by {with_sign(error)}."
 }
+
+// Rounds off the digits of a computed value that are below a hundredth of the tolerance.
+fn tidy(value: Int, tolerance: Value) -> Int {
+  step = 10.pow(max(tolerance / 100, 1).ilog10())
+  (value + step / 2).round_down(step)
+}
+
+expect tidy(4_615_115_684, 25_000_000) == 4_615_100_000
+expect tidy(-7, 0) == -7
 
 fn Report.quantity(self, strip: Int, value: Int) -> Text {
   channel = @strips[strip].signal.channel
