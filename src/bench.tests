@@ -1,0 +1,94 @@
+// These tests go all the way from the text of the logs to the text of the report and the pages.
+import ./channels { Kind }
+import ./pages
+import ./units
+
+const header = "sample,time,channel,value\n"
+
+fn compare_texts(list: Str, fed: Str, stored: Str, known: KnownClock?) -> Report {
+  listed = channels.parse(list)
+  var states = StateNames(listed)
+  fed_log = logs.parse(header + fed, :bench, listed, edit states)
+  stored_log = logs.parse(header + stored, :recorder, listed, edit states)
+  compare(listed, fed_log, stored_log, states, known)
+}
+
+table Reading | value: Int {
+  north       | 0
+  near        | 3
+  beyond      | 8
+  south       | 170
+  west        | 358
+}
+
+// A plain model, for a tolerance of 3. It doubles everything, to stay in whole numbers.
+fn is_wrong_halfway(kind: Kind, before: Int, after: Int, stored: Int) -> Bool {
+  if kind is :state { return stored != before }
+  if kind is :number { return (2 * stored - before - after).abs() > 6 }
+
+  unwrapped = [after - 360, after, after + 360].min_by(end => (end - before).abs())
+    else panic("there are three")
+  [-720, 0, 720].all(turns => (2 * stored + turns - before - unwrapped).abs() > 6)
+}
+
+test "the report cites just the samples that a plain model finds wrong" (
+  kind: Kind,
+  rows: List<(Reading, Reading)>,
+) {
+  var fed = "0,0,a,0\n", stored = "", before = 0, wrong = List<Int>()
+  for at, (signal, recorded) in rows {
+    // The recorder samples halfway between the bench's samples, on a clock that's 25% fast.
+    number = 500 + 2 * at
+    fed.add("{at + 1},{8 * at + 8},a,{signal.value}\n")
+    stored.add("{number},{1005 + 10 * at},a,{recorded.value}\n")
+    if is_wrong_halfway(kind, before, signal.value, recorded.value) { wrong.push(number) }
+    before = signal.value
+  }
+
+  list = "channel,kind,tolerance,slack\na,{kind.name},{if kind is :state { 0 } else { 3 }},0"
+  clock = KnownClock { offset: 1000 * units.second, drift: clocks.billion / 4 }
+  var cited = List<Int>()
+  for line in compare_texts(list, fed, stored, clock).printed().lines() {
+    (_, some(numbers)) = line.cut_text(" in recorded sample") else continue
+    cited.append(numbers.split_in(ascii_set(" ,.")).filter_map(word => word.to_int()))
+  }
+
+  expect cited == wrong
+}
+
+table Extreme | number: F64 {
+  lowest      | -1e12
+  below       | -1.0
+  zero        | 0.0
+  tiny        | 1e-6
+  half        | 180.0
+  highest     | 1e12
+}
+
+const odd_times = [-1e10, -1.0, 0.0, 1e-6, 2e-6, 1.0, 2.0, 1e10]
+
+fn odd_log(values: [Extreme?; 8]) -> Text {
+  var log = ""
+  for at, value in values {
+    if value is some(extreme) { log.add("{at},{odd_times[at]},a,{extreme.number}\n") }
+  }
+
+  log
+}
+
+test "the most extreme logs are reported on or refused, and never crash" (
+  kind: Kind,
+  tolerance: Extreme,
+  fed: [Extreme?; 8],
+  stored: [Extreme?; 8],
+  clock: (Extreme, Drift)?,
+) {
+  list = "channel,kind,tolerance\na,{kind.name},{if kind is :state { 0.0 } else { tolerance.number.abs() }}"
+  known =
+    clock.map(((offset, drift)) => KnownClock { offset: units.nearest(offset.number * 2e4), drift })
+  outcome = compare_texts(list, odd_log(fed), odd_log(stored), known) catch Problem(_) { return }
+  expect outcome.printed().count("\n#") == outcome.findings.size
+  for page in pages.list(outcome) {
+    expect not pages.render(outcome, page).lower_ascii().contains("nan")
+  }
+}
