@@ -92,3 +92,11 @@ test "the most extreme logs are reported on or refused, and never crash" (
     expect not pages.render(outcome, page).lower_ascii().contains("nan")
   }
 }
+
+test "a wrong gain that passes for a drift is warned of" {
+  stored = List.filled_by(101, at => "{at},{at},a,{at * 101}\n").join("")
+  outcome =
+    compare_texts("channel,kind,tolerance\na,number,5", "1,0,a,0\n2,100,a,10000", stored, none)
+  expect outcome.warnings
+    == ["Warning: so large a drift may be hiding a fault, such as a wrong gain."]
+}
