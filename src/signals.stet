@@ -94,6 +94,7 @@ pub fn Signal.error_at(self, time: Int, recorded: Value) -> Int {
 // that's within the channel's slack.
 pub fn Signal.agrees(self, time: Int, recorded: Value) -> Bool {
   claim if @error_at(time, recorded).abs() <= @channel.tolerance { result }
+  claim if result and @channel.slack == 0 { @error_at(time, recorded).abs() <= @channel.tolerance }
 
   if @error_at(time, recorded).abs() <= @channel.tolerance { return true }
 
