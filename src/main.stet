@@ -12,15 +12,17 @@ import ./units
 
 // Compares what a flight recorder stored with the test signals that it was fed.
 data Options {
-  signals: cli.File,  // the bench's log, a CSV of time, channel and value
-  recorded: cli.File,  // the recorder's log, with the same columns
-  channels: cli.File,  // a CSV of channel, kind and tolerance
-  out: cli.File?,  // the folder to save the SVG pages in
-  offset: Seconds?,  // how far the recorder's clock is ahead at the start, in place of the estimate
-  drift: Ppm?,  // how much the recorder's clock gains, in parts per million
+  signals: cli.File,           // the bench's log, a CSV of time, channel and value
+  recorded: cli.File,          // the recorder's log, with the same columns
+  channels: cli.File,          // a CSV of channel, kind and tolerance
+  out: cli.File?,              // the folder to save the SVG pages in
+  page_seconds: PageSeconds?,  // split the overview into pages that show this long
+  offset: Seconds?,            // how far the recorder's clock starts ahead, if you know
+  drift: Ppm?,                 // how much the recorder's clock gains, in parts per million
 } where drift is none or offset is not none, "--drift needs --offset"
 
 type Seconds = F64 where -2e10 <= it <= 2e10, "must be from -2e10 to 2e10"
+type PageSeconds = Int where 1 <= it <= 20_000_000_000, "must be from 1 to 2e10"
 type Ppm = F64 where -500_000.0 <= it <= 500_000.0, "must be from -500000 to 500000"
 
 Options is cli.Cli {
@@ -28,6 +30,7 @@ Options is cli.Cli {
   recorded as "RECORDED",
   channels as "-c --channels FILE",
   out as "-o --out FOLDER",
+  page_seconds as "--page-seconds SECONDS",
   offset as "--offset SECONDS",
   drift as "--drift PPM"
 }
@@ -70,14 +73,14 @@ fn explain(problem: bench.Problem) -> Text {
 }
 
 // An earlier run's pages are removed first, so that they can't be taken for this one's.
-fn save_pages(outcome: Report, path: Path) {
+fn save_pages(outcome: Report, page_length: Int?, path: Path) {
   folder = io.Folder.open_or_create(path)
   _lock = folder.lock()
   for name in folder.list_names() {
     if pages.is_page_name(name) { folder.remove(name, durable: false) }
   }
 
-  for page in pages.list(outcome) {
+  for page in pages.list(outcome, page_length) {
     folder.save(page.file_name(), pages.render(outcome, page), durable: false)
   }
 }
@@ -86,7 +89,10 @@ fn save_pages(outcome: Report, path: Path) {
 fn run(options: Options) -> Bool {
   outcome = make_report(options)
   if options.out is some(folder) {
-    save_pages(outcome, folder.path()) catch e { fail Stop { message: "{e.unquoted()}" } }
+    page_length = options.page_seconds.map(seconds => seconds * units.second)
+    save_pages(outcome, page_length, folder.path()) catch e {
+      fail Stop { message: "{e.unquoted()}" }
+    }
   }
 
   io.with_stdout(add => add(outcome.printed())) catch e {

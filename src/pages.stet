@@ -8,8 +8,10 @@ import ./units { Span, exact }
 
 pub type Section = overview | details
 
-// `number` counts from 1 in each section.
-pub data Page { section: Section, number: Int }
+pub type Content = strips(first: Int, window: Span) | findings(first: Int)
+
+// `number` goes from 1 to `count` in each section.
+pub data Page { section: Section, number: Int, count: Int, content: Content }
 
 const strips_per_page = 8
 const findings_per_page = 4
@@ -19,35 +21,45 @@ const margin = 24.0
 const strip_left = 240.0
 const strip_width = 1030.0
 
-pub fn Page.file_name(self) -> Text { "{@section.name}-{@number}.svg" }
+fn name_of(section: Section, number: Int) -> Text { "{section.name}-{number}.svg" }
+
+pub fn Page.file_name(self) -> Text { name_of(@section, @number) }
 
 pub fn is_page_name(name: Str) -> Bool {
   (word, some(rest)) = name.trim_suffix(".svg").cut('-') else return false
   section = Section.from_name(word) else return false
   number = rest.to_int() else return false
-  number > 0 and Page { section, number }.file_name() == name
+  number > 0 and name_of(section, number) == name
 }
 
-fn page_count(outcome: Report, section: Section) -> Int {
-  match section {
-    :overview => outcome.strips.size.ceil_div(strips_per_page)
-    :details => outcome.findings.size.ceil_div(findings_per_page)
+// `page_length` is how much time a page of the overview shows, or none for the whole test.
+pub fn list(outcome: Report, page_length: Int? = none) -> List<Page> {
+  var overview = List<Content>()
+  length = page_length else max(outcome.span.length(), 1)
+  for part in 0..max(outcome.span.length().ceil_div(length), 1) {
+    start = outcome.span.start + part * length
+    for first in 0..outcome.strips.size by strips_per_page {
+      overview.push(:strips(first, Span { start, end: start + length }))
+    }
   }
+
+  var details = List<Content>()
+  for first in 0..outcome.findings.size by findings_per_page { details.push(:findings(first)) }
+  numbered(:overview, overview) + numbered(:details, details)
 }
 
-pub fn list(outcome: Report) -> List<Page> {
-  Section.all.flat_map(section => {
-    List.filled_by(page_count(outcome, section), at => Page { section, number: at + 1 })
-  })
+fn numbered(section: Section, contents: [Content]) -> List<Page> {
+  count = contents.size
+  List.filled_by(count, at => Page { section, number: at + 1, count, content: contents[at] })
 }
 
 pub fn render(outcome: Report, page: Page) -> Text {
   var canvas = Canvas()
-  title = "Recorder test: {page.section.name} {page.number} of {page_count(outcome, page.section)}"
+  title = "Recorder test: {page.section.name} {page.number} of {page.count}"
   top = draw_header(edit canvas, outcome, title)
-  bottom = match page.section {
-    :overview => draw_overview(edit canvas, outcome, page.number, top)
-    :details => draw_details(edit canvas, outcome, page.number, top)
+  bottom = match page.content {
+    :strips(first, window) => draw_overview(edit canvas, outcome, first, window, top)
+    :findings(first) => draw_details(edit canvas, outcome, first, top)
   }
 
   canvas.document(title, page_width, bottom + margin)
@@ -83,13 +95,12 @@ fn draw_legend(edit canvas: Canvas, left: F64, y: F64) {
   }
 }
 
-fn draw_overview(edit canvas: Canvas, outcome: Report, number: Int, top: F64) -> F64 {
+fn draw_overview(edit canvas: Canvas, outcome: Report, first: Int, window: Span, top: F64) -> F64 {
   canvas.text("note", margin, top + 18.0, outcome.summary())
 
-  window = Span { ..outcome.span, end: max(outcome.span.end, outcome.span.start + 1) }
-  end = min(number * strips_per_page, outcome.strips.size)
+  end = min(first + strips_per_page, outcome.strips.size)
   var y = top + 30.0
-  for strip in (number - 1) * strips_per_page..end {
+  for strip in first..end {
     frame = frame_for(outcome, strip, y + 24.0, window)
     drawing.draw_paper(edit canvas, frame)
     tag_findings(edit canvas, frame, outcome.findings, strip)
@@ -101,11 +112,9 @@ fn draw_overview(edit canvas: Canvas, outcome: Report, number: Int, top: F64) ->
   y + 16.0
 }
 
-fn draw_details(edit canvas: Canvas, outcome: Report, number: Int, top: F64) -> F64 {
+fn draw_details(edit canvas: Canvas, outcome: Report, first: Int, top: F64) -> F64 {
   var y = top
-  for finding in outcome.findings[(number - 1) * findings_per_page..].first_items(
-    findings_per_page
-  ) {
+  for finding in outcome.findings[first..].first_items(findings_per_page) {
     y += 36.0
     canvas.text("name {finding.fault().name}", strip_left, y, outcome.headline(finding))
     for line in outcome.evidence(finding, max_ranges: 5) {
@@ -169,7 +178,8 @@ fn tag_findings(edit canvas: Canvas, frame: Frame, findings: [Finding], strip: I
   var shaded_to = Map<Fault, F64>(), tagged_to = 0.0
   for finding in findings {
     fault = finding.fault()
-    if finding.strip != strip { continue }
+    is_visible = finding.span.start <= frame.window.end and finding.span.end >= frame.window.start
+    if finding.strip != strip or not is_visible { continue }
     if shaded_to.get(fault) is some(x) and frame.x(finding.span.end) < x { continue }
     box = shade(edit canvas, frame, finding)
     shaded_to[fault] = box.right()

@@ -70,4 +70,10 @@ test "every channel gets one strip, and every finding one enlargement" {
   }
 }
 
+test "a split overview marks a finding only on its own page" {
+  outcome = report_on([pair_of(:number, [0, 0, 0, 0, 0, 0], [0, 0, 0, 7, 0, 0])])
+  overview = list(outcome, 2 * units.second).filter(page => page.section is :overview)
+  expect overview.map(page => render(outcome, page).count(">#1<")) == [0, 1, 0]
+}
+
 expect not is_page_name(each("overview-1", "overview-01.svg", "overview-old.svg", "photo-1.svg"))
