@@ -31,9 +31,9 @@ expect_text err 'no such file or folder'
 expect_exit 0 "$PROGRAM" --help
 expect_text out usage
 
-# The example's clock and its seven faults are found.
+# The example's clock and its seven faults are found in 25 hours, which is a full recorder.
 example=$(dirname "$0")/../example
-"$example/make-logs.sh" . 3600
+"$example/make-logs.sh" . 90000
 expect_exit 1 "$PROGRAM" signals.csv recorded.csv --channels "$example/channels.csv" --out charts
 expect_text out '2 dropouts, 2 stuck values, 3 mismatches'
 awk 'NR == 1 && (($4 - 1234.5) ^ 2 > 0.005 ^ 2 || ($12 - 180) ^ 2 > 1) { print; exit 1 }' out
