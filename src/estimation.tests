@@ -1,4 +1,5 @@
 import ./fixtures { millionths }
+import ./profiles { Profile, every_ten_seconds, stepped, toggled }
 import ./rig { Feed, Rig }
 import ./units { one }
 
@@ -88,4 +89,71 @@ test "a signal that repeats is ambiguous, until another channel settles it" {
 
   together = estimate_for([rig.record(:wave), rig.record(:steps)])
   expect not together.is_ambiguous and together.error(rig) < 0.05
+}
+
+fn findings(pairs: [Pair], found: Estimate) -> List<Text> {
+  inspection.list_findings(inspection.inspect(pairs, found.correction))
+    .map(finding => "{pairs[finding.strip].signal.channel.name} {finding.fault().noun}")
+}
+
+const minute_rig = Rig { offset: 100.0, length: 60.0 }
+
+fn altitude(take corners: List<(F64, F64)>, rate: F64, phase: F64) -> Profile {
+  Profile { name: "altitude", kind: :number, corners, tolerance: 25.0, rate, phase }
+}
+
+fn gear(take corners: List<(F64, F64)>, rate: F64, phase: F64) -> Profile {
+  Profile { name: "gear", kind: :state, corners, rate, phase }
+}
+
+const zigzag = altitude(every_ten_seconds([0, 3500, 500, 3000, 1000, 5000, 0]), 2.0, 0.25)
+const gear_cycles = gear(toggled([10.1, 25.7, 36.2, 45.9], 60.0), 1.0, 0.95)
+
+const slow_turn = Profile {
+  name: "heading",
+  kind: :heading,
+  corners: [(0.0, 330.0), (30.0, 420.0), (60.0, 510.0)],
+  tolerance: 2.0,
+  phase: 0.5,
+}
+
+fn record_minute(played: [Profile]) -> List<Pair> {
+  played.map(profile => profile.record(minute_rig))
+}
+
+test "a heading and a state outvote a late altitude" {
+  pairs = record_minute([Profile { ..zigzag, lag: 1.0 }, slow_turn, gear_cycles])
+  found = estimate_for(pairs)
+  expect findings(pairs, found) == ["altitude mismatch"]
+  expect found.error(minute_rig) < 0.00005 and found.correction.drift == 0
+  expect not found.is_weak and not found.is_ambiguous
+}
+
+test "steps and a state outvote a late altitude" {
+  climbs = every_ten_seconds([1000, 4500, 500, 2000, 500, 3500, 3500])
+  times = [0.0, 8.9, 17.4, 25.2, 34.2, 44.8, 53.4]
+  settings = List.filled_by(times.size, at => (times[at], 5.0 * F64(at))) + [(60.0, 30.0)]
+  pairs = record_minute([
+    Profile { ..zigzag, corners: climbs, lag: 1.0 },
+    Profile {
+      name: "flaps",
+      kind: :number,
+      corners: stepped(settings),
+      tolerance: 1.0,
+      rate: 2.0,
+      phase: 0.15,
+    },
+    gear(toggled([10.6, 21.6, 31.2, 38.6, 51.8], 60.0), 2.0, 0.35),
+  ])
+
+  found = estimate_for(pairs)
+  expect findings(pairs, found) == ["altitude mismatch"]
+  expect not found.is_weak and not found.is_ambiguous
+}
+
+test "one channel against one is ambiguous, and only one of them is blamed" {
+  pairs = record_minute([Profile { ..zigzag, lag: 1.0 }, slow_turn])
+  found = estimate_for(pairs)
+  expect found.is_ambiguous
+  expect findings(pairs, found) == ["altitude mismatch"]
 }

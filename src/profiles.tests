@@ -1,0 +1,67 @@
+// Test signals whose logs have just their corners, and what a simulated recorder stores of them.
+import random
+import ./channels { Channel, Kind }
+import ./fixtures { millionths, samples_of }
+import ./inspection { Pair }
+import ./logs { Track }
+import ./rig { Rig }
+import ./signals { Signal }
+
+// Times are in seconds. A heading's corners run on past 360 degrees.
+pub data Profile {
+  name: Text,
+  kind: Kind,
+  corners: List<(F64, F64)>,
+  tolerance: F64 = 0.0,
+  rate: F64 = 1.0,
+  phase: F64 = 0.0,  // when the test's first sample is taken
+  lag: F64 = 0.0,
+  noise: F64 = 0.0,  // the most that's added either way, as a share of the tolerance
+}
+
+// Each change takes a hundredth of a second.
+pub fn stepped(levels: [(F64, F64)]) -> List<(F64, F64)> {
+  var corners = List<(F64, F64)>()
+  for at, (time, level) in levels {
+    if at > 0 and level != levels[at - 1].1 { corners.push((time - 0.01, levels[at - 1].1)) }
+    corners.push((time, level))
+  }
+
+  corners
+}
+
+// The state changes at each of these times, and is logged once more at the end.
+pub fn toggled(times: [F64], end: F64) -> List<(F64, F64)> {
+  var corners: List<(F64, F64)> = [(0.0, 0.0)]
+  for at, time in times { corners.push((time, F64((at + 1) % 2))) }
+  corners + [(end, F64(times.size % 2))]
+}
+
+pub fn every_ten_seconds(values: [Int]) -> List<(F64, F64)> {
+  List.filled_by(values.size, at => (10.0 * F64(at), F64(values[at])))
+}
+
+fn Profile.at(self, time: F64) -> F64 {
+  next = @corners.partition_point(corner => corner.0 <= time)
+  (start, from) = @corners[max(next - 1, 0)]
+  if @kind is :state or next == 0 or next == @corners.size { return from }
+  (end, to) = @corners[next]
+  from + (to - from) * (time - start) / (end - start)
+}
+
+// The recorder runs for `overrun` whole seconds before the test, and as long after it.
+pub fn Profile.record(self, rig: Rig, overrun: Int = 0) -> Pair {
+  var rng = random.stream(rig.seed, millionths(@phase)), stored = List<(F64, F64)>()
+  loop {
+    time = @phase - F64(overrun) + F64(stored.size) / @rate
+    if time > rig.length + F64(overrun) { break }
+    error = (2.0 * rng.float() - 1.0) * @noise
+    stored.push((rig.recorder_time(time), @at(time - @lag) + error * @tolerance))
+  }
+
+  channel = Channel { name: @name, kind: @kind, tolerance: millionths(@tolerance) }
+  Pair {
+    signal: Signal(channel, samples_of(@corners), millionths(rig.length)),
+    recorded: Track { samples: samples_of(stored) },
+  }
+}
