@@ -1,5 +1,6 @@
+import random
 import ./fixtures { millionths }
-import ./profiles { Profile, every_ten_seconds, stepped, toggled }
+import ./profiles { Profile, Shape, every_ten_seconds, stepped, toggled }
 import ./rig { Feed, Rig }
 import ./units { one }
 
@@ -156,4 +157,69 @@ test "one channel against one is ambiguous, and only one of them is blamed" {
   found = estimate_for(pairs)
   expect found.is_ambiguous
   expect findings(pairs, found) == ["altitude mismatch"]
+}
+
+// Each input of a test stands for this many drawn bench tests.
+const draws = 4
+
+fn draw_rig(edit rng: random.Rng, length: Int) -> Rig {
+  Rig {
+    offset: F64(rng.between(-5_000_000, 5_000_000)) / 1000.0,
+    ppm: F64([0, rng.between(-200, 200), rng.between(-1000, 1000)][rng.below(3)]),
+    length: F64(length),
+    seed: rng.below(1000),
+  }
+}
+
+// Draws channels of any shapes. The late ones are named "late", and may be anywhere in the list.
+fn draw_late(edit rng: random.Rng, sound: Int, late: Int, lag: F64) -> List<Pair> {
+  length = rng.between(60, 150)
+  rig = draw_rig(edit rng, length)
+  overrun = 2 * rng.below(2)
+  var pairs = List<Pair>()
+  for at in 0..sound + late {
+    shape = Shape.all[rng.below(4)]
+    profile = shape.draw(edit rng, "sound", rig.length, 5.0, 15.0)
+    played = if at < sound { profile } else { Profile { ..profile, name: "late", lag } }
+    pairs.push(played.record(rig, overrun))
+  }
+
+  rng.shuffle(edit pairs)
+  pairs
+}
+
+fn channels_with_wrong_values(pairs: [Pair], found: Estimate) -> List<Text> {
+  inspection.inspect(pairs, found.correction)
+    .filter(strip => strip.episodes.size > 0)
+    .map(strip => strip.signal.channel.name)
+}
+
+test "whatever their shapes, the larger number of channels is never blamed for late ones" (
+  seed: u32,
+) {
+  set_time_limit(120s)
+  var rng = random.new(seed)
+  for _ in 0..draws {
+    (sound, late) = [(2, 1), (2, 1), (3, 1), (4, 1), (3, 2)][rng.below(5)]
+    lag = [1.5, 3.0, 10.0, 0.3, 0.5, 1.0][rng.below(if late == 1 { 6 } else { 3 })]
+    pairs = draw_late(edit rng, sound, late, lag)
+    blamed = channels_with_wrong_values(pairs, estimate_for(pairs))
+    expect not blamed.has("sound")
+
+    // A shorter lag can hide between the samples, and within the tolerances.
+    if lag > 2.0 { expect blamed.size == late }
+  }
+}
+
+test "whatever their shapes, equal numbers of channels are ambiguous" (seed: u32) {
+  set_time_limit(120s)
+  var rng = random.new(seed)
+  for _ in 0..draws {
+    (side, lag) = (rng.between(1, 2), [2.5, 4.0, 10.0][rng.below(3)])
+    pairs = draw_late(edit rng, side, side, lag)
+    found = estimate_for(pairs)
+    blamed = channels_with_wrong_values(pairs, found)
+    expect found.is_ambiguous
+    expect blamed.size == side and blamed.all(name => name == blamed[0])
+  }
 }

@@ -65,3 +65,43 @@ pub fn Profile.record(self, rig: Rig, overrun: Int = 0) -> Pair {
     recorded: Track { samples: samples_of(stored) },
   }
 }
+
+pub table Shape | kind: Kind | tolerance: F64 {
+  ramps | :number | 25.0
+  turns | :heading | 2.0
+  steps | :number | 25.0
+  states | :state | 0.0
+}
+
+// Draws a signal that has a corner or a change every `shortest` to `longest` seconds, often on whole
+// seconds, for a channel that takes 1 to 8 samples a second.
+pub fn Shape.draw(self, edit rng: random.Rng, name: Str, length: F64, shortest: F64, longest: F64) -> Profile {
+  places = if rng.chance(0.5) { 0 } else { 2 }
+  var levels: List<(F64, F64)> = [(0.0, 0.0)], time = 0.0, level = 0.0
+  loop {
+    gap = (shortest + rng.float() * (longest - shortest)).round_to(places)
+    time += gap
+    if time > length - 1.0 { break }
+    way = if rng.chance(0.6) { 1.0 } else { -1.0 }
+    level = match self {
+      :ramps => level + way * gap * F64(rng.between(40, 400))
+      :turns => level + way * min(gap * F64(rng.between(3, 10)), 170.0)
+      :steps => level + way * 1000.0
+      :states => 1.0 - level
+    }
+
+    levels.push((time, level))
+  }
+
+  levels.push((length, level))
+  rate = F64(2.pow(rng.below(4)))
+  Profile {
+    name,
+    kind: @kind,
+    corners: if self is :steps { stepped(levels) } else { levels },
+    tolerance: @tolerance,
+    rate,
+    phase: rng.float() / rate,
+    noise: [0.0, 0.2, 0.9][rng.below(3)],
+  }
+}
