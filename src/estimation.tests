@@ -159,6 +159,38 @@ test "one channel against one is ambiguous, and only one of them is blamed" {
   expect findings(pairs, found) == ["altitude mismatch"]
 }
 
+test "a sound recorder passes on steps, which only a drift lines up" {
+  times: List<Int> = [0, 24, 50, 66, 92, 122, 137, 161, 175, 202, 232, 261, 285, 314]
+    + [329, 339, 351, 362, 379, 389, 409, 437, 463, 493, 518, 530, 560, 600]
+  levels = [0, 1, 0, 1, 2, 1, 2, 3, 4, 3, 4, 5, 4, 3, 2, 1, 2, 3, 2, 3, 4, 5, 6, 7, 8, 9, 10, 10]
+  corners = stepped(List.filled_by(times.size, at => (F64(times[at]), 1000.0 * F64(levels[at]))))
+  rig = Rig { offset: 3657.423, ppm: 199.0, length: 600.0, seed: each(0..3) }
+  pairs = [Profile { ..altitude(corners, 4.0, 0.24945), noise: 0.2 }.record(rig)]
+  expect findings(pairs, estimate_for(pairs)) == []
+}
+
+test "a sound recorder passes on a few changes of state" {
+  corners = toggled([31.03, 77.06, 139.56, 193.75, 253.04, 280.98], 300.0)
+  pairs = [gear(corners, 1.0, 0.0454).record(Rig { offset: -1556.701, ppm: -144.0, length: 300.0 })]
+  expect findings(pairs, estimate_for(pairs)) == []
+}
+
+test "a sound recorder passes on steps and states, and one wrong sample is then the only finding" {
+  rig = Rig { offset: 100.0, ppm: -200.0, length: 180.0 }
+  stairs = stepped(every_ten_seconds(List.filled_by(19, at => 1000 * min(at, 17))))
+  var pairs = [
+    Profile { ..altitude(stairs, 1.0, 0.02), noise: 0.2 },
+    gear(toggled([29.9, 48.5, 83.6, 97.1, 128.2, 155.3], 180.0), 1.0, 0.57),
+  ].map(profile => profile.record(rig, overrun: 2))
+  expect findings(pairs, estimate_for(pairs)) == []
+
+  pairs[0].recorded.samples[66].value += 128 * one
+  found = estimate_for(pairs)
+  expect findings(pairs, found) == ["altitude mismatch"] and not found.is_ambiguous
+  wrong = inspection.inspect(pairs, found.correction)[0].episodes[0].mismatches
+  expect wrong.map(mismatch => mismatch.sample.number) == [67]
+}
+
 // Each input of a test stands for this many drawn bench tests.
 const draws = 4
 
