@@ -255,3 +255,31 @@ test "whatever their shapes, equal numbers of channels are ambiguous" (seed: u32
     expect blamed.size == side and blamed.all(name => name == blamed[0])
   }
 }
+
+// Draws up to three channels, mostly steps and states, over a test of up to `longest` seconds.
+fn draw_sound(edit rng: random.Rng, longest: Int) -> List<Pair> {
+  length = rng.between(180, longest)
+  rig = draw_rig(edit rng, length)
+  overrun = 2 * rng.below(2)
+  var pairs = List<Pair>()
+  for at in 0..rng.between(1, 3) {
+    shape = [Shape.steps, :steps, :steps, :states, :states, :states, :ramps, :turns][rng.below(8)]
+    pairs.push(shape.draw(edit rng, "{at}", rig.length, 10.0, 60.0).record(rig, overrun))
+  }
+
+  pairs
+}
+
+test "a sound recorder has no finding, and one wrong sample is then the only one" (seed: u32) {
+  set_time_limit(120s)
+  var rng = random.new(seed)
+  for _ in 0..draws {
+    var pairs = draw_sound(edit rng, 400)
+    expect findings(pairs, estimate_for(pairs)) == []
+
+    edit samples = pairs[0].recorded.samples
+    wrong = rng.between(samples.size / 10, samples.size * 9 / 10)
+    samples[wrong].value += 128 * one
+    expect findings(pairs, estimate_for(pairs)) == ["0 mismatch"]
+  }
+}
