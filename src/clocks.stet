@@ -17,6 +17,13 @@ pub fn Correction.bench_time(self, recorder_time: Int) -> Int {
   @origin + elapsed
 }
 
+// Returns the clock with this drift that reads the same at bench time `pivot`.
+pub fn Correction.with_drift(self, drift: Drift, pivot: Int) -> Correction {
+  gained = (pivot - @origin).mul_div(drift - @drift, billion, :half_even)
+    else panic("two drifts differ by no more than the whole")
+  Correction { ..self, offset: @offset - gained, drift }
+}
+
 // A correction never changes the order of two samples.
 pub proof fn order_is_kept(correction: Correction, earlier: Int, later: Int) {
   require earlier <= later

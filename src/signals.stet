@@ -96,9 +96,16 @@ pub fn Signal.agrees(self, time: Int, recorded: Value) -> Bool {
   claim if @error_at(time, recorded).abs() <= @channel.tolerance { result }
   claim if result and @channel.slack == 0 { @error_at(time, recorded).abs() <= @channel.tolerance }
 
+  @agrees_within(@channel.slack, time, recorded)
+}
+
+pub fn Signal.agrees_within(self, slack: Int, time: Int, recorded: Value) -> Bool {
+  claim if @error_at(time, recorded).abs() <= @channel.tolerance { result }
+  claim if result and slack == 0 { @error_at(time, recorded).abs() <= @channel.tolerance }
+
   if @error_at(time, recorded).abs() <= @channel.tolerance { return true }
 
-  (earliest, latest) = (time - @channel.slack, time + @channel.slack)
+  (earliest, latest) = (time - slack, time + slack)
   var previous = @value_at(earliest)
   for at in @position(earliest) + 1..=@position(latest) {
     if passes_near(@channel, previous, @samples[at].value, recorded) { return true }

@@ -1,0 +1,63 @@
+// Searches a range of clocks for the one that costs least, by branch and bound. Unlike nudging a
+// clock, that works when the cost is flat between cliffs, as it is for steps and states.
+import ./clocks { Correction, billion }
+import ./units { Span }
+
+// The clocks whose reading at bench time `pivot` is within `shift` of the center's, and whose drift
+// is within `tilt` of the center's.
+pub data Region { center: Correction, pivot: Int = 0, shift: Int = 0, tilt: Int = 0 }
+
+// A channel that's wrong all over has countless clocks that are about as good as each other, so a
+// search settles for the best so far once it has split this many regions.
+const max_splits = 1000
+
+// If the center puts a sample at `time`, the other clocks put it at most this far from there.
+pub fn Region.leeway(self, time: Int) -> Int {
+  apart = F64(@shift) * F64(billion) + F64((time - @pivot).abs()) * F64(@tilt)
+  units.nearest(apart / F64(billion + @center.drift - @tilt))
+}
+
+// Splits the shift or the tilt, whichever moves the ends of the test further.
+fn Region.halves(self, tested: Span) -> List<Region> {
+  leeway = max(@leeway(tested.start), @leeway(tested.end))
+  if leeway == 0 { return [] }
+  if leeway <= 2 * @shift {
+    return [-1, 1].map(side => Region {
+      ..self,
+      center: Correction { ..@center, offset: @center.offset + side * @shift.ceil_div(2) },
+      shift: @shift / 2,
+    })
+  }
+
+  [-1, 1].map(side => Region {
+    ..self,
+    center: @center.with_drift(@center.drift + side * @tilt.ceil_div(2), @pivot),
+    tilt: @tilt / 2,
+  })
+}
+
+pub data Best<Cost> { clock: Correction, cost: Cost }
+
+// Replaces `best` if a clock in the region costs less. `least_cost` has to be exact for a region of
+// one clock, and for any other, no more than what any of its clocks costs.
+pub fn Region.search<Cost: Ordered + Plain>(
+  self,
+  tested: Span,
+  edit best: Best<Cost>,
+  least_cost: fn(Region) -> Cost,
+) {
+  var waiting = Heap<((Cost, Cost), Region)>(), parts: List<Region> = [self]
+  for _ in 0..=max_splits {
+    for part in parts {
+      bound = least_cost(part)
+      if bound >= best.cost { continue }
+      cost = least_cost(Region { center: part.center })
+      if cost < best.cost { best = Best { clock: part.center, cost } }
+      waiting.push(((bound, cost), part), (a, b) => a.0 < b.0)
+    }
+
+    ((bound, _), next) = waiting.pop((a, b) => a.0 < b.0) else return
+    if bound >= best.cost { return }
+    parts = next.halves(tested)
+  }
+}
