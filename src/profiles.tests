@@ -67,15 +67,22 @@ pub fn Profile.record(self, rig: Rig, overrun: Int = 0) -> Pair {
 }
 
 pub table Shape | kind: Kind | tolerance: F64 {
-  ramps | :number | 25.0
-  turns | :heading | 2.0
-  steps | :number | 25.0
-  states | :state | 0.0
+  ramps         | :number    | 25.0
+  turns         | :heading   | 2.0
+  steps         | :number    | 25.0
+  states        | :state     | 0.0
 }
 
-// Draws a signal that has a corner or a change every `shortest` to `longest` seconds, often on whole
-// seconds, for a channel that takes 1 to 8 samples a second.
-pub fn Shape.draw(self, edit rng: random.Rng, name: Str, length: F64, shortest: F64, longest: F64) -> Profile {
+// Draws a signal that has a corner or a change every `shortest` to `longest` seconds, often on
+// whole seconds, for a channel that takes 1 to 8 samples a second.
+pub fn Shape.draw(
+  self,
+  edit rng: random.Rng,
+  name: Str,
+  length: F64,
+  shortest: F64,
+  longest: F64,
+) -> Profile {
   places = if rng.chance(0.5) { 0 } else { 2 }
   var levels: List<(F64, F64)> = [(0.0, 0.0)], time = 0.0, level = 0.0
   loop {

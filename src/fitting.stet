@@ -1,0 +1,115 @@
+// Nudges a clock until the recorded values fit the signals best. One sample can only count for so
+// much however wrong it is, so faults don't drag the clock toward themselves.
+import ./clocks { Correction, Drift, billion }
+import ./inspection { Pair }
+import ./logs { Sample }
+import ./regions { Region }
+import ./signals { Signal }
+import ./units { Span }
+
+// The recorded samples of one channel that a correction is judged by.
+pub data Witness { signal: read Signal, samples: List<Sample> }
+
+// How many samples the channels may bring between them.
+const sample_budget = 30_000
+
+const finest_step = 20  // microseconds
+
+// Only samples beside a change of value say anything about time.
+pub fn to_witness(pair: Pair) -> Witness {
+  all = pair.recorded.samples
+  var samples = List<Sample>()
+  for at, sample in all {
+    neighbors = all[max(at - 1, 0)..min(at + 2, all.size)]
+    if neighbors.any(other => other.value != sample.value) { samples.push(sample) }
+  }
+
+  Witness { signal: pair.signal, samples }
+}
+
+// Keeps an even spread of the samples that a rough correction puts inside the test.
+pub fn thin_out(witnesses: [Witness], rough: Correction) -> List<Witness> {
+  var thinned = List<Witness>()
+  for witness in witnesses {
+    span = witness.signal.span
+    start = witness.samples.partition_point(sample => rough.bench_time(sample.time) < span.start)
+    end = witness.samples.partition_point(sample => rough.bench_time(sample.time) <= span.end)
+    count = min(end - start, sample_budget.ceil_div(witnesses.size))
+    if count == 0 { continue }
+    samples = List.filled_by(count, at => witness.samples[start + at * (end - start) / count])
+    thinned.push(Witness { signal: witness.signal, samples })
+  }
+
+  thinned
+}
+
+// Each channel adds from 0 to 1. A sample that's just at its tolerance costs half of the most.
+pub fn misfit(correction: Correction, witnesses: [Witness]) -> F64 {
+  witnesses.sum(witness => {
+    scale = F64(max(witness.signal.channel.tolerance, 1))
+    total = witness.samples.sum(sample => {
+      error = F64(witness.signal.error_at(correction.bench_time(sample.time), sample.value)) / scale
+      error * error / (1.0 + error * error)
+    })
+
+    total / F64(witness.samples.size)
+  })
+}
+
+// Starts from the region's center, and looks about as far as its shift.
+pub fn fit(around: Region, witnesses: [Witness], span: Span) -> Correction {
+  steady = refine(around.center.with_drift(0, around.pivot), witnesses, span, around.shift, shifts)
+  drifting = refine(around.center, witnesses, span, around.shift, shifts_and_tilts)
+  if is_clearly_better(drifting, steady, witnesses) { drifting } else { steady }
+}
+
+// A freer clock always fits noise a little better, so it has to gain what several samples would
+// cost.
+fn is_clearly_better(freer: Correction, other: Correction, witnesses: [Witness]) -> Bool {
+  gain = misfit(other, witnesses) - misfit(freer, witnesses)
+  sample_count = F64(witnesses.sum(witness => witness.samples.size))
+  gain * sample_count > 8.0 * misfit(freer, witnesses)
+}
+
+// How many steps to move the offset at each end of the test.
+data Move { start: Int, end: Int }
+
+const shifts = [Move { start: 1, end: 1 }]
+
+const shifts_and_tilts = [
+  Move { start: 1, end: 1 },
+  Move { start: -1, end: 1 },
+  Move { start: 1, end: 0 },
+  Move { start: 0, end: 1 },
+]
+
+// Tries each move up to `reach` either way, keeps what's best, and repeats with smaller steps.
+fn refine(
+  first: Correction,
+  witnesses: [Witness],
+  span: Span,
+  reach: Int,
+  moves: [Move],
+) -> Correction {
+  var best = first, least = misfit(first, witnesses), step = reach / 4
+  while step >= finest_step {
+    for move in moves {
+      center = best
+      for count in [1, -1, 2, -2, 3, -3, 4, -4] {
+        trial = moved(center, span, move, count * step) else continue
+        cost = misfit(trial, witnesses)
+        if cost < least { (best, least) = (trial, cost) }
+      }
+    }
+
+    step /= 2
+  }
+
+  best
+}
+
+fn moved(correction: Correction, span: Span, move: Move, step: Int) -> Correction? {
+  tilt = try ((move.end - move.start) * step).mul_div(billion, span.length(), :half_even)
+  drift = try Drift.of(try tilt.checked_add(correction.drift))
+  Correction { ..correction, offset: correction.offset + move.start * step, drift }
+}
