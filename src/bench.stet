@@ -39,9 +39,6 @@ pub fn compare(
   Report { span, correction, strips, findings, state_names: states.list(), warnings }
 }
 
-// This is 1,000 ppm, which is far beyond what a crystal does.
-const suspect_drift = clocks.billion / 1000
-
 fn estimate_clock(pairs: [Pair], edit warnings: List<Text>) -> Correction {
   estimate = estimation.estimate(pairs) else fail Problem.no_landmarks
   if estimate.is_weak {
@@ -51,7 +48,7 @@ fn estimate_clock(pairs: [Pair], edit warnings: List<Text>) -> Correction {
   }
 
   // On a plain ramp, a wrong gain looks just like a drift, and the correction would hide it.
-  if estimate.correction.drift.abs() > suspect_drift {
+  if not estimate.correction.is_plausible() {
     warnings.push("Warning: so large a drift may be hiding a fault, such as a wrong gain.")
   }
 

@@ -9,6 +9,11 @@ pub type Drift = Int where -billion / 2 <= it <= billion / 2
 // The recorder's clock reads `offset` more than the bench's when the bench's reads `origin`.
 pub data Correction { origin: Int, offset: Int, drift: Drift }
 
+// This is 1,000 ppm, which is far beyond what a crystal does.
+pub const max_plausible_drift = billion / 1000
+
+pub fn Correction.is_plausible(self) -> Bool { @drift.abs() <= max_plausible_drift }
+
 pub fn Correction.bench_time(self, recorder_time: Int) -> Int {
   claim result == exact_bench_time(self, recorder_time)
 

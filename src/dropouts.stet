@@ -17,7 +17,7 @@ pub fn period_of(channel: Channel, track: Track) -> Int {
 }
 
 // One lost sample doubles a gap, so this is halfway between a sound gap and a dropout.
-fn is_too_long(gap: Int, period: Int) -> Bool { 2 * gap > 3 * period }
+pub fn is_too_long(gap: Int, period: Int) -> Bool { 2 * gap > 3 * period }
 
 fn blanks_in(track: Track, span: Span) -> [Blank] {
   later = track.blanks[track.blanks.partition_point(blank => blank.time < span.start)..]

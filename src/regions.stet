@@ -17,6 +17,15 @@ pub fn Region.leeway(self, time: Int) -> Int {
   units.nearest(apart / F64(billion + @center.drift - @tilt))
 }
 
+// The same readings at the pivot, first with no drift and then with any plausible one.
+pub fn Region.plausible(self) -> List<Region> {
+  [0, clocks.max_plausible_drift].map(tilt => Region {
+    ..self,
+    center: @center.with_drift(0, @pivot),
+    tilt,
+  })
+}
+
 // Splits the shift or the tilt, whichever moves the ends of the test further.
 fn Region.halves(self, tested: Span) -> List<Region> {
   leeway = max(@leeway(tested.start), @leeway(tested.end))

@@ -1,0 +1,180 @@
+// One channel's say about the clock. A channel accepts any clock under which about as few of its
+// samples are wrong as under the clock that suits it best. That means the same for a ramp, a step
+// and a state, and it holds no fault against a clock if no other clock would mend it.
+import ./clocks { Correction }
+import ./dropouts
+import ./inspection { Pair }
+import ./logs { Sample }
+import ./mismatches
+import ./regions { Best, Region }
+import ./signals
+import ./units { Span }
+
+pub type Voter {
+  pair: read Pair,
+  period: Int,
+  changes: List<Change>,
+  samples: List<Sample>,  // those that clocks are judged by
+  unfed: List<Sample> = [],  // those that are only right if they're from before or after the test
+  allowance: Int = 0,  // how many may be wrong under a clock that it accepts
+  pub readonly share: F64 = 0.0,  // of the changes, how many line up under its best clock
+  pub readonly needs_large_drift: Bool = false,
+}
+
+data Change { before: Sample, after: Sample }
+
+// What channels hold against a clock, most important first.
+pub data Tally {
+  dissenters: Int = 0,  // channels that don't accept it
+  blamed: Int = 0,      // channels that wouldn't even with their slack
+  mismatches: Int = 0,  // wrong samples on the channels that aren't blamed
+  // dropouts at the ends of the test, and samples pulled in from outside it
+  edge_findings: Int = 0,
+  mistimed: Int = 0,  // samples that would be wrong with no slack, on channels that accept it
+}
+
+Tally is Ordered
+
+// A sound recorder needs no slack under its true clock, and if the vote allowed any, a clock
+// halfway to a late channel could clear it. This much is left for times that a log has rounded.
+const rounding = units.second / 1000
+
+// The channel's best clock is sought in the region `around`.
+pub fn Voter.new(pair: Pair, max_changes: Int, around: Region, tested: Span) -> Voter {
+  all = find_changes(pair, around)
+  count = min(all.size, max_changes)
+  changes = List.filled_by(count, at => all[at * all.size / count])
+  var samples = List<Sample>()
+  for change in changes { samples.extend([change.before, change.after]) }
+  samples.dedup()
+
+  period = dropouts.period_of(pair.signal.channel, pair.recorded)
+  var voter = Voter { pair, period, changes, samples }
+  voter.find_best_clock(around, tested)
+  voter
+}
+
+// There's a change whenever the value has moved further since the last one than noise could take
+// it.
+fn find_changes(pair: Pair, around: Region) -> List<Change> {
+  channel = pair.signal.channel
+  span = pair.signal.span
+  samples = pair.recorded.samples
+  var found = List<Change>(), last = 0
+  for at, sample in samples {
+    moved = signals.change(channel.kind, samples[last].value, sample.value)
+    if moved.abs() <= 2 * channel.tolerance { continue }
+    last = at
+
+    time = around.center.bench_time(sample.time)
+    if span.start - around.shift <= time <= span.end + around.shift {
+      found.push(Change { before: samples[at - 1], after: sample })
+    }
+  }
+
+  found
+}
+
+fn Voter.find_best_clock(edit self, around: Region, tested: Span) {
+  var best = Best { clock: around.center, cost: Int.max_value() }
+  for region in around.plausible() {
+    region.search(tested, edit best, part => @count_mistimed(part))
+  }
+
+  with_plausible_drift = best.cost
+  around.search(tested, edit best, part => @count_mistimed(part))
+  @needs_large_drift = with_plausible_drift > with_margin(best.cost)
+
+  own = Region { center: best.clock }
+  inside =
+    @changes.filter(change => @is_tested(change.before, own) and @is_tested(change.after, own))
+  lined_up = inside.count(
+    change => not @is_mistimed(change.before, own) and not @is_mistimed(change.after, own)
+  )
+  @share = if inside.is_empty() { 0.0 } else { F64(lined_up) / F64(inside.size) }
+
+  for sample in replace(edit @samples, []) {
+    is_unfed = @is_mistimed(sample, own) and not @is_tested(sample, own)
+    if is_unfed { @unfed.push(sample) } else { @samples.push(sample) }
+  }
+
+  wrong = @count_mistimed(own)
+  @allowance = with_margin(wrong)
+
+  // A channel that's mostly wrong under every clock says nothing about time.
+  if 2 * wrong > @samples.size { @samples.clear() }
+}
+
+// Under the best of many clocks, a few faulty samples are right by luck.
+fn with_margin(wrong: Int) -> Int { wrong + (2 * wrong).isqrt() }
+
+// These two return true only if that's so under every clock in the region.
+fn Voter.is_tested(self, sample: Sample, region: Region) -> Bool {
+  time = region.center.bench_time(sample.time)
+  leeway = region.leeway(time)
+  @pair.signal.covers(time - leeway) and @pair.signal.covers(time + leeway)
+}
+
+fn Voter.is_wrong(self, sample: Sample, region: Region, slack: Int) -> Bool {
+  time = region.center.bench_time(sample.time)
+  not @pair.signal.agrees_within(slack + region.leeway(time), time, sample.value)
+}
+
+fn Voter.is_mistimed(self, sample: Sample, region: Region) -> Bool {
+  @is_wrong(sample, region, min(@pair.signal.channel.slack, rounding))
+}
+
+fn Voter.is_mismatch(self, sample: Sample, region: Region) -> Bool {
+  @is_tested(sample, region) and @is_wrong(sample, region, @pair.signal.channel.slack)
+}
+
+fn Voter.count_mistimed(self, region: Region) -> Int {
+  @samples.count(sample => @is_mistimed(sample, region))
+}
+
+fn Voter.count_edge_findings(self, region: Region) -> Int {
+  samples = @pair.recorded.samples
+  if samples.is_empty() { return 0 }
+
+  span = @pair.signal.span
+  start = region.center.bench_time(samples[0].time)
+  end = region.center.bench_time(samples[samples.size - 1].time)
+  gaps = [start - region.leeway(start) - span.start, span.end - end - region.leeway(end)]
+  gaps.count(gap => dropouts.is_too_long(gap, @period))
+    + @unfed.count(sample => @is_mismatch(sample, region))
+}
+
+// Adds what the channel holds against every clock in the region.
+pub fn Voter.vote(self, region: Region, edit tally: Tally) {
+  var mistimed = 0, wrong = 0
+  for sample in @samples {
+    if not @is_mistimed(sample, region) or not @is_tested(sample, region) { continue }
+    mistimed += 1
+    if @is_mismatch(sample, region) { wrong += 1 }
+    if wrong > @allowance { break }
+  }
+
+  if mistimed > @allowance { tally.dissenters += 1 } else { tally.mistimed += mistimed }
+  if wrong > @allowance { tally.blamed += 1 } else { tally.mismatches += wrong }
+  tally.edge_findings += @count_edge_findings(region)
+}
+
+pub fn Voter.tally(self, region: Region) -> Tally {
+  var tally = Tally {}
+  @vote(region, edit tally)
+  tally
+}
+
+// A vote goes by a few of the samples. If those show nothing wrong with the channel, this checks
+// all of them under the winning clock. It returns true if that turned up one more to go by.
+pub fn Voter.appeal(edit self, clock: Correction, around: Region, tested: Span) -> Bool {
+  is_known = (@samples + @unfed).any(sample => @is_mismatch(sample, Region { center: clock }))
+  if is_known or @allowance > 0 { return false }
+
+  found = mismatches.find(@pair.signal, clock.apply(@pair.recorded).samples)
+  largest = found.map(mismatch => mismatch.error.abs()).max() else return false
+  worst = found.filter(mismatch => mismatch.error.abs() == largest)
+  @samples.push(@pair.recorded.samples[worst[worst.size / 2].position])
+  @find_best_clock(around, tested)
+  true
+}
