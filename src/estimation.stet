@@ -1,10 +1,13 @@
-// Estimates the recorder's clock. Landmarks find it roughly, and then it's fitted to the values.
+// Estimates the recorder's clock. Landmarks find it roughly, the channels vote on the clocks near
+// that, and then it's fitted to the values of those that won.
 import ./clocks { Correction, Drift, billion }
 import ./fitting { Witness, misfit, thin_out }
 import ./inspection { Pair }
 import ./matching { Line }
+import ./polls { Poll }
 import ./regions { Region }
 import ./units { Span, in_seconds, nearest, second }
+import ./verdicts
 
 pub data Estimate {
   correction: Correction,
@@ -19,18 +22,21 @@ pub fn estimate(pairs: [Pair]) -> Estimate? {
   everyone = pairs.map(pair => fitting.to_witness(pair))
   contenders = best_fitting(found.lines, everyone, span.start)
   around = try surroundings(try contenders.first(), found.doubt, span)
+  var poll = Poll(pairs, around)
+  choice = verdicts.choose(verdicts.reach(edit poll, everyone), everyone, around.pivot)
   Estimate {
-    correction: fitting.fit(around, thin_out(everyone, around.center), span),
+    correction: choice.clock,
     is_weak: found.share < 0.5,
-    is_ambiguous: contenders.size > 1,
+    is_ambiguous: contenders.size > 1 or choice.is_tied,
   }
 }
 
 // Landmarks can't always tell lines apart that the values can. This keeps the lines' order.
 fn best_fitting(lines: [Line], witnesses: [Witness], origin: Int) -> List<Line> {
+  all = List.filled_by(witnesses.size, at => at)
   judged = lines.filter_map(line => {
     correction = try to_correction(line, origin)
-    some((line, misfit(correction, thin_out(witnesses, correction))))
+    some((line, misfit(correction, thin_out(witnesses, all, correction))))
   })
 
   (_, least) = judged.min_by(((_, cost)) => cost) else return []

@@ -13,7 +13,7 @@ pub data Witness { signal: read Signal, samples: List<Sample> }
 // How many samples the channels may bring between them.
 const sample_budget = 30_000
 
-const finest_step = 20  // microseconds
+const fine_step = 20  // microseconds
 
 // Only samples beside a change of value say anything about time.
 pub fn to_witness(pair: Pair) -> Witness {
@@ -27,10 +27,12 @@ pub fn to_witness(pair: Pair) -> Witness {
   Witness { signal: pair.signal, samples }
 }
 
-// Keeps an even spread of the samples that a rough correction puts inside the test.
-pub fn thin_out(witnesses: [Witness], rough: Correction) -> List<Witness> {
+// Keeps an even spread of the chosen witnesses' samples that a rough correction puts inside the
+// test.
+pub fn thin_out(witnesses: [Witness], chosen: [Int], rough: Correction) -> List<Witness> {
   var thinned = List<Witness>()
-  for witness in witnesses {
+  for position in chosen {
+    witness = witnesses[position]
     span = witness.signal.span
     start = witness.samples.partition_point(sample => rough.bench_time(sample.time) < span.start)
     end = witness.samples.partition_point(sample => rough.bench_time(sample.time) <= span.end)
@@ -57,18 +59,47 @@ pub fn misfit(correction: Correction, witnesses: [Witness]) -> F64 {
 }
 
 // Starts from the region's center, and looks about as far as its shift.
-pub fn fit(around: Region, witnesses: [Witness], span: Span) -> Correction {
-  steady = refine(around.center.with_drift(0, around.pivot), witnesses, span, around.shift, shifts)
-  drifting = refine(around.center, witnesses, span, around.shift, shifts_and_tilts)
-  if is_clearly_better(drifting, steady, witnesses) { drifting } else { steady }
+pub fn fit(
+  around: Region,
+  witnesses: [Witness],
+  span: Span,
+  allows: fn(Correction) -> Bool,
+) -> Correction {
+  (level, reach) = (around.center.with_drift(0, around.pivot), around.shift)
+  drifting = refine(around.center, witnesses, span, reach, shifts_and_tilts, allows)
+  var steady = refine(level, witnesses, span, reach, shifts, allows)
+  if is_clearly_better(drifting, steady, witnesses) {
+    // If there's no noise, a tiny drift may only be making up for the size of the last step.
+    steady = refine(steady, witnesses, span, 2 * fine_step, shifts, allows, finest_step: 1)
+  }
+
+  has_drift = not allows(steady) or is_clearly_better(drifting, steady, witnesses)
+  if has_drift { drifting } else { steady }
 }
+
+// Steps and states only fix a clock to within a range. This leaves them out, and returns true if
+// the samples on slopes clearly fit the freer clock better.
+pub fn slopes_prefer(freer: Correction, other: Correction, witnesses: [Witness]) -> Bool {
+  var sloping = List<Witness>()
+  for witness in witnesses {
+    samples = witness.samples.filter(sample => {
+      [freer, other].all(clock => witness.signal.is_sloping(clock.bench_time(sample.time)))
+    })
+
+    if samples.size > several { sloping.push(Witness { signal: witness.signal, samples }) }
+  }
+
+  is_clearly_better(freer, other, sloping)
+}
+
+const several = 8
 
 // A freer clock always fits noise a little better, so it has to gain what several samples would
 // cost.
 fn is_clearly_better(freer: Correction, other: Correction, witnesses: [Witness]) -> Bool {
   gain = misfit(other, witnesses) - misfit(freer, witnesses)
   sample_count = F64(witnesses.sum(witness => witness.samples.size))
-  gain * sample_count > 8.0 * misfit(freer, witnesses)
+  gain * sample_count > F64(several) * misfit(freer, witnesses)
 }
 
 // How many steps to move the offset at each end of the test.
@@ -90,6 +121,8 @@ fn refine(
   span: Span,
   reach: Int,
   moves: [Move],
+  allows: fn(Correction) -> Bool,
+  finest_step: Int = fine_step,
 ) -> Correction {
   var best = first, least = misfit(first, witnesses), step = reach / 4
   while step >= finest_step {
@@ -97,6 +130,7 @@ fn refine(
       center = best
       for count in [1, -1, 2, -2, 3, -3, 4, -4] {
         trial = moved(center, span, move, count * step) else continue
+        if not allows(trial) { continue }
         cost = misfit(trial, witnesses)
         if cost < least { (best, least) = (trial, cost) }
       }

@@ -77,6 +77,12 @@ pub fn Signal.value_at(self, time: Int) -> Value {
   }
 }
 
+pub fn Signal.is_sloping(self, time: Int) -> Bool {
+  if @channel.kind is :state or not @span.has(time) { return false }
+  at = @position(time)
+  @samples.get(at + 1) is some(after) and after.value != @samples[at].value
+}
+
 // Returns the numbers of the samples that `value_at` takes its answer from.
 pub fn Signal.sources(self, time: Int) -> List<Int> {
   at = @position(time)

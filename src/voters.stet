@@ -159,11 +159,21 @@ pub fn Voter.vote(self, region: Region, edit tally: Tally) {
   tally.edge_findings += @count_edge_findings(region)
 }
 
-pub fn Voter.tally(self, region: Region) -> Tally {
+fn Voter.tally(self, region: Region) -> Tally {
   var tally = Tally {}
   @vote(region, edit tally)
   tally
 }
+
+// Returns false only if the channel accepts no clock in the region.
+pub fn Voter.accepts(self, region: Region) -> Bool { @tally(region).dissenters == 0 }
+
+pub fn Voter.is_blamed(self, clock: Correction) -> Bool {
+  @tally(Region { center: clock }).blamed > 0
+}
+
+// A state that changes at random would get a quarter.
+pub fn Voter.lines_up(self) -> Bool { @share > 0.25 }
 
 // A vote goes by a few of the samples. If those show nothing wrong with the channel, this checks
 // all of them under the winning clock. It returns true if that turned up one more to go by.

@@ -1,0 +1,118 @@
+// Turns a poll's largest parties into exact clocks, and chooses between them.
+import ./clocks { Correction }
+import ./fitting { Witness, misfit }
+import ./polls { Party, Poll }
+import ./regions { Region }
+
+// The lists hold positions of channels.
+pub data Verdict {
+  clock: Correction,
+  backers: List<Int>,  // they accept the clock, and have changes that line up
+  blamed: List<Int>,   // they have mismatches that another clock would mend
+  share: F64,          // the sum of the backers' shares of changes that line up
+}
+
+pub fn reach(edit poll: Poll, everyone: [Witness]) -> List<Verdict> {
+  var fits = Map<List<Int>, Correction>()
+  loop {
+    var verdicts = List<Verdict>(), must_repeat = false
+    for party in poll.largest_parties() {
+      // The channels that were outvoted have no part in the fit.
+      witnesses = fitting.thin_out(everyone, party.members, poll.around.center)
+      fitted = fits.get_or_insert_by(party.members, () => fit(poll, party, witnesses))
+      verdicts.push(to_verdict(poll, party, settle(poll, party, fitted, witnesses)))
+    }
+
+    for verdict in verdicts {
+      if poll.hear_appeals(verdict.clock) { must_repeat = true }
+    }
+
+    if not must_repeat { return verdicts }
+  }
+}
+
+// The rough clock goes by every channel, so it's only a fair start if none was outvoted.
+fn fit(poll: Poll, party: Party, witnesses: [Witness]) -> Correction {
+  center = if party.members.size == poll.voters.size { poll.around.center } else { party.clock }
+  fitting.fit(Region { ..poll.around, center }, witnesses, poll.tested, _ => true)
+}
+
+// The fit is more exact than the vote, but it may cause findings that the party's clock doesn't. It
+// may only do so where sloping signals insist, and never at the cost of blaming a member.
+fn settle(poll: Poll, party: Party, fitted: Correction, witnesses: [Witness]) -> Correction {
+  blames_member = party.members.any(at => poll.voters[at].is_blamed(fitted))
+  if not blames_member and harm(poll, fitted) <= harm(poll, party.clock) { return fitted }
+
+  voted = poll.tally(Region { center: party.clock })
+  harmless = fitting.fit(
+    Region { ..poll.around, center: party.clock },
+    witnesses,
+    poll.tested,
+    clock => {
+      (clock.is_plausible() or not party.clock.is_plausible())
+        and party.members.all(at => poll.voters[at].accepts(Region { center: clock }))
+        and poll.tally(Region { center: clock }) <= voted
+    },
+  )
+
+  if not blames_member and fitting.slopes_prefer(fitted, harmless, witnesses) {
+    fitted
+  } else {
+    harmless
+  }
+}
+
+fn harm(poll: Poll, clock: Correction) -> (Int, Int, Int, Bool) {
+  tally = poll.tally(Region { center: clock })
+  (tally.blamed, tally.mismatches, tally.edge_findings, not clock.is_plausible())
+}
+
+fn to_verdict(poll: Poll, party: Party, clock: Correction) -> Verdict {
+  backers = party.members.filter(at => poll.voters[at].lines_up())
+  var blamed = List<Int>()
+  for at, voter in poll.voters {
+    if voter.is_blamed(clock) { blamed.push(at) }
+  }
+
+  Verdict { clock, backers, blamed, share: backers.sum(at => poll.voters[at].share) }
+}
+
+fn Verdict.standing(self) -> (Int, Bool) { (@backers.size, @clock.is_plausible()) }
+
+pub data Choice { clock: Correction, is_tied: Bool }
+
+// Shares that differ by less than this are as good as equal.
+const share_margin = 0.25
+
+// A recorder can store a value late, but not before it's fed. So if as many channels back one clock
+// as another, this takes the one under which the rest are late, going by bench time `pivot`.
+pub fn choose(verdicts: [Verdict], everyone: [Witness], pivot: Int) -> Choice {
+  standing = verdicts.map(verdict => verdict.standing()).max() else panic("a poll has a winner")
+  tied = verdicts
+    .filter(verdict => verdict.standing() == standing)
+    .sorted_by(verdict => verdict.clock.with_drift(0, pivot).offset)
+  var chosen = 0
+  for at, verdict in tied {
+    if verdict.outweighs(tied[chosen], everyone) { chosen = at }
+  }
+
+  // Nothing speaks for a later clock that fits worse, so that one leaves no doubt.
+  best = tied[chosen]
+  rivals =
+    tied[..chosen] + tied[chosen + 1..].filter(other => not best.fits_far_better(other, everyone))
+  Choice {
+    clock: best.clock,
+    is_tied: rivals.any(other => best.blamed.any(at => not other.blamed.has(at))),
+  }
+}
+
+fn Verdict.outweighs(self, other: Verdict, everyone: [Witness]) -> Bool {
+  if (@share - other.share).abs() > share_margin { return @share > other.share }
+  @fits_far_better(other, everyone)
+}
+
+// A slow signal may be within tolerance under both clocks, and still show which is right.
+fn Verdict.fits_far_better(self, other: Verdict, everyone: [Witness]) -> Bool {
+  common = fitting.thin_out(everyone, @backers.filter(at => other.backers.has(at)), @clock)
+  misfit(other.clock, common) > 4.0 * misfit(@clock, common) + 0.02
+}
