@@ -43,7 +43,9 @@ fn estimate_clock(pairs: [Pair], edit warnings: List<Text>) -> Correction {
   estimate = estimation.estimate(pairs) else fail Problem.no_landmarks
   if estimate.is_weak {
     warnings.push("Warning: the clock may be wrong, as most changes in the logs don't line up.")
-  } else if estimate.is_ambiguous {
+  }
+
+  if estimate.is_ambiguous {
     warnings.push("Warning: the clock may be wrong, as another offset fits about as well.")
   }
 

@@ -23,12 +23,36 @@ pub fn estimate(pairs: [Pair]) -> Estimate? {
   contenders = best_fitting(found.lines, everyone, span.start)
   around = try surroundings(try contenders.first(), found.doubt, span)
   var poll = Poll(pairs, around)
-  choice = verdicts.choose(verdicts.reach(edit poll, everyone), everyone, around.pivot)
+  var reached = List<verdicts.Verdict>()
+  if find_strays(pairs, poll) is some(elsewhere) {
+    var other = Poll(pairs, elsewhere)
+    poll.divide_voters(edit other)
+    reached = verdicts.reach(edit other, everyone).filter(verdict => not verdict.backers.is_empty())
+  }
+
+  reached.append(verdicts.reach(edit poll, everyone))
+  choice = verdicts.choose(reached, everyone, around.pivot)
+  is_weak = found.share < 0.5
   Estimate {
     correction: choice.clock,
-    is_weak: found.share < 0.5,
-    is_ambiguous: contenders.size > 1 or choice.is_tied,
+    is_weak,
+    is_ambiguous: choice.is_tied or (contenders.size > 1 and not is_weak),
   }
+}
+
+// Channels that line up nowhere in a poll's region may have a clock of their own, far from it.
+fn find_strays(pairs: [Pair], poll: Poll) -> Region? {
+  var strays = List<Pair>()
+  for at, voter in poll.voters {
+    if voter.may_be_astray() { strays.push(pairs[at]) }
+  }
+
+  if strays.is_empty() or strays.size == pairs.size { return none }
+  found = try matching.find(strays)
+
+  // A few landmarks always line up somewhere, so it takes over half of a channel's.
+  if found.share * F64(strays.size) <= 0.5 { return none }
+  surroundings(found.lines[0], found.doubt, poll.tested)
 }
 
 // Landmarks can't always tell lines apart that the values can. This keeps the lines' order.

@@ -24,6 +24,14 @@ pub fn Poll.new(pairs: [Pair], around: Region) -> Poll {
   Poll { around, tested, voters }
 }
 
+// A channel that clearly lines up better in one poll's region accepts no clock in the other's.
+pub fn Poll.divide_voters(edit self, edit other: Poll) {
+  for at, edit voter in @voters {
+    voter.defer_to(other.voters[at])
+    other.voters[at].defer_to(voter)
+  }
+}
+
 pub fn Poll.tally(self, region: Region) -> Tally {
   var tally = Tally {}
   for voter in @voters { voter.vote(region, edit tally) }

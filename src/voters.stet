@@ -19,6 +19,7 @@ pub type Voter {
   allowance: Int = 0,  // how many may be wrong under a clock that it accepts
   pub readonly share: F64 = 0.0,  // of the changes, how many line up under its best clock
   pub readonly needs_large_drift: Bool = false,
+  is_elsewhere: Bool = false,  // its best clock is in quite another region
 }
 
 data Change { before: Sample, after: Sample }
@@ -146,6 +147,12 @@ fn Voter.count_edge_findings(self, region: Region) -> Int {
 
 // Adds what the channel holds against every clock in the region.
 pub fn Voter.vote(self, region: Region, edit tally: Tally) {
+  if @is_elsewhere {
+    tally.dissenters += 1
+    tally.blamed += 1
+    return
+  }
+
   var mistimed = 0, wrong = 0
   for sample in @samples {
     if not @is_mistimed(sample, region) or not @is_tested(sample, region) { continue }
@@ -175,11 +182,18 @@ pub fn Voter.is_blamed(self, clock: Correction) -> Bool {
 // A state that changes at random would get a quarter.
 pub fn Voter.lines_up(self) -> Bool { @share > 0.25 }
 
+pub fn Voter.may_be_astray(self) -> Bool { not @changes.is_empty() and @share < 0.9 }
+
+// `other` is the same channel, in another region.
+pub fn Voter.defer_to(edit self, other: Voter) {
+  @is_elsewhere = other.lines_up() and @share < 0.9 * other.share
+}
+
 // A vote goes by a few of the samples. If those show nothing wrong with the channel, this checks
 // all of them under the winning clock. It returns true if that turned up one more to go by.
 pub fn Voter.appeal(edit self, clock: Correction, around: Region, tested: Span) -> Bool {
   is_known = (@samples + @unfed).any(sample => @is_mismatch(sample, Region { center: clock }))
-  if is_known or @allowance > 0 { return false }
+  if is_known or @allowance > 0 or @is_elsewhere { return false }
 
   found = mismatches.find(@pair.signal, clock.apply(@pair.recorded).samples)
   largest = found.map(mismatch => mismatch.error.abs()).max() else return false
