@@ -191,6 +191,25 @@ test "a sound recorder passes on steps and states, and one wrong sample is then 
   expect wrong.map(mismatch => mismatch.sample.number) == [67]
 }
 
+test "the clock isn't moved to where the slack would take a wrong sample for part of a step" {
+  stairs = stepped([(0.0, 0.0), (19.95, 1000.0), (30.0, 2000.0), (39.95, 3000.0), (60.0, 3000.0)])
+  var pairs = record_minute([altitude(stairs, 1.0, 0.5)])
+  pairs[0].recorded.samples[29].value += 128 * one
+  expect findings(pairs, estimate_for(pairs)) == ["altitude mismatch"]
+}
+
+test "the best fit isn't given up for a clock that lets more noise through by luck" {
+  rig = Rig { ..minute_rig, seed: each(0..5) }
+  pairs = [zigzag, slow_turn].map(profile => Profile { ..profile, noise: 1.5 }.record(rig))
+  (rough, span) = (try matching.find(pairs), inspection.tested_span(pairs))
+  around = try surroundings(rough.lines[0], rough.doubt, span)
+  witnesses = thin_out(pairs.map(pair => fitting.to_witness(pair)), [0, 1], around.center)
+
+  found = estimate_for(pairs)
+  expect found.correction == fitting.fit(around, witnesses, span, _ => true)
+  expect not found.is_ambiguous
+}
+
 // Each input of a test stands for this many drawn bench tests.
 const draws = 4
 

@@ -4,23 +4,30 @@
 import ./clocks { Correction }
 import ./dropouts
 import ./inspection { Pair }
-import ./logs { Sample }
+import ./logs { Sample, Track }
 import ./mismatches
 import ./regions { Best, Region }
-import ./signals
+import ./signals { Signal }
 import ./units { Span }
 
 pub type Voter {
   pair: read Pair,
   period: Int,
   changes: List<Change>,
-  samples: List<Sample>,  // those that clocks are judged by
-  unfed: List<Sample> = [],  // those that are only right if they're from before or after the test
-  allowance: Int = 0,  // how many may be wrong under a clock that it accepts
-  pub readonly share: F64 = 0.0,  // of the changes, how many line up under its best clock
-  pub readonly needs_large_drift: Bool = false,
+  samples: List<Sample>,     // those that clocks are judged by
+  unfed: List<Sample> = [],  // those that are only right if they're from outside the test
+  flaw: Flaw = :timing,
+  allowance: Int = 0,          // how many may be wrong under a clock that it accepts
   is_elsewhere: Bool = false,  // its best clock is in quite another region
+
+  // Of the changes, how many line up under its best clock, from 0 to 1.
+  pub readonly share: F64 = 0.0,
+  pub readonly needs_large_drift: Bool = false,
 }
+
+// What's wrong with a channel even under its best clock: at most timing that the slack may forgive,
+// or else values where the signal is level, or else values on its slopes.
+type Flaw = timing | levels | slopes
 
 data Change { before: Sample, after: Sample }
 
@@ -84,7 +91,6 @@ fn Voter.find_best_clock(edit self, around: Region, tested: Span) {
 
   with_plausible_drift = best.cost
   around.search(tested, edit best, part => @count_mistimed(part))
-  @needs_large_drift = with_plausible_drift > with_margin(best.cost)
 
   own = Region { center: best.clock }
   inside =
@@ -99,15 +105,32 @@ fn Voter.find_best_clock(edit self, around: Region, tested: Span) {
     if is_unfed { @unfed.push(sample) } else { @samples.push(sample) }
   }
 
-  wrong = @count_mistimed(own)
-  @allowance = with_margin(wrong)
+  wrong = @samples.filter(sample => @is_mistimed(sample, own))
+  @flaw = diagnose(@pair.signal, best.clock.apply(Track { samples: wrong }).samples)
+  @allowance = @flaw.allowance(wrong.size)
+  @needs_large_drift = with_plausible_drift > @flaw.allowance(best.cost)
 
   // A channel that's mostly wrong under every clock says nothing about time.
-  if 2 * wrong > @samples.size { @samples.clear() }
+  if 2 * wrong.size > @samples.size { @samples.clear() }
 }
 
-// Under the best of many clocks, a few faulty samples are right by luck.
-fn with_margin(wrong: Int) -> Int { wrong + (2 * wrong).isqrt() }
+fn diagnose(signal: Signal, wrong: [Sample]) -> Flaw {
+  if wrong.any(sample => signal.is_sloping(sample.time)) { return :slopes }
+
+  // The channel's best clock may itself be off by the slack.
+  reach = 2 * signal.channel.slack
+  is_timing = wrong.all(sample => {
+    [-reach, reach].any(shift => signal.agrees_within(0, sample.time + shift, sample.value))
+  })
+
+  if is_timing { :timing } else { :levels }
+}
+
+// Under the best of many clocks, a few faulty samples are right by luck. On slopes, half may be.
+fn Flaw.allowance(self, fewest_wrong: Int) -> Int {
+  wrong = if self is :slopes { 2 * fewest_wrong } else { fewest_wrong }
+  wrong + (2 * wrong).isqrt()
+}
 
 // These two return true only if that's so under every clock in the region.
 fn Voter.is_tested(self, sample: Sample, region: Region) -> Bool {
@@ -161,8 +184,16 @@ pub fn Voter.vote(self, region: Region, edit tally: Tally) {
     if wrong > @allowance { break }
   }
 
-  if mistimed > @allowance { tally.dissenters += 1 } else { tally.mistimed += mistimed }
-  if wrong > @allowance { tally.blamed += 1 } else { tally.mismatches += wrong }
+  // No clock gets credit for hiding a wrong value. The slack would forgive one that's put beside a
+  // step, and on a slope some come right by luck.
+  (strictly, with_slack) = match @flaw {
+    :timing => (mistimed, wrong)
+    :levels => (mistimed, mistimed)
+    :slopes => (0, 0)
+  }
+
+  if mistimed > @allowance { tally.dissenters += 1 } else { tally.mistimed += strictly }
+  if wrong > @allowance { tally.blamed += 1 } else { tally.mismatches += with_slack }
   tally.edge_findings += @count_edge_findings(region)
 }
 
