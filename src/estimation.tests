@@ -210,6 +210,27 @@ test "the best fit isn't given up for a clock that lets more noise through by lu
   expect not found.is_ambiguous
 }
 
+test "what a recorder stored before it was fed isn't pulled into the test" {
+  // Reading a degree high, which is within tolerance, looks like a third of a second on the clock.
+  var pairs = [Profile { ..slow_turn, phase: 0.8 }.record(minute_rig, overrun: 5)]
+  for at, edit sample in pairs[0].recorded.samples {
+    sample.value = if at < 5 { 0 } else { sample.value + one }
+  }
+
+  expect findings(pairs, estimate_for(pairs)) == []
+}
+
+test "a wrong first or last sample isn't pushed out of the test" {
+  var pairs =
+    record_minute([Profile { ..zigzag, phase: 0.0 }, Profile { ..gear_cycles, phase: 0.0 }])
+  channel = each(0, 1)
+  edit samples = pairs[channel].recorded.samples
+  samples[each(0, samples.size - 1)].value += 900 * one
+  found = estimate_for(pairs)
+  expect findings(pairs, found) == ["{pairs[channel].signal.channel.name} mismatch"]
+  expect not found.is_ambiguous
+}
+
 // Each input of a test stands for this many drawn bench tests.
 const draws = 4
 

@@ -14,8 +14,8 @@ pub type Voter {
   pair: read Pair,
   period: Int,
   changes: List<Change>,
-  samples: List<Sample>,     // those that clocks are judged by
-  unfed: List<Sample> = [],  // those that are only right if they're from outside the test
+  samples: List<Sample>,        // those that clocks are judged by
+  doubtful: List<Sample> = [],  // those that are either faults, or from just outside the test
   flaw: Flaw = :timing,
   allowance: Int = 0,          // how many may be wrong under a clock that it accepts
   is_elsewhere: Bool = false,  // its best clock is in quite another region
@@ -29,14 +29,15 @@ pub type Voter {
 // or else values where the signal is level, or else values on its slopes.
 type Flaw = timing | levels | slopes
 
-data Change { before: Sample, after: Sample }
+// The samples just before and after it.
+type Change = [Sample; 2]
 
 // What channels hold against a clock, most important first.
 pub data Tally {
   dissenters: Int = 0,  // channels that don't accept it
   blamed: Int = 0,      // channels that wouldn't even with their slack
   mismatches: Int = 0,  // wrong samples on the channels that aren't blamed
-  // dropouts at the ends of the test, and samples pulled in from outside it
+  // dropouts at the ends of the test, and doubtful samples inside it
   edge_findings: Int = 0,
   mistimed: Int = 0,  // samples that would be wrong with no slack, on channels that accept it
 }
@@ -53,7 +54,7 @@ pub fn Voter.new(pair: Pair, max_changes: Int, around: Region, tested: Span) -> 
   count = min(all.size, max_changes)
   changes = List.filled_by(count, at => all[at * all.size / count])
   var samples = List<Sample>()
-  for change in changes { samples.extend([change.before, change.after]) }
+  for change in changes { samples.extend(change) }
   samples.dedup()
 
   period = dropouts.period_of(pair.signal.channel, pair.recorded)
@@ -76,7 +77,7 @@ fn find_changes(pair: Pair, around: Region) -> List<Change> {
 
     time = around.center.bench_time(sample.time)
     if span.start - around.shift <= time <= span.end + around.shift {
-      found.push(Change { before: samples[at - 1], after: sample })
+      found.push([samples[at - 1], sample])
     }
   }
 
@@ -84,34 +85,52 @@ fn find_changes(pair: Pair, around: Region) -> List<Change> {
 }
 
 fn Voter.find_best_clock(edit self, around: Region, tested: Span) {
-  var best = Best { clock: around.center, cost: Int.max_value() }
-  for region in around.plausible() {
-    region.search(tested, edit best, part => @count_mistimed(part))
-  }
-
+  var best = Best { clock: around.center, cost: (Int.max_value(), 0) }
+  for region in around.plausible() { region.search(tested, edit best, part => @own_cost(part)) }
   with_plausible_drift = best.cost
-  around.search(tested, edit best, part => @count_mistimed(part))
+  around.search(tested, edit best, part => @own_cost(part))
 
   own = Region { center: best.clock }
-  inside =
-    @changes.filter(change => @is_tested(change.before, own) and @is_tested(change.after, own))
-  lined_up = inside.count(
-    change => not @is_mistimed(change.before, own) and not @is_mistimed(change.after, own)
-  )
-  @share = if inside.is_empty() { 0.0 } else { F64(lined_up) / F64(inside.size) }
-
+  @share = @share_under(own)
   for sample in replace(edit @samples, []) {
-    is_unfed = @is_mistimed(sample, own) and not @is_tested(sample, own)
-    if is_unfed { @unfed.push(sample) } else { @samples.push(sample) }
+    is_doubtful = @is_unfed(sample, own) and not @starts_or_ends_unfed(sample, around.center)
+    if is_doubtful { @doubtful.push(sample) } else { @samples.push(sample) }
   }
 
-  wrong = @samples.filter(sample => @is_mistimed(sample, own))
+  wrong = @samples.filter(sample => @is_mistimed(sample, own) and @is_tested(sample, own))
   @flaw = diagnose(@pair.signal, best.clock.apply(Track { samples: wrong }).samples)
   @allowance = @flaw.allowance(wrong.size)
-  @needs_large_drift = with_plausible_drift > @flaw.allowance(best.cost)
+  @needs_large_drift = with_plausible_drift.0 > @flaw.allowance(best.cost.0)
 
   // A channel that's mostly wrong under every clock says nothing about time.
   if 2 * wrong.size > @samples.size { @samples.clear() }
+}
+
+// Counts the mistimed samples, and then those of them that are inside the test. So it's better to
+// make a sample right than to put it outside.
+fn Voter.own_cost(self, region: Region) -> (Int, Int) {
+  mistimed = @samples.filter(sample => @is_mistimed(sample, region))
+  (mistimed.size, mistimed.count(sample => @is_tested(sample, region)))
+}
+
+fn Voter.share_under(self, own: Region) -> F64 {
+  inside = @changes.filter(change => change.all(sample => @is_tested(sample, own)))
+  if inside.is_empty() { return 0.0 }
+  lined_up = inside.count(change => not change.any(sample => @is_mistimed(sample, own)))
+  F64(lined_up) / F64(inside.size)
+}
+
+fn Voter.is_unfed(self, sample: Sample, own: Region) -> Bool {
+  @is_mistimed(sample, own) and not @is_tested(sample, own)
+}
+
+// Returns true if at this sample's end of the log, the recorder was plainly running with no signal.
+fn Voter.starts_or_ends_unfed(self, sample: Sample, rough: Correction) -> Bool {
+  all = @pair.recorded.samples
+  span = @pair.signal.span
+  is_early = rough.bench_time(sample.time) < span.start + span.length() / 2
+  outermost = all[if is_early { 0 } else { all.size - 1 }]
+  outermost != sample and @is_unfed(outermost, Region { center: rough })
 }
 
 fn diagnose(signal: Signal, wrong: [Sample]) -> Flaw {
@@ -152,10 +171,6 @@ fn Voter.is_mismatch(self, sample: Sample, region: Region) -> Bool {
   @is_tested(sample, region) and @is_wrong(sample, region, @pair.signal.channel.slack)
 }
 
-fn Voter.count_mistimed(self, region: Region) -> Int {
-  @samples.count(sample => @is_mistimed(sample, region))
-}
-
 fn Voter.count_edge_findings(self, region: Region) -> Int {
   samples = @pair.recorded.samples
   if samples.is_empty() { return 0 }
@@ -165,7 +180,7 @@ fn Voter.count_edge_findings(self, region: Region) -> Int {
   end = region.center.bench_time(samples[samples.size - 1].time)
   gaps = [start - region.leeway(start) - span.start, span.end - end - region.leeway(end)]
   gaps.count(gap => dropouts.is_too_long(gap, @period))
-    + @unfed.count(sample => @is_mismatch(sample, region))
+    + @doubtful.count(sample => @is_mismatch(sample, region))
 }
 
 // Adds what the channel holds against every clock in the region.
@@ -223,7 +238,7 @@ pub fn Voter.defer_to(edit self, other: Voter) {
 // A vote goes by a few of the samples. If those show nothing wrong with the channel, this checks
 // all of them under the winning clock. It returns true if that turned up one more to go by.
 pub fn Voter.appeal(edit self, clock: Correction, around: Region, tested: Span) -> Bool {
-  is_known = (@samples + @unfed).any(sample => @is_mismatch(sample, Region { center: clock }))
+  is_known = (@samples + @doubtful).any(sample => @is_mismatch(sample, Region { center: clock }))
   if is_known or @allowance > 0 or @is_elsewhere { return false }
 
   found = mismatches.find(@pair.signal, clock.apply(@pair.recorded).samples)
