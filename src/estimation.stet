@@ -36,7 +36,7 @@ pub fn estimate(pairs: [Pair]) -> Estimate? {
   Estimate {
     correction: choice.clock,
     is_weak,
-    is_ambiguous: choice.is_tied or (contenders.size > 1 and not is_weak),
+    is_ambiguous: choice.is_in_doubt or (contenders.size > 1 and not is_weak),
   }
 }
 

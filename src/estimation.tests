@@ -231,6 +231,32 @@ test "a wrong first or last sample isn't pushed out of the test" {
   expect not found.is_ambiguous
 }
 
+test "a slow heading that tolerates both clocks still settles which is right" {
+  lag = each(0.3, 0.5, -0.6)
+  pairs = record_minute([Profile { ..zigzag, lag }, slow_turn, gear_cycles])
+  found = estimate_for(pairs)
+  expect channels_with_wrong_values(pairs, found) == ["altitude"]
+  expect found.error(minute_rig) < 0.001
+
+  // An early altitude could also be a late gear, and a heading that reads low.
+  expect found.is_ambiguous == (lag < 0.0)
+}
+
+test "a clock that clears every channel is taken, but is ambiguous if most fit another better" {
+  pairs = record_minute([Profile { ..zigzag, lag: 0.5 }, slow_turn, slow_turn])
+  found = estimate_for(pairs)
+  expect findings(pairs, found) == [] and found.is_ambiguous
+}
+
+test "a drift at the very limit doesn't decide a tie" {
+  rig = Rig { ..minute_rig, ppm: each(-1000.0, 1000.0), seed: each(0..4) }
+  pairs = [Profile { ..zigzag, lag: 1.0, noise: 0.2 }, Profile { ..slow_turn, noise: 0.02 }].map(
+    profile => profile.record(rig)
+  )
+  found = estimate_for(pairs)
+  expect found.is_ambiguous and channels_with_wrong_values(pairs, found) == ["altitude"]
+}
+
 // Each input of a test stands for this many drawn bench tests.
 const draws = 4
 

@@ -10,6 +10,8 @@ pub data Verdict {
   backers: List<Int>,  // they accept the clock, and have changes that line up
   blamed: List<Int>,   // they have mismatches that another clock would mend
   share: F64,          // the sum of the backers' shares of changes that line up
+  is_plausible: Bool,  // the backers agree without a large drift, even if the fit has one
+  is_contested: Bool,  // most channels tolerate the clock, but clearly fit another one better
 }
 
 pub fn reach(edit poll: Poll, everyone: [Witness]) -> List<Verdict> {
@@ -20,7 +22,7 @@ pub fn reach(edit poll: Poll, everyone: [Witness]) -> List<Verdict> {
       // The channels that were outvoted have no part in the fit.
       witnesses = fitting.thin_out(everyone, party.members, poll.around.center)
       fitted = fits.get_or_insert_by(party.members, () => fit(poll, party, witnesses))
-      verdicts.push(to_verdict(poll, party, settle(poll, party, fitted, witnesses)))
+      verdicts.push(to_verdict(poll, party, settle(poll, party, fitted, witnesses), witnesses))
     }
 
     for verdict in verdicts {
@@ -43,23 +45,20 @@ fn settle(poll: Poll, party: Party, fitted: Correction, witnesses: [Witness]) ->
   blames_member = party.members.any(at => poll.voters[at].is_blamed(fitted))
   if not blames_member and harm(poll, fitted) <= harm(poll, party.clock) { return fitted }
 
-  voted = poll.tally(Region { center: party.clock })
-  harmless = fitting.fit(
-    Region { ..poll.around, center: party.clock },
-    witnesses,
-    poll.tested,
-    clock => {
-      (clock.is_plausible() or not party.clock.is_plausible())
-        and party.members.all(at => poll.voters[at].accepts(Region { center: clock }))
-        and poll.tally(Region { center: clock }) <= voted
-    },
-  )
+  harmless = fit_harmlessly(poll, party, witnesses)
+  if blames_member { return harmless }
+  if fitting.slopes_prefer(fitted, harmless, witnesses) { fitted } else { harmless }
+}
 
-  if not blames_member and fitting.slopes_prefer(fitted, harmless, witnesses) {
-    fitted
-  } else {
-    harmless
-  }
+// Only tries clocks that do as well in the vote as the party's.
+fn fit_harmlessly(poll: Poll, party: Party, witnesses: [Witness]) -> Correction {
+  voted = poll.tally(Region { center: party.clock })
+  around = Region { ..poll.around, center: party.clock }
+  fitting.fit(around, witnesses, poll.tested, clock => {
+    (clock.is_plausible() or not party.clock.is_plausible())
+      and poll.tally(Region { center: clock }) <= voted
+      and party.members.all(at => poll.voters[at].accepts(Region { center: clock }))
+  })
 }
 
 fn harm(poll: Poll, clock: Correction) -> (Int, Int, Int, Bool) {
@@ -67,19 +66,39 @@ fn harm(poll: Poll, clock: Correction) -> (Int, Int, Int, Bool) {
   (tally.blamed, tally.mismatches, tally.edge_findings, not clock.is_plausible())
 }
 
-fn to_verdict(poll: Poll, party: Party, clock: Correction) -> Verdict {
+fn to_verdict(poll: Poll, party: Party, clock: Correction, witnesses: [Witness]) -> Verdict {
   backers = party.members.filter(at => poll.voters[at].lines_up())
   var blamed = List<Int>()
   for at, voter in poll.voters {
     if voter.is_blamed(clock) { blamed.push(at) }
   }
 
-  Verdict { clock, backers, blamed, share: backers.sum(at => poll.voters[at].share) }
+  Verdict {
+    clock,
+    backers,
+    blamed,
+    share: backers.sum(at => poll.voters[at].share),
+    is_plausible: party.clock.is_plausible(),
+    is_contested: is_contested(clock, witnesses),
+  }
 }
 
-fn Verdict.standing(self) -> (Int, Bool) { (@backers.size, @clock.is_plausible()) }
+// Returns true if most of the channels would clearly fit better a whole slack away, on the same
+// side.
+fn is_contested(clock: Correction, witnesses: [Witness]) -> Bool {
+  [-1, 1].any(side => {
+    count = witnesses.count(witness => {
+      offset = clock.offset + side * witness.signal.channel.slack
+      fitting.slopes_prefer(Correction { ..clock, offset }, clock, [witness])
+    })
 
-pub data Choice { clock: Correction, is_tied: Bool }
+    count > 1 and 2 * count > witnesses.size
+  })
+}
+
+fn Verdict.standing(self) -> (Int, Bool) { (@backers.size, @is_plausible) }
+
+pub data Choice { clock: Correction, is_in_doubt: Bool }
 
 // Shares that differ by less than this are as good as equal.
 const share_margin = 0.25
@@ -98,21 +117,21 @@ pub fn choose(verdicts: [Verdict], everyone: [Witness], pivot: Int) -> Choice {
 
   // Nothing speaks for a later clock that fits worse, so that one leaves no doubt.
   best = tied[chosen]
-  rivals =
-    tied[..chosen] + tied[chosen + 1..].filter(other => not best.fits_far_better(other, everyone))
-  Choice {
-    clock: best.clock,
-    is_tied: rivals.any(other => best.blamed.any(at => not other.blamed.has(at))),
-  }
+  rivals = tied[..chosen] + tied[chosen + 1..].filter(other => {
+    not fitting.slopes_prefer(best.clock, other.clock, best.shared_witnesses(other, everyone))
+  })
+
+  is_tied = rivals.any(other => best.blamed.any(at => not other.blamed.has(at)))
+  Choice { clock: best.clock, is_in_doubt: is_tied or best.is_contested }
 }
 
 fn Verdict.outweighs(self, other: Verdict, everyone: [Witness]) -> Bool {
   if (@share - other.share).abs() > share_margin { return @share > other.share }
-  @fits_far_better(other, everyone)
+  witnesses = @shared_witnesses(other, everyone)
+  misfit(other.clock, witnesses) > 4.0 * misfit(@clock, witnesses) + 0.02
 }
 
 // A slow signal may be within tolerance under both clocks, and still show which is right.
-fn Verdict.fits_far_better(self, other: Verdict, everyone: [Witness]) -> Bool {
-  common = fitting.thin_out(everyone, @backers.filter(at => other.backers.has(at)), @clock)
-  misfit(other.clock, common) > 4.0 * misfit(@clock, common) + 0.02
+fn Verdict.shared_witnesses(self, other: Verdict, everyone: [Witness]) -> List<Witness> {
+  fitting.thin_out(everyone, @backers.filter(at => other.backers.has(at)), @clock)
 }
