@@ -257,6 +257,13 @@ test "a drift at the very limit doesn't decide a tie" {
   expect found.is_ambiguous and channels_with_wrong_values(pairs, found) == ["altitude"]
 }
 
+test "a state with one change is a tie for a slow ramp, however late it is" {
+  late = Profile { ..gear(toggled([36.0], 60.0), 1.0, 0.5), lag: F64(each(3..16)) }
+  pairs = record_minute([late, slow_turn])
+  found = estimate_for(pairs)
+  expect found.is_ambiguous and channels_with_wrong_values(pairs, found) == ["gear"]
+}
+
 // Each input of a test stands for this many drawn bench tests.
 const draws = 4
 

@@ -48,6 +48,8 @@ Tally is Ordered
 // halfway to a late channel could clear it. This much is left for times that a log has rounded.
 const rounding = units.second / 1000
 
+const nearly_all = 0.9
+
 // The channel's best clock is sought in the region `around`.
 pub fn Voter.new(pair: Pair, max_changes: Int, around: Region, tested: Span) -> Voter {
   all = find_changes(pair, around)
@@ -228,11 +230,16 @@ pub fn Voter.is_blamed(self, clock: Correction) -> Bool {
 // A state that changes at random would get a quarter.
 pub fn Voter.lines_up(self) -> Bool { @share > 0.25 }
 
-pub fn Voter.may_be_astray(self) -> Bool { not @changes.is_empty() and @share < 0.9 }
+// A large drift may only be a way of reaching a few changes that are far off.
+pub fn Voter.may_be_astray(self) -> Bool {
+  not @changes.is_empty() and (@share < nearly_all or @needs_large_drift)
+}
 
 // `other` is the same channel, in another region.
 pub fn Voter.defer_to(edit self, other: Voter) {
-  @is_elsewhere = other.lines_up() and @share < 0.9 * other.share
+  is_likelier =
+    @needs_large_drift and not other.needs_large_drift and other.share >= nearly_all * @share
+  @is_elsewhere = other.lines_up() and (is_likelier or @share < nearly_all * other.share)
 }
 
 // A vote goes by a few of the samples. If those show nothing wrong with the channel, this checks
