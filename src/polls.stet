@@ -40,7 +40,8 @@ pub fn Poll.tally(self, region: Region) -> Tally {
 
 // Returns the largest party, and one for each other channel that can gather as many.
 pub fn Poll.largest_parties(self) -> List<Party> {
-  winner = @search(Tally { dissenters: Int.max_value() }, region => @tally(region))
+  rough = @tally(Region { center: @around.center })
+  winner = @search(Tally { dissenters: rough.dissenters + 1 }, region => @tally(region))
   var parties: List<Party> = [@party_of(winner.clock)]
   lost = Tally { dissenters: winner.cost.dissenters + 1 }
   for at, voter in @voters {

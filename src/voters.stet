@@ -87,7 +87,9 @@ fn find_changes(pair: Pair, around: Region) -> List<Change> {
 }
 
 fn Voter.find_best_clock(edit self, around: Region, tested: Span) {
-  var best = Best { clock: around.center, cost: (Int.max_value(), 0) }
+  // A clock that's clearly worse than the rough one isn't worth looking for.
+  (roughly, _) = @own_cost(Region { center: around.center })
+  var best = Best { clock: around.center, cost: (Flaw.slopes.allowance(roughly) + 1, 0) }
   for region in around.plausible() { region.search(tested, edit best, part => @own_cost(part)) }
   with_plausible_drift = best.cost
   around.search(tested, edit best, part => @own_cost(part))
@@ -112,7 +114,11 @@ fn Voter.find_best_clock(edit self, around: Region, tested: Span) {
 // make a sample right than to put it outside.
 fn Voter.own_cost(self, region: Region) -> (Int, Int) {
   mistimed = @samples.filter(sample => @is_mistimed(sample, region))
-  (mistimed.size, mistimed.count(sample => @is_tested(sample, region)))
+
+  // On a noisy channel, it would take long to rule out that some clock gains a little by luck. So
+  // a region is passed over unless it could gain more than that.
+  luck = if region.shift > 0 or region.tilt > 0 { mistimed.size / 4 } else { 0 }
+  (mistimed.size + luck, mistimed.count(sample => @is_tested(sample, region)))
 }
 
 fn Voter.share_under(self, own: Region) -> F64 {
