@@ -356,3 +356,10 @@ test "a sound recorder has no finding, and one wrong sample is then the only one
     expect findings(pairs, estimate_for(pairs)) == ["0 mismatch"]
   }
 }
+
+test "sound recorders have no finding in tests of up to an hour" {
+  set_time_limit(120s)
+  var rng = random.new(each(0..4))
+  pairs = draw_sound(edit rng, 3600)
+  expect findings(pairs, estimate_for(pairs)) == []
+}

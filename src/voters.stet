@@ -142,14 +142,16 @@ fn Voter.starts_or_ends_unfed(self, sample: Sample, rough: Correction) -> Bool {
 }
 
 fn diagnose(signal: Signal, wrong: [Sample]) -> Flaw {
-  if wrong.any(sample => signal.is_sloping(sample.time)) { return :slopes }
+  // The edge of a step is over within the slack, so it doesn't count as a slope.
+  slack = signal.channel.slack
+  if wrong.any(
+    sample => signal.is_sloping(sample.time) and signal.is_sloping(sample.time + slack)
+  ) {
+    return :slopes
+  }
 
   // The channel's best clock may itself be off by the slack.
-  reach = 2 * signal.channel.slack
-  is_timing = wrong.all(sample => {
-    [-reach, reach].any(shift => signal.agrees_within(0, sample.time + shift, sample.value))
-  })
-
+  is_timing = wrong.all(sample => signal.agrees_within(2 * slack, sample.time, sample.value))
   if is_timing { :timing } else { :levels }
 }
 
