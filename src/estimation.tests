@@ -264,6 +264,12 @@ test "a state with one change is a tie for a slow ramp, however late it is" {
   expect found.is_ambiguous and channels_with_wrong_values(pairs, found) == ["gear"]
 }
 
+test "a tie goes to the side under which the recording covers the test" {
+  pairs = record_minute([zigzag, Profile { ..slow_turn, lag: -4.0 }])
+  found = estimate_for(pairs)
+  expect found.is_ambiguous and faulty_channels(pairs, found) == ["heading"]
+}
+
 // Each input of a test stands for this many drawn bench tests.
 const draws = 4
 

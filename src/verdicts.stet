@@ -10,6 +10,7 @@ pub data Verdict {
   backers: List<Int>,  // they accept the clock, and have changes that line up
   blamed: List<Int>,   // they have mismatches that another clock would mend
   share: F64,          // the sum of the backers' shares of changes that line up
+  edge_findings: Int,
   is_plausible: Bool,  // the backers agree without a large drift, even if the fit has one
   is_contested: Bool,  // most channels tolerate the clock, but clearly fit another one better
 }
@@ -78,6 +79,7 @@ fn to_verdict(poll: Poll, party: Party, clock: Correction, witnesses: [Witness])
     backers,
     blamed,
     share: backers.sum(at => poll.voters[at].share),
+    edge_findings: poll.tally(Region { center: clock }).edge_findings,
     is_plausible: party.clock.is_plausible(),
     is_contested: is_contested(clock, witnesses),
   }
@@ -104,7 +106,8 @@ pub data Choice { clock: Correction, is_in_doubt: Bool }
 const share_margin = 0.25
 
 // A recorder can store a value late, but not before it's fed. So if as many channels back one clock
-// as another, this takes the one under which the rest are late, going by bench time `pivot`.
+// as another, this takes the one under which the rest are late at bench time `pivot`, unless
+// the other outweighs it.
 pub fn choose(verdicts: [Verdict], everyone: [Witness], pivot: Int) -> Choice {
   standing = verdicts.map(verdict => verdict.standing()).max() else panic("a poll has a winner")
   tied = verdicts
@@ -128,6 +131,7 @@ pub fn choose(verdicts: [Verdict], everyone: [Witness], pivot: Int) -> Choice {
 fn Verdict.outweighs(self, other: Verdict, everyone: [Witness]) -> Bool {
   if (@share - other.share).abs() > share_margin { return @share > other.share }
   witnesses = @shared_witnesses(other, everyone)
+  if witnesses.is_empty() { return @edge_findings < other.edge_findings }
   misfit(other.clock, witnesses) > 4.0 * misfit(@clock, witnesses) + 0.02
 }
 
