@@ -100,3 +100,67 @@ test "a wrong gain that passes for a drift is warned of" {
   expect outcome.warnings
     == ["Warning: so large a drift may be hiding a fault, such as a wrong gain."]
 }
+
+const altitudes = [0, 3500, 500, 3000, 1000, 5000, 0]
+
+// The recorder's clock is 100 s ahead, and it stores altitude a second late.
+fn compare_late_altitude(list: Str) -> Report {
+  var fed = "1,0,gear,DOWN\n2,10.1,gear,UP\n3,25.7,gear,DOWN\n4,36.2,gear,UP\n5,45.9,gear,DOWN\n"
+  for at, altitude in altitudes {
+    fed.add("{at + 1},{10 * at},altitude,{altitude}\n")
+    fed.add("{at + 1},{10 * at},heading,{(330 + 30 * at) % 360}\n")
+  }
+
+  var stored = ""
+  for at in 0..60 {
+    stored.add("{at + 1},{100 + at}.5,heading,{(331 + 3 * at) % 360}.5\n")
+    stored.add(
+      "{at + 1},{100 + at}.95,gear,{if at is 10..=24 | 36..=44 { "UP" } else { "DOWN" }}\n"
+    )
+  }
+
+  for at in 0..120 {
+    quarters = max(2 * at - 3, 0)
+    (from, to) = (altitudes[quarters / 40], altitudes[quarters / 40 + 1])
+    noise = if at == 109 { 10 } else { 0 }
+    altitude = F64(from + noise) + F64((to - from) * (quarters % 40)) / 40.0
+    stored.add("{at + 1},{100.25 + F64(at) / 2.0},altitude,{altitude}\n")
+  }
+
+  compare_texts(list, fed, stored, none)
+}
+
+test "the report blames a late channel, and warns if no more channels are against it" {
+  list = "channel,kind,tolerance,rate\naltitude,number,25,2\nheading,heading,2,1\n"
+  expect compare_late_altitude(list + "gear,state,,1\n").printed() == """
+    Recorder clock: offset +100.000 s at bench time 0.000 s, drift +0.0 ppm.
+    Checked 240 samples in 3 channels: 0 dropouts, 0 stuck values, 1 mismatch.
+
+    #1 altitude: mismatch from 0.250 to 59.750 s
+      Wrong in recorded samples 1-80, 82-120.
+      Sample 110 has 3135 instead of 2625 (signal samples 6-7), off by +510.
+
+    """
+  expect compare_late_altitude(list).warnings
+    .has("Warning: the clock may be wrong, as another offset fits about as well.")
+}
+
+test "a recorder that starts late has a dropout, with no time allowed" {
+  stored =
+    List.filled_by(7, at => "{at + 1},{103 + at}.5,gear,{if at < 3 { "DOWN" } else { "UP" }}\n")
+  outcome = compare_texts(
+    "channel,kind,tolerance,rate\ngear,state,,1",
+    "1,0,gear,DOWN\n2,6,gear,UP\n3,10,gear,UP",
+    stored.join(""),
+    KnownClock { offset: 100 * units.second, drift: 0 },
+  )
+
+  expect outcome.printed() == """
+    Recorder clock: offset +100.000 s at bench time 0.000 s, drift +0.0 ppm.
+    Checked 7 samples in 1 channel: 1 dropout, 0 stuck values, 0 mismatches.
+
+    #1 gear: dropout from 0.000 to 3.500 s
+      Nothing usable before recorded sample 1.
+
+    """
+}
