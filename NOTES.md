@@ -1,12 +1,9 @@
 # Notes
 
 ## Open questions
-- SPEC.md gives no log format and no tolerances. Both logs are taken to be CSV, and a third file
-  gives each channel's kind and tolerance. Is there a format of the maker's own to read?
-- A log in which a channel's time repeats or goes back is refused, since one correction can't mend
-  a clock that was reset. Should that be a finding instead?
-- A recorder that starts after the signals do, or stops before them, has a dropout there. Does the
-  bench need some time allowed for it to start?
+- If one clock puts every sample on time and within tolerance, the recorder passes, by rule 7. That
+  holds even if most channels fit another clock better, under which one would be late. The report
+  then only warns. Should that be a finding?
 
 ## Rules that must always hold
 1. A heading that passes through north never counts as a large error.
@@ -15,22 +12,34 @@
 4. One clock correction applies to all channels.
 5. Each reported mismatch cites the sample numbers of the original logs.
 6. Every sample that disagrees with the test signal is reported once, and none that agrees is.
+7. A recorder that stored every sample on time and within tolerance, with a steady drift within
+   1,000 ppm, gets no mismatch or stuck value because of the estimated clock.
+8. When most of the changing channels are sound and one is late, the sound ones get no mismatch or
+   stuck value.
 
 ## Other rules
 - Times are kept to a microsecond, up to ±1e10 s, and values to a millionth, up to ±1e12.
 - A value that's empty, isn't a number or is beyond that range is unusable. That's a dropout in the
   recorder's log, and an error in the bench's.
+- A log in which a channel's time repeats or goes back is refused.
 - Names of channels and states have to match exactly, apart from spaces around them.
 - A channel that isn't listed gets a warning. A listed one with no test signal is an error.
 - A number or a heading is tested from its first signal sample to its last, and a state until the
   last signal sample of any channel. Samples over a millisecond outside that aren't checked.
 - A gap of over one and a half sample periods is a dropout, and no trace is drawn across it.
+- A recorder that starts late or stops early has a dropout there, with no time allowed.
 - A value is stuck if it stays the same while the signal moves by more than the tolerance, and is
   wrong in three samples or more. Only its wrong samples are cited.
 - Other wrong samples are one mismatch if they're within a second, or two and a half periods, of
   each other. A finding gives the values of its worst sample.
 - The report cites every sample. A page shortens a citation that has more than six ranges.
-- The drift is given as 0 unless it clearly improves the fit.
+- The drift is given as 0 unless it clearly improves the fit, or a steady clock would cause findings.
+- Of the clocks that steps and states allow, the estimate prefers one that makes no dropout at the
+  ends of the test.
+- If as many channels back one clock as another, it goes to the side whose changes clearly line up
+  or fit better, then to the one under which the recording covers the test, and then to the one that
+  makes the rest late and not early.
+- A channel with no changes that line up under any clock has no vote.
 - There's a warning if the clock fits poorly, fits as well elsewhere, or drifts by over 1,000 ppm.
   Warnings don't change the exit code.
 - A page has up to eight strips or four findings.

@@ -50,6 +50,21 @@ a state holds. So that log may have just the corners and the changes.
 | `rate` | Optional: the samples a second to expect. By default, it's the channel's usual rate in the recording, so give it to catch a channel that's slow throughout. |
 | `slack` | Optional: how many seconds early or late a value may be. The default is 0.1. |
 
+## The estimated clock
+
+Where channels disagree about timing, the clock goes with the larger number of them, whether they're
+smooth, stepped or states. It's then fitted to those alone, so a late channel is reported and doesn't
+move it. There are things that the logs can't settle, and for those, give `--offset`:
+
+- **Equal numbers.** With as many channels on one side as on the other, the report takes one side, and
+  warns that another offset fits about as well. The channels that it blames may be the sound ones.
+  The warning can be missed if a channel is many seconds late, and either repeats or shows no more
+  than half of its changes.
+- **Steps and states** fix the clock only to within a range, and the report gives one clock in it.
+- **A fault that looks like a sound recorder's log** under some clock passes. That may be a lag that
+  fits between the other channels' samples and within their tolerances, or a wrong sample beside a
+  step that could have been taken partway up it.
+
 ## What's proved
 
 These hold for every call that returns. Overflows and indexes are checked at run time.
@@ -66,5 +81,6 @@ These hold for every call that returns. Overflows and indexes are checked at run
   forgives, which samples fall inside the test, and listing and printing the findings are only tested.
 
 The rest is only tested: reading the files, interpolating numbers and headings, estimating the clock
-(on simulated recorders, with noise, faults and up to 2% of drift), finding dropouts, telling stuck
-values from mismatches, and the pages.
+(on simulated recorders, with noise, faults, late channels and up to 2% of drift), finding dropouts,
+telling stuck values from mismatches, and the pages. So it's tested on drawn recorders, and not
+proved, that the estimate blames no sound channel.
