@@ -358,7 +358,10 @@ test "a sound recorder has no finding, and one wrong sample is then the only one
 
     edit samples = pairs[0].recorded.samples
     wrong = rng.between(samples.size / 10, samples.size * 9 / 10)
-    samples[wrong].value += 128 * one
+
+    // It's moved away from its neighbors, since beside a step, a value between them can be right.
+    is_low = 2 * samples[wrong].value < samples[wrong - 1].value + samples[wrong + 1].value
+    samples[wrong].value += if is_low { -128 * one } else { 128 * one }
     expect findings(pairs, estimate_for(pairs)) == ["0 mismatch"]
   }
 }
