@@ -16,9 +16,9 @@ pub type Voter {
   changes: List<Change>,
   samples: List<Sample>,        // those that clocks are judged by
   doubtful: List<Sample> = [],  // those that are either faults, or from just outside the test
-  flaw: Flaw = :timing,
-  allowance: Int = 0,          // how many may be wrong under a clock that it accepts
-  is_elsewhere: Bool = false,  // its best clock is in quite another region
+  flaw: Flaw = :timing,         // what its best clock leaves wrong
+  allowance: Int = 0,           // how many may be wrong under a clock that it accepts
+  is_elsewhere: Bool = false,   // its best clock is in quite another region
 
   // Of the changes, how many line up under its best clock, from 0 to 1.
   pub readonly share: F64 = 0.0,
@@ -34,12 +34,11 @@ type Change = [Sample; 2]
 
 // What channels hold against a clock, most important first.
 pub data Tally {
-  dissenters: Int = 0,  // channels that don't accept it
-  blamed: Int = 0,      // channels that wouldn't even with their slack
-  mismatches: Int = 0,  // wrong samples on the channels that aren't blamed
-  // dropouts at the ends of the test, and doubtful samples inside it
-  edge_findings: Int = 0,
-  mistimed: Int = 0,  // samples that would be wrong with no slack, on channels that accept it
+  dissenters: Int = 0,     // channels that don't accept it
+  blamed: Int = 0,         // channels that wouldn't even with their slack
+  mismatches: Int = 0,     // wrong samples on the channels that aren't blamed
+  edge_findings: Int = 0,  // dropouts at the ends of the test, and doubtful samples inside it
+  mistimed: Int = 0,       // samples that would be wrong with no slack, on channels that accept it
 }
 
 Tally is Ordered

@@ -18,7 +18,7 @@ fn gear(times: [F64], ppm: F64 = 0.0) -> Pair {
   })
 }
 
-test "a state accepts the range of clocks that its changes allow, and its slack saves it from blame" {
+test "a state accepts the clocks that its changes allow, and its slack saves it from blame" {
   pair = gear([10.2, 25.5, 40.7])
   voter = Voter(pair, 100, around, tested)
   tallies = [-0.45, -0.35, -0.25, 0.25, 0.35, 0.45].map(offset => voter.tally(offset_by(offset)))
