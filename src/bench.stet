@@ -20,6 +20,20 @@ pub fn compare(
 ) -> Report {
   require listed.size > 0
 
+  // Each strip has its own channel's two logs. The correction that the report gives is applied to
+  // every recording, and to no test signal.
+  claim if succeeds {
+    result.strips.size == listed.size and every at, strip in result.strips {
+      strip.signal.channel == listed[at]
+        and strip.signal.samples == fed.tracks[at].samples
+        and clocks.is_corrected(strip.recorded, stored.tracks[at], result.correction)
+    }
+  }
+
+  claim if succeeds and known is some(clock) {
+    result.correction.offset == clock.offset and result.correction.drift == clock.drift
+  }
+
   pairs = pair_up(listed, fed, stored)
   span = inspection.tested_span(pairs)
   var warnings = List<Text>()
@@ -58,6 +72,14 @@ fn estimate_clock(pairs: [Pair], edit warnings: List<Text>) -> Correction {
 }
 
 fn pair_up(listed: [Channel], fed: Logbook, stored: Logbook) -> List<Pair> {
+  claim if succeeds {
+    result.size == listed.size and every at, pair in result {
+      pair.signal.channel == listed[at]
+        and pair.signal.samples == fed.tracks[at].samples
+        and pair.recorded == stored.tracks[at]
+    }
+  }
+
   var log_end = Int.min_value()
   for at, channel in listed {
     last = fed.tracks[at].samples.last() else fail Problem.no_signal(channel.name)

@@ -36,13 +36,20 @@ pub proof fn order_is_kept(correction: Correction, earlier: Int, later: Int) {
   claim exact_bench_time(correction, earlier) <= exact_bench_time(correction, later)
 }
 
-// Each sample has its corrected time, and keeps its number and its value.
-pub spec fn is_corrected(aligned: [Sample], original: [Sample], correction: Correction) -> Bool {
-  aligned.size == original.size and every at in 0..original.size {
-    aligned[at].number == original[at].number
-      and aligned[at].value == original[at].value
-      and aligned[at].time == exact_bench_time(correction, original[at].time)
-  }
+// Each sample has its corrected time, whether or not it's usable, and keeps its number and any
+// value.
+pub spec fn is_corrected(aligned: Track, original: Track, correction: Correction) -> Bool {
+  aligned.samples.size == original.samples.size
+    and aligned.blanks.size == original.blanks.size
+    and every at, sample in original.samples {
+      aligned.samples[at].number == sample.number
+        and aligned.samples[at].value == sample.value
+        and aligned.samples[at].time == exact_bench_time(correction, sample.time)
+    }
+    and every at, blank in original.blanks {
+      aligned.blanks[at].number == blank.number
+        and aligned.blanks[at].time == exact_bench_time(correction, blank.time)
+    }
 }
 
 pub spec fn exact_bench_time(correction: Correction, recorder_time: Int) -> Int {
@@ -52,7 +59,7 @@ pub spec fn exact_bench_time(correction: Correction, recorder_time: Int) -> Int 
 }
 
 pub fn Correction.apply(self, track: Track) -> Track {
-  claim is_corrected(result.samples, track.samples, self)
+  claim is_corrected(result, track, self)
 
   Track {
     samples: track.samples.map(sample => Sample { ..sample, time: @bench_time(sample.time) }),

@@ -22,14 +22,16 @@ pub data Strip {
 pub fn inspect(pairs: [Pair], correction: Correction) -> List<Strip> {
   // One clock correction applies to all channels.
   claim result.size == pairs.size and every at in 0..pairs.size {
-    clocks.is_corrected(result[at].recorded.samples, pairs[at].recorded.samples, correction)
+    clocks.is_corrected(result[at].recorded, pairs[at].recorded, correction)
+      and result[at].signal == pairs[at].signal
   }
 
   pairs.map(pair => inspect_channel(pair, correction))
 }
 
 fn inspect_channel(pair: Pair, correction: Correction) -> Strip {
-  claim clocks.is_corrected(result.recorded.samples, pair.recorded.samples, correction)
+  claim clocks.is_corrected(result.recorded, pair.recorded, correction)
+  claim result.signal == pair.signal
 
   // The episodes hold each sample that disagrees once, and no others.
   claim result.episodes.flat_map(episode => episode.mismatches).map(mismatch => mismatch.sample)
