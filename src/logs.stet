@@ -7,6 +7,12 @@ import ./units { Value }
 // `number` is the sample's number in the log that it came from.
 pub data Sample { number: Int, time: Int, value: Value }
 
+pub spec fn times_rise(samples: [Sample]) -> Bool {
+  every later in 0..samples.size {
+    every earlier in 0..later { samples[earlier].time < samples[later].time }
+  }
+}
+
 // A sample that was stored without a usable value.
 pub data Blank { number: Int, time: Int }
 

@@ -10,10 +10,12 @@ pub type Signal {
   pub readonly span: Span,  // when the signal is known
 }
   claim @samples.size > 0 and @span.start == @samples[0].time
+  claim logs.times_rise(@samples)
 
 // A state may be logged only when it changes, so its last sample lasts until the bench log ends.
 pub fn Signal.new(take channel: Channel, take samples: List<Sample>, log_end: Int) -> Signal {
   require samples.size > 0
+  require every at in 1..samples.size { samples[at - 1].time < samples[at].time }
 
   end = if channel.kind is :state { log_end } else { samples[samples.size - 1].time }
   span = Span { start: samples[0].time, end }
@@ -31,7 +33,9 @@ pub fn Signal.covers(self, time: Int) -> Bool {
 // Returns how far `end` is above `start`. Two states are only the same, which is 0, or not, which
 // is 1.
 pub fn change(kind: Kind, start: Value, end: Value) -> Int {
+  claim if kind is :number { start + result == end }
   claim if kind is :heading { result == compass.turn(start, end) }
+  claim if kind is :state { (result == 0) == (start == end) }
 
   match kind {
     :number => end - start
@@ -40,8 +44,16 @@ pub fn change(kind: Kind, start: Value, end: Value) -> Int {
   }
 }
 
-// Returns the position of the latest sample at `time`, or of the first if they're all later.
+// The position of the latest sample at `time`, or of the first if they're all later.
+pub spec fn Signal.latest(self, time: Int) -> Int {
+  claim 0 <= result < @samples.size
+  claim every at in 1..@samples.size { (at <= result) == (@samples[at].time <= time) }
+
+  @samples.find_last_where(sample => sample.time <= time) else 0
+}
+
 pub fn Signal.position(self, time: Int) -> Int {
+  claim result == @latest(time)
   claim 0 <= result < @samples.size
   claim if time >= @span.start { @samples[result].time <= time }
   claim if time >= @span.start and result + 1 < @samples.size { time < @samples[result + 1].time }
@@ -57,8 +69,45 @@ pub fn Signal.position(self, time: Int) -> Int {
   max(@samples.partition_point(sample => sample.time <= time) - 1, 0)
 }
 
-// Numbers move in a straight line between samples, and headings turn the shorter way.
+// The part of a steady change that's made after `elapsed`, to the nearest millionth. A tie goes to
+// the even one.
+spec fn part_of(whole: Int, elapsed: Int, duration: Int) -> Int {
+  require duration > 0
+  claim (2 * (result * duration - whole * elapsed)).abs() <= duration
+  claim if 0 <= elapsed <= duration { min(whole, 0) <= result <= max(whole, 0) }
+
+  below = (whole * elapsed).floor_div(duration)
+  excess = 2 * (whole * elapsed - below * duration)
+  if excess > duration or (excess == duration and below % 2 != 0) { below + 1 } else { below }
+}
+
+// What the bench fed in at `time`. Between samples, a number moves in a straight line, a heading
+// turns steadily the shorter way, and a state holds. Beyond the samples, the nearest one holds.
+pub spec fn Signal.fed(self, time: Int) -> Value {
+  at = @latest(time)
+  before = @samples[at]
+  if @channel.kind is :state or time <= before.time or at == @samples.size - 1 {
+    return before.value
+  }
+
+  after = @samples[at + 1]
+  whole = change(@channel.kind, before.value, after.value)
+  value = before.value + part_of(whole, time - before.time, after.time - before.time)
+  if @channel.kind is :heading { value.floor_mod(compass.full_turn) } else { value }
+}
+
 pub fn Signal.value_at(self, time: Int) -> Value {
+  claim result == @fed(time)
+
+  // A heading makes no detour: by way of the result, it turns no further than the shorter way.
+  claim every at in 1..@samples.size {
+    (before, after) = (@samples[at - 1], @samples[at])
+    if @channel.kind is :heading and before.time <= time < after.time {
+      compass.turn(before.value, result).abs() + compass.turn(result, after.value).abs()
+        == compass.turn(before.value, after.value).abs()
+    }
+  }
+
   // A state is never interpolated.
   claim if @channel.kind is :state { result == @samples[@position(time)].value }
 
@@ -85,12 +134,20 @@ pub fn Signal.is_sloping(self, time: Int) -> Bool {
 
 // Returns the numbers of the samples that `value_at` takes its answer from.
 pub fn Signal.sources(self, time: Int) -> List<Int> {
+  spec latest = @latest(time)
+  claim if @channel.kind is :state or time <= @samples[latest].time or latest == @samples.size - 1 {
+    result == [@samples[latest].number]
+  } else {
+    result == [@samples[latest].number, @samples[latest + 1].number]
+  }
+
   at = @position(time)
   is_between = @channel.kind is not :state and time > @samples[at].time
   @samples[at..].first_items(if is_between { 2 } else { 1 }).map(sample => sample.number)
 }
 
 pub fn Signal.error_at(self, time: Int, recorded: Value) -> Int {
+  claim result == change(@channel.kind, @fed(time), recorded)
   claim if @channel.kind is :heading { result == compass.turn(@value_at(time), recorded) }
 
   change(@channel.kind, @value_at(time), recorded)
