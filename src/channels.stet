@@ -12,7 +12,7 @@ pub data Channel {
   tolerance: Value = 0,
   slack: Int = default_slack,  // how early or late a recorded value may be
   period: Int? = none,         // the time that the recorder should leave between samples
-} where tolerance >= 0 and slack >= 0
+} where tolerance >= 0 and slack >= 0 and (kind is not :state or tolerance == 0)
 
 const default_slack = second / 10
 

@@ -1,4 +1,6 @@
 // A test signal: what the bench fed to one channel at any time, on the bench's clock.
+part proofs/signals
+
 import ./channels { Channel, Kind }
 import ./compass
 import ./logs { Sample }
@@ -153,9 +155,31 @@ pub fn Signal.error_at(self, time: Int, recorded: Value) -> Int {
   change(@channel.kind, @value_at(time), recorded)
 }
 
+// The signal is within tolerance of the value at this microsecond.
+pub spec fn Signal.is_near(self, time: Int, value: Value) -> Bool {
+  change(@channel.kind, @fed(time), value).abs() <= @channel.tolerance
+}
+
+// The signal passes the value on its way to the next microsecond, as a steep one may. A state never
+// does.
+pub spec fn Signal.crosses(self, time: Int, value: Value) -> Bool {
+  @channel.kind is not :state and is_on_the_way(@channel.kind, @fed(time), value, @fed(time + 1))
+}
+
+spec fn is_on_the_way(kind: Kind, start: Value, middle: Value, end: Value) -> Bool {
+  whole = change(kind, start, end)
+  min(whole, 0) <= change(kind, start, middle) <= max(whole, 0)
+}
+
+pub spec fn Signal.comes_near(self, start: Int, end: Int, value: Value) -> Bool {
+  (any time in start..=end { @is_near(time, value) })
+    or (any time in start..end { @crosses(time, value) })
+}
+
 // Returns true if the signal comes within the channel's tolerance of a recorded value, at some time
 // that's within the channel's slack.
 pub fn Signal.agrees(self, time: Int, recorded: Value) -> Bool {
+  claim result == @comes_near(time - @channel.slack, time + @channel.slack, recorded)
   claim if @error_at(time, recorded).abs() <= @channel.tolerance { result }
   claim if result and @channel.slack == 0 { @error_at(time, recorded).abs() <= @channel.tolerance }
 
@@ -163,18 +187,27 @@ pub fn Signal.agrees(self, time: Int, recorded: Value) -> Bool {
 }
 
 pub fn Signal.agrees_within(self, slack: Int, time: Int, recorded: Value) -> Bool {
-  claim if @error_at(time, recorded).abs() <= @channel.tolerance { result }
-  claim if result and slack == 0 { @error_at(time, recorded).abs() <= @channel.tolerance }
+  require slack >= 0
+
+  claim result == @comes_near(time - slack, time + slack, recorded)
 
   if @error_at(time, recorded).abs() <= @channel.tolerance { return true }
 
   (earliest, latest) = (time - slack, time + slack)
   var previous = @value_at(earliest)
-  for at in @position(earliest) + 1..=@position(latest) {
+  spec var reached = earliest
+  for at in @position(earliest) + 1..@position(latest) + 1 {
+    invariant earliest <= reached <= latest and @latest(reached) == at - 1
+    invariant previous == @fed(reached)
+    invariant reached == earliest or not @comes_near(earliest, reached, recorded)
+
+    proof ends_decide(self, at - 1, reached, @samples[at].time, recorded)
     if passes_near(@channel, previous, @samples[at].value, recorded) { return true }
     previous = @samples[at].value
+    spec reached = @samples[at].time
   }
 
+  proof ends_decide(self, @latest(latest), reached, latest, recorded)
   passes_near(@channel, previous, @value_at(latest), recorded)
 }
 
@@ -186,4 +219,18 @@ fn passes_near(channel: Channel, start: Value, end: Value, recorded: Value) -> B
   min(step, 0) - channel.tolerance
     <= change(channel.kind, start, recorded)
     <= max(step, 0) + channel.tolerance
+}
+
+// However much slack there is, a state only agrees if the bench logged that very state.
+pub proof fn no_state_is_made_up(signal: Signal, start: Int, end: Int, recorded: Value) {
+  require signal.channel.kind is :state and signal.comes_near(start, end, recorded)
+
+  claim signal.samples.any(sample => sample.value == recorded)
+}
+
+// The slack excuses only timing, so where the signal is steady, it excuses nothing.
+pub proof fn slack_hides_no_wrong_level(signal: Signal, start: Int, end: Int, recorded: Value) {
+  require start <= end and every time in start..=end { signal.fed(time) == signal.fed(start) }
+
+  claim signal.comes_near(start, end, recorded) == signal.is_near(start, recorded)
 }
