@@ -30,6 +30,15 @@ pub fn compare(
     }
   }
 
+  // The findings cite each wrong sample once, by its number in the recorder's log, and no other.
+  claim if succeeds {
+    every at, strip in result.strips {
+      every number: Int {
+        inspection.times_cited(result.findings, at, number) == strip.count_wrong(number)
+      }
+    }
+  }
+
   claim if succeeds and known is some(clock) {
     result.correction.offset == clock.offset and result.correction.drift == clock.drift
   }

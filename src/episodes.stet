@@ -13,6 +13,10 @@ const min_stuck_samples = 3
 pub fn Episode.first(self) -> Mismatch { @mismatches[0] }
 pub fn Episode.last(self) -> Mismatch { @mismatches[@mismatches.size - 1] }
 
+pub spec fn Episode.times_cited(self, number: Int) -> Int {
+  @mismatches.count(mismatch => mismatch.sample.number == number)
+}
+
 pub fn Episode.span(self) -> Span {
   Span { start: @first().sample.time, end: @last().sample.time }
 }
@@ -24,6 +28,7 @@ pub fn Episode.worst(self) -> Mismatch {
 pub fn gather(found: [Mismatch], signal: Signal, track: Track, period: Int) -> List<Episode> {
   // No mismatch is lost, repeated or changed.
   claim result.flat_map(episode => episode.mismatches) == found
+  claim every episode in result { episode.mismatches.size > 0 }
 
   holds = stuck_holds(found, signal, track, period)
   var episodes = List<Episode>()

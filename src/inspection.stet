@@ -1,4 +1,6 @@
 // Lines every channel up with its test signal, and lists what's wrong.
+part proofs/inspection
+
 import ./clocks { Correction }
 import ./dropouts { Dropout }
 import ./episodes { Episode }
@@ -11,12 +13,25 @@ import ./units { Span }
 pub data Pair { signal: Signal, recorded: Track }
 
 // One channel on the bench's clock.
-pub data Strip {
-  signal: Signal,
-  recorded: Track,
-  period: Int,
-  dropouts: List<Dropout>,
-  episodes: List<Episode>,
+pub type Strip {
+  pub readonly signal: Signal,
+  pub readonly recorded: Track,
+  pub readonly period: Int,
+  pub readonly dropouts: List<Dropout>,
+  pub readonly episodes: List<Episode>,
+}
+  // The episodes hold each wrong sample once, and no others.
+  claim @episodes.flat_map(episode => episode.mismatches).map(mismatch => mismatch.sample)
+    == @recorded.samples.filter(sample => mismatches.is_wrong(@signal, sample))
+  claim every mismatch in @episodes.flat_map(episode => episode.mismatches) {
+    mismatch.is_measured_against(@signal)
+  }
+
+// How many wrong samples have this number. A log's own numbers may repeat.
+pub spec fn Strip.count_wrong(self, number: Int) -> Int {
+  @recorded.samples.count(
+    sample => sample.number == number and mismatches.is_wrong(@signal, sample)
+  )
 }
 
 pub fn inspect(pairs: [Pair], correction: Correction) -> List<Strip> {
@@ -32,10 +47,6 @@ pub fn inspect(pairs: [Pair], correction: Correction) -> List<Strip> {
 fn inspect_channel(pair: Pair, correction: Correction) -> Strip {
   claim clocks.is_corrected(result.recorded, pair.recorded, correction)
   claim result.signal == pair.signal
-
-  // The episodes hold each sample that disagrees once, and no others.
-  claim result.episodes.flat_map(episode => episode.mismatches).map(mismatch => mismatch.sample)
-    == result.recorded.samples.filter(sample => mismatches.disagrees(pair.signal, sample))
 
   signal = pair.signal
   recorded = correction.apply(pair.recorded)
@@ -77,20 +88,76 @@ pub fn Finding.fault(self) -> Fault {
   }
 }
 
+// How many times the findings say that a strip's sample with this number is wrong.
+pub spec fn times_cited(findings: [Finding], strip: Int, number: Int) -> Int {
+  findings.sum(finding => {
+    if finding.strip == strip and finding.evidence is :wrong(episode) {
+      episode.times_cited(number)
+    } else {
+      0
+    }
+  })
+}
+
 // Returns the findings of all channels, numbered from 1 in order of time.
 pub fn list_findings(strips: [Strip]) -> List<Finding> {
+  // Each wrong sample is cited once, under its own channel, and no other is.
+  claim every at, strip in strips {
+    every number: Int { times_cited(result, at, number) == strip.count_wrong(number) }
+  }
+
+  claim result.size == strips.sum(strip => strip.dropouts.size + strip.episodes.size)
+  claim every at, finding in result {
+    finding.number == at + 1 and 0 <= finding.strip < strips.size
+  }
+
   var findings = List<Finding>()
   for at, strip in strips {
-    for dropout in strip.dropouts {
-      findings.push(Finding { strip: at, span: dropout.span, evidence: :lost(dropout) })
+    invariant findings.size == strips[..at].sum(done => done.dropouts.size + done.episodes.size)
+    invariant every finding in findings { 0 <= finding.strip < at }
+    invariant every other in 0..strips.size {
+      every number: Int {
+        times_cited(findings, other, number)
+          == if other < at { strips[other].count_wrong(number) } else { 0 }
+      }
     }
 
-    for episode in strip.episodes {
-      findings.push(Finding { strip: at, span: episode.span(), evidence: :wrong(episode) })
-    }
+    findings.append(strip.findings(at))
   }
 
   findings.sort_by(finding => finding.span.start)
+  numbered(findings)
+}
+
+// `at` is the strip's own position.
+fn Strip.findings(self, at: Int) -> List<Finding> {
+  claim result.size == @dropouts.size + @episodes.size
+  claim every finding in result { finding.strip == at }
+  claim every number: Int { times_cited(result, at, number) == @count_wrong(number) }
+
+  lost =
+    @dropouts.map(dropout => Finding { strip: at, span: dropout.span, evidence: :lost(dropout) })
+  wrong =
+    @episodes.map(episode => Finding { strip: at, span: episode.span(), evidence: :wrong(episode) })
+
+  prove every number: Int {
+    times_cited(lost + wrong, at, number) == @count_wrong(number)
+  } by {
+    episodes_cite_the_wrong(self, number)
+    prove times_cited(lost, at, number) == 0
+    prove times_cited(wrong, at, number) == @episodes.sum(episode => episode.times_cited(number))
+  }
+
+  lost + wrong
+}
+
+fn numbered(take findings: List<Finding>) -> List<Finding> {
+  claim result.size == (old findings).size
+  claim every at, finding in result { finding == Finding { ..(old findings)[at], number: at + 1 } }
+  claim every strip: Int, number: Int {
+    times_cited(result, strip, number) == times_cited(old findings, strip, number)
+  }
+
   for at, edit finding in findings { finding.number = at + 1 }
   findings
 }

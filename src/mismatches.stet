@@ -10,15 +10,31 @@ pub data Mismatch {
   error: Int,
 }
 
+pub spec fn Mismatch.is_measured_against(self, signal: Signal) -> Bool {
+  @expected == signal.fed(@sample.time)
+    and @error == signals.change(signal.channel.kind, @expected, @sample.value)
+}
+
+// A sample is wrong if it's within a millisecond of the test, and at no time within its slack does
+// the signal come within tolerance of it.
+pub spec fn is_wrong(signal: Signal, sample: Sample) -> Bool {
+  slack = signal.channel.slack
+  signal.span.start - 1000 <= sample.time <= signal.span.end + 1000
+    and not signal.comes_near(sample.time - slack, sample.time + slack, sample.value)
+}
+
 // A sample from before or after the test has nothing to disagree with.
 pub fn disagrees(signal: Signal, sample: Sample) -> Bool {
+  claim result == is_wrong(signal, sample)
+
   signal.covers(sample.time) and not signal.agrees(sample.time, sample.value)
 }
 
 pub fn find(signal: Signal, recorded: [Sample]) -> List<Mismatch> {
   // These are just the samples that disagree, each once and with the number that it came with.
   claim result.map(mismatch => mismatch.sample)
-    == recorded.filter(sample => disagrees(signal, sample))
+    == recorded.filter(sample => is_wrong(signal, sample))
+  claim every mismatch in result { mismatch.is_measured_against(signal) }
 
   var found = List<Mismatch>()
   for position, sample in recorded {
