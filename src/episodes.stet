@@ -17,11 +17,20 @@ pub spec fn Episode.times_cited(self, number: Int) -> Int {
   @mismatches.count(mismatch => mismatch.sample.number == number)
 }
 
+pub fn Episode.numbers(self) -> List<Int> {
+  claim every number: Int { result.count_of(number) == @times_cited(number) }
+
+  @mismatches.map(mismatch => mismatch.sample.number)
+}
+
 pub fn Episode.span(self) -> Span {
   Span { start: @first().sample.time, end: @last().sample.time }
 }
 
 pub fn Episode.worst(self) -> Mismatch {
+  claim @mismatches.has(result)
+  claim every mismatch in @mismatches { mismatch.error.abs() <= result.error.abs() }
+
   @mismatches.min_by(mismatch => -mismatch.error.abs()) else panic("an episode is never empty")
 }
 

@@ -87,6 +87,13 @@ fn save_pages(outcome: Report, page_length: Int?, path: Path) {
 
 // Returns true if the recorder passed.
 fn run(options: Options) -> Bool {
+  // What's printed is the comparison's whole report, and only one with no findings is a pass.
+  claim if succeeds {
+    any bench.compare(_, _, _, _, _) returned compared {
+      io.printed() == compared.printed() and result == compared.findings.is_empty()
+    }
+  }
+
   outcome = make_report(options)
   if options.out is some(folder) {
     page_length = options.page_seconds.map(seconds => seconds * units.second)

@@ -1,5 +1,6 @@
 // Puts the findings into words, for both the printed report and the pages.
 import printf
+import ./citations { cite }
 import ./clocks { Correction }
 import ./dropouts { Dropout }
 import ./inspection { Fault, Finding, Strip }
@@ -16,16 +17,34 @@ pub data Report {
 }
 
 pub fn Report.printed(self) -> Text {
+  // This only keeps a later change from dropping or adding a line on the way out.
+  claim result == @lines().map(line => printf.replace_control_chars(line)).join("\n") + "\n"
+
+  @lines().map(line => printf.replace_control_chars(line)).join("\n") + "\n"
+}
+
+fn Report.lines(self) -> List<Text> {
+  // After the summary, each finding has one paragraph, and there's nothing else.
+  claim result.size >= @warnings.size + 2
+    and result[@warnings.size + 2..] == @findings.flat_map(finding => @paragraph(finding))
+
   var lines: List<Text> = [@clock_line()]
   lines.extend(@warnings)
   lines.push(@summary())
-  for finding in @findings {
-    lines.push("")
-    lines.push(@headline(finding))
-    for line in @evidence(finding) { lines.push("  {line}") }
+  lines + @findings.flat_map(finding => @paragraph(finding))
+}
+
+fn Report.paragraph(self, finding: Finding) -> List<Text> {
+  claim result.size >= 3
+    and result[1].starts_with("#{finding.number} {@strips[finding.strip].signal.channel.name}: ")
+
+  // Every wrong sample is cited, however many there are.
+  claim if finding.evidence is :wrong(episode) {
+    result[2].ends_with(" in recorded {cite(episode.numbers())}.")
   }
 
-  lines.map(line => printf.replace_control_chars(line)).join("\n") + "\n"
+  var lines: List<Text> = ["", @headline(finding)]
+  lines + @evidence(finding).map(line => "  {line}")
 }
 
 pub fn Report.clock_line(self) -> Text {
@@ -52,13 +71,20 @@ pub fn Report.headline(self, finding: Finding) -> Text {
 
 // A citation that needs more than `max_ranges` ranges of sample numbers is cut short.
 pub fn Report.evidence(self, finding: Finding, max_ranges: Size? = none) -> List<Text> {
+  claim result.size > 0
+  claim if finding.evidence is :wrong(episode) {
+    result.size == 2
+      and result[0].ends_with(" in recorded {cite(episode.numbers(), max_ranges)}.")
+      and result[1] == @describe_mismatch(finding.strip, episode.worst())
+  }
+
   match finding.evidence {
     :lost(dropout) => {
       if dropout.blanks.is_empty() { return [describe_gap(dropout)] }
       [describe_gap(dropout), "No value in recorded {cite(dropout.blanks, max_ranges)}."]
     }
     :wrong(episode) => {
-      cited = cite(episode.mismatches.map(mismatch => mismatch.sample.number), max_ranges)
+      cited = cite(episode.numbers(), max_ranges)
       held = @quantity(finding.strip, episode.first().sample.value)
       verdict: Text = if episode.is_stuck { "Stuck at {held}" } else { "Wrong" }
       ["{verdict} in recorded {cited}.", @describe_mismatch(finding.strip, episode.worst())]
@@ -76,6 +102,10 @@ fn describe_gap(dropout: Dropout) -> Text {
 }
 
 fn Report.describe_mismatch(self, strip: Int, mismatch: Mismatch) -> Text {
+  // It cites both logs.
+  claim result.starts_with("Sample {mismatch.sample.number} has ")
+  claim result.contains("(signal {cite(@strips[strip].signal.sources(mismatch.sample.time))})")
+
   signal = @strips[strip].signal
   sample = mismatch.sample
   expected = @quantity(strip, tidy(mismatch.expected, signal.channel.tolerance))
@@ -100,38 +130,4 @@ fn Report.quantity(self, strip: Int, value: Int) -> Text {
   channel = @strips[strip].signal.channel
   if channel.kind is :state { return @state_names[strip][value] }
   if channel.unit.is_empty() { exact(value) } else { "{exact(value)} {channel.unit}" }
-}
-
-// Writes "samples 3-5, 9". A range stands for every number in it.
-fn cite(numbers: [Int], max_ranges: Size? = none) -> Text {
-  var runs = List<(Int, Int)>()
-  for number in numbers {
-    if runs.last() is some((_, last)) and last.checked_add(1) == number {
-      runs[runs.size - 1].1 = number
-    } else {
-      runs.push((number, number))
-    }
-  }
-
-  ranges = runs.map(((first, last)) => if first == last { "{first}" } else { "{first}-{last}" })
-  if max_ranges is some(limit) and ranges.size > limit + 1 {
-    return "samples {ranges[..limit].join(", ")}, …, {ranges[ranges.size - 1]} (the report lists all)"
-  }
-
-  "{if numbers.size == 1 { "sample" } else { "samples" }} {ranges.join(", ")}"
-}
-
-expect cite([7]) == "sample 7"
-expect cite([3, 4, 5, 9, 65535, 0, 1]) == "samples 3-5, 9, 65535, 0-1"
-expect cite([1, 3, 5, 7, 8], 2) == "samples 1, 3, …, 7-8 (the report lists all)"
-
-test "a citation reads back as the numbers that it was given" (first: u8, rest: List<u8>) {
-  numbers = ([first] + rest).map(number => Int(number % 8))
-  var read_back = List<Int>()
-  for word in cite(numbers).words().list()[1..] {
-    (low, high) = word.trim_suffix(",").cut('-')
-    for number in (try low.to_int())..=(try (high else low).to_int()) { read_back.push(number) }
-  }
-
-  expect read_back == numbers
 }
