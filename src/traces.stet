@@ -43,10 +43,29 @@ pub fn join(kind: Kind, bottom: Int, before: Sample, after: Sample) -> List<Stro
 
 pub data Bar { span: Span, state: Value }
 
+// A bar takes in its start but not its end, where the next may begin.
+pub spec fn shows(row: [Bar], time: Int, state: Value) -> Bool {
+  any bar in row { bar.state == state and bar.span.start <= time < bar.span.end }
+}
+
+pub spec fn lasts(samples: [Sample], ends: [Int], time: Int, state: Value) -> Bool {
+  require samples.size <= ends.size
+
+  any at in 0..samples.size {
+    samples[at].value == state and samples[at].time <= time < ends[at]
+  }
+}
+
 // `ends` has the time that each sample lasts until. Samples that meet in the same state share a
 // bar.
 pub fn bars(samples: [Sample], ends: [Int]) -> List<Bar> {
   require ends.size == samples.size
+  require every at in 0..samples.size { samples[at].time <= ends[at] }
+
+  // The bars show a state just when a sample in that state lasts.
+  claim every time: Int, state: Value {
+    shows(result, time, state) == lasts(samples, ends, time, state)
+  }
 
   // A bar begins at a sample and shows that sample's state, so it never shows one in between.
   claim every bar in result {
@@ -55,6 +74,11 @@ pub fn bars(samples: [Sample], ends: [Int]) -> List<Bar> {
 
   var found = List<Bar>()
   for at, sample in samples {
+    invariant every bar in found { bar.span.start <= bar.span.end }
+    invariant every time: Int, state: Value {
+      shows(found, time, state) == lasts(samples[..at], ends, time, state)
+    }
+
     if found.last() is some(bar) and bar.state == sample.value and bar.span.end == sample.time {
       found[found.size - 1].span.end = ends[at]
     } else {
