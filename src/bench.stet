@@ -19,6 +19,7 @@ pub fn compare(
   known: KnownClock?,
 ) -> Report {
   require listed.size > 0
+  proved require every track in stored.tracks { track.is_in_order() }
 
   // Each strip has its own channel's two logs. The correction that the report gives is applied to
   // every recording, and to no test signal.

@@ -60,6 +60,15 @@ pub spec fn exact_bench_time(correction: Correction, recorder_time: Int) -> Int 
 
 pub fn Correction.apply(self, track: Track) -> Track {
   claim is_corrected(result, track, self)
+  claim if track.is_in_order() { result.is_in_order() }
+
+  prove every earlier: Int, later: Int {
+    if earlier <= later {
+      exact_bench_time(self, earlier) <= exact_bench_time(self, later)
+    }
+  } by {
+    order_is_kept(self, earlier, later)
+  }
 
   Track {
     samples: track.samples.map(sample => Sample { ..sample, time: @bench_time(sample.time) }),

@@ -153,26 +153,11 @@ pub fn draw_states(edit canvas: Canvas, frame: Frame, strip: Strip, names: [Text
   upper = Frame { ..frame, box: Rect { ..frame.box, y: frame.box.y + 6.0, height } }
   lower = Frame { ..frame, box: Rect { ..upper.box, y: upper.box.bottom() + 4.0 } }
 
-  fed = visible_signal(strip.signal, frame)
-  ends = List.filled_by(fed.size, at => fed[min(at + 1, fed.size - 1)].time)
-  draw_bars(edit canvas, upper, "signal", traces.bars(fed, ends), names)
-  draw_bars(edit canvas, lower, "recorded", recorded_bars(strip, frame.window), names)
+  fed = traces.signal_bars(strip.signal, frame.window)
+  stored = traces.recorded_bars(strip.recorded, strip.period, frame.window)
+  draw_bars(edit canvas, upper, "signal", fed, names)
+  draw_bars(edit canvas, lower, "recorded", stored, names)
   mark_samples(edit canvas, frame, strip, _ => lower.box.bottom())
-}
-
-// A recorded state lasts until the next sample, or for one period if that sample was lost.
-fn recorded_bars(strip: Strip, window: Span) -> List<Bar> {
-  all = strip.recorded.samples
-  first = max(all.partition_point(sample => sample.time <= window.start) - 1, 0)
-  samples = all[first..all.partition_point(sample => sample.time <= window.end)]
-  ends = List.filled_by(samples.size, at => {
-    due = samples[at].time + strip.period
-    next = all.get(first + at + 1) else return due
-    is_unbroken = dropouts.follows_on(strip.recorded, strip.period, first + at + 1)
-    if is_unbroken { next.time } else { min(due, next.time) }
-  })
-
-  traces.bars(samples, ends)
 }
 
 const state_colors = 8  // This is how many style.html has.

@@ -20,12 +20,29 @@ pub fn period_of(channel: Channel, track: Track) -> Int {
 pub fn is_too_long(gap: Int, period: Int) -> Bool { 2 * gap > 3 * period }
 
 fn blanks_in(track: Track, span: Span) -> [Blank] {
+  claim if track.is_in_order() {
+    every blank: Blank {
+      result.has(blank) == (track.blanks.has(blank) and span.start <= blank.time <= span.end)
+    }
+  }
+
   later = track.blanks[track.blanks.partition_point(blank => blank.time < span.start)..]
   later[..later.partition_point(blank => blank.time <= span.end)]
 }
 
+// Something was lost between two times: they're over one and a half periods apart, or an unusable
+// sample was stored.
+pub spec fn is_broken(track: Track, period: Int, start: Int, end: Int) -> Bool {
+  2 * (end - start) > 3 * period or any blank in track.blanks { start <= blank.time <= end }
+}
+
 // Returns true if nothing was lost between the sample at this position and the one before it.
 pub fn follows_on(track: Track, period: Int, position: Int) -> Bool {
+  claim if track.is_in_order() and position > 0 {
+    result
+      != is_broken(track, period, track.samples[position - 1].time, track.samples[position].time)
+  }
+
   if position == 0 { return false }
   gap = Span { start: track.samples[position - 1].time, end: track.samples[position].time }
   not is_too_long(gap.length(), period) and blanks_in(track, gap).is_empty()

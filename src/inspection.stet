@@ -20,6 +20,7 @@ pub type Strip {
   pub readonly dropouts: List<Dropout>,
   pub readonly episodes: List<Episode>,
 }
+  claim @recorded.is_in_order()
   // The episodes hold each wrong sample once, and no others.
   claim @episodes.flat_map(episode => episode.mismatches).map(mismatch => mismatch.sample)
     == @recorded.samples.filter(sample => mismatches.is_wrong(@signal, sample))
@@ -35,6 +36,8 @@ pub spec fn Strip.count_wrong(self, number: Int) -> Int {
 }
 
 pub fn inspect(pairs: [Pair], correction: Correction) -> List<Strip> {
+  proved require every pair in pairs { pair.recorded.is_in_order() }
+
   // One clock correction applies to all channels.
   claim result.size == pairs.size and every at in 0..pairs.size {
     clocks.is_corrected(result[at].recorded, pairs[at].recorded, correction)
@@ -45,6 +48,8 @@ pub fn inspect(pairs: [Pair], correction: Correction) -> List<Strip> {
 }
 
 fn inspect_channel(pair: Pair, correction: Correction) -> Strip {
+  proved require pair.recorded.is_in_order()
+
   claim clocks.is_corrected(result.recorded, pair.recorded, correction)
   claim result.signal == pair.signal
 

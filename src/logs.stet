@@ -19,6 +19,16 @@ pub data Blank { number: Int, time: Int }
 // One channel of one log, in order of time.
 pub data Track { samples: List<Sample> = [], blanks: List<Blank> = [] }
 
+// Two times may be equal, as they can be after a clock correction.
+pub spec fn Track.is_in_order(self) -> Bool {
+  (every later in 0..@samples.size {
+    every earlier in 0..later { @samples[earlier].time <= @samples[later].time }
+  })
+    and every later in 0..@blanks.size {
+      every earlier in 0..later { @blanks[earlier].time <= @blanks[later].time }
+    }
+}
+
 pub data Logbook {
   tracks: List<Track>,  // one for each listed channel, in the list's order
   unlisted: Set<Text>,  // the names of the other channels
@@ -37,11 +47,17 @@ pub fn StateNames.new(listed: [Channel]) -> StateNames {
 pub fn StateNames.list(self) -> List<List<Text>> { @codes.map(codes => codes.keys()) }
 
 pub fn parse(text: Str, source: Source, listed: [Channel], edit states: StateNames) -> Logbook {
+  claim if succeeds {
+    every track in result.tracks { track.is_in_order() }
+  }
+
   var positions = Map<Text, Int>()
   for at, channel in listed { positions[channel.name] = at }
 
   var log = Logbook { tracks: listed.map(_ => Track {}), unlisted: Set() }
   sheets.each_row(text, ["time", "channel", "value"], row => {
+    invariant every track in log.tracks { track.is_in_order() }
+
     name = cell(row, "channel")
     at = positions.get(name) else {
       log.unlisted.add(name)
@@ -64,6 +80,8 @@ fn parse_value(text: Str, channel: Channel, edit codes: Map<Text, Value>) -> Val
 }
 
 fn Track.add(edit self, row: csv.Reader, reading: Value?) {
+  claim if (old self).is_in_order() { @is_in_order() }
+
   time = units.parse_time(cell(row, "time"))
     else fail bad(row, "the time must be a number of seconds from -1e10 to 1e10")
   if @reaches(time) {

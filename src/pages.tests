@@ -20,7 +20,7 @@ fn report_on(pairs: [Pair]) -> Report {
     correction,
     strips,
     findings,
-    state_names: [],
+    state_names: pairs.map(_ => ["UP", "TRANSIT", "DOWN"]),
     warnings: [],
   }
 }
@@ -54,6 +54,48 @@ test "a steady turn through north draws only short lines" {
   outcome = report_on([pair_of(:heading, circling, circling)])
   expect outcome.findings.is_empty()
   expect tallest_line(render(outcome, list(outcome)[0])).is_near(13.0, 0.11)
+}
+
+fn attribute(shape: Str, name: Str) -> F64 {
+  (_, some(rest)) = shape.cut_text(" {name}=") else panic("no such attribute")
+  rest.split_in(ascii_set("'\"")).get(1)?.to_float() else panic("not a number")
+}
+
+// Reads the bars back from a page, and returns the states that are drawn at `x`, from the top down.
+fn states_at(page: Str, x: F64) -> List<Int> {
+  page.lines()
+    .filter(shape => shape.starts_with("<rect") and shape.contains("state"))
+    .filter(bar => attribute(bar, "x") <= x < attribute(bar, "x") + attribute(bar, "width"))
+    .sorted_by(bar => attribute(bar, "y"))
+    .filter_map(bar => bar.cut_text("state").1?.first_bytes(1).to_int())
+}
+
+type State = Int where 0 <= it < 3
+
+// The fixtures take whole units, but a state's code counts in millionths.
+fn as_codes(states: [State]) -> List<(F64, F64)> {
+  List.filled_by(states.size, at => (F64(at), F64(states[at]) / 1e6))
+}
+
+test "a page shows each state until the next sample, and none where a sample was lost" (
+  fed: [State; 8],
+  stored: [State; 8],
+) {
+  lost = each(0..8)
+  var samples = samples_of(as_codes(stored))
+  samples.remove(lost)
+  signal = signal_of(:state, as_codes(fed) + [(8.0, 0.0)])
+  outcome = report_on([Pair { signal, recorded: Track { samples } }])
+
+  // The pages are split between samples, so that bars have to carry over.
+  overview = list(outcome, 5 * units.second / 2).first_items(4).map(page => render(outcome, page))
+  for at in 0..8 {
+    for tenths in [10 * at + 1, 10 * at + 9] {
+      x = strip_left + strip_width * F64(tenths % 25) / 25.0
+      expected: List<Int> = if at == lost { [fed[at]] } else { [fed[at], stored[at]] }
+      expect states_at(overview[tenths / 25], x) == expected
+    }
+  }
 }
 
 test "every channel gets one strip, and every finding one enlargement" {

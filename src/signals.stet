@@ -12,11 +12,11 @@ pub type Signal {
   pub readonly span: Span,  // when the signal is known
 }
   claim @samples.size > 0 and @span.start == @samples[0].time
-  claim logs.times_rise(@samples)
+  claim logs.times_rise(@samples) and @samples[@samples.size - 1].time <= @span.end
 
 // A state may be logged only when it changes, so its last sample lasts until the bench log ends.
 pub fn Signal.new(take channel: Channel, take samples: List<Sample>, log_end: Int) -> Signal {
-  require samples.size > 0
+  require samples.size > 0 and samples[samples.size - 1].time <= log_end
   require every at in 1..samples.size { samples[at - 1].time < samples[at].time }
 
   end = if channel.kind is :state { log_end } else { samples[samples.size - 1].time }

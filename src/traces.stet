@@ -1,7 +1,9 @@
 // Turns samples into the strokes and bars that a strip shows, before any thought of pixels.
 import ./channels { Kind }
 import ./compass { full_turn, half_turn }
-import ./logs { Sample }
+import ./dropouts
+import ./logs { Sample, Track }
+import ./signals { Signal }
 import ./units { Span, Value }
 
 // `height` is how far above the bottom of the strip a point is, in the channel's own unit.
@@ -48,7 +50,7 @@ pub spec fn shows(row: [Bar], time: Int, state: Value) -> Bool {
   any bar in row { bar.state == state and bar.span.start <= time < bar.span.end }
 }
 
-pub spec fn lasts(samples: [Sample], ends: [Int], time: Int, state: Value) -> Bool {
+spec fn lasts(samples: [Sample], ends: [Int], time: Int, state: Value) -> Bool {
   require samples.size <= ends.size
 
   any at in 0..samples.size {
@@ -58,7 +60,7 @@ pub spec fn lasts(samples: [Sample], ends: [Int], time: Int, state: Value) -> Bo
 
 // `ends` has the time that each sample lasts until. Samples that meet in the same state share a
 // bar.
-pub fn bars(samples: [Sample], ends: [Int]) -> List<Bar> {
+fn bars(samples: [Sample], ends: [Int]) -> List<Bar> {
   require ends.size == samples.size
   require every at in 0..samples.size { samples[at].time <= ends[at] }
 
@@ -87,4 +89,68 @@ pub fn bars(samples: [Sample], ends: [Int]) -> List<Bar> {
   }
 
   found
+}
+
+// Here and in `recorded_bars`, the first and last bars may reach beyond the window.
+pub fn signal_bars(signal: Signal, window: Span) -> List<Bar> {
+  require signal.channel.kind is :state and window.start <= window.end
+
+  // Throughout the test, they show the state that was fed in, and no other.
+  claim every time in window.start..window.end {
+    every state: Value {
+      shows(result, time, state)
+        == (signal.span.start <= time < signal.span.end and state == signal.fed(time))
+    }
+  }
+
+  first = signal.position(window.start)
+  samples = signal.samples[first..signal.position(window.end) + 1]
+  ends = List.filled_by(
+    samples.size,
+    at => signal.samples.get(first + at + 1)?.time else signal.span.end,
+  )
+  prove every time in max(window.start, signal.span.start)..min(window.end, signal.span.end) {
+    at = signal.latest(time) - first
+    0 <= at < samples.size
+      and samples[at].value == signal.fed(time)
+      and samples[at].time <= time < ends[at]
+  }
+
+  bars(samples, ends)
+}
+
+// A recorded state lasts until the next sample, or for one period if that sample was lost.
+pub spec fn end_of_hold(track: Track, period: Int, at: Int) -> Int {
+  require 0 <= at < track.samples.size
+
+  start = track.samples[at].time
+  next = track.samples.get(at + 1) else return start + period
+  is_lost = dropouts.is_broken(track, period, start, next.time)
+  if is_lost { min(start + period, next.time) } else { next.time }
+}
+
+fn held_until(track: Track, period: Int, at: Int) -> Int {
+  claim if track.is_in_order() { result == end_of_hold(track, period, at) }
+
+  due = track.samples[at].time + period
+  next = track.samples.get(at + 1) else return due
+  if dropouts.follows_on(track, period, at + 1) { next.time } else { min(due, next.time) }
+}
+
+pub fn recorded_bars(track: Track, period: Int, window: Span) -> List<Bar> {
+  proved require track.is_in_order()
+
+  // They show each sample's state from its own time for as long as it's held, and nothing else.
+  claim every time in window.start..window.end {
+    every state: Value {
+      shows(result, time, state) == any at, sample in track.samples {
+        sample.value == state and sample.time <= time < end_of_hold(track, period, at)
+      }
+    }
+  }
+
+  all = track.samples
+  first = max(all.partition_point(sample => sample.time <= window.start) - 1, 0)
+  samples = all[first..all.partition_point(sample => sample.time <= window.end)]
+  bars(samples, List.filled_by(samples.size, at => held_until(track, period, first + at)))
 }
