@@ -25,7 +25,8 @@
 - Names of channels and states have to match exactly, apart from spaces around them.
 - A channel that isn't listed gets a warning. A listed one with no test signal is an error.
 - A number or a heading is tested from its first signal sample to its last, and a state until the
-  last signal sample of any channel. Samples over a millisecond outside that aren't checked.
+  last signal sample of any channel. Samples up to a millisecond outside that are checked too, whether
+  they're usable or not.
 - A gap of over one and a half sample periods is a dropout, and no trace is drawn across it.
 - A recorder that starts late or stops early has a dropout there, with no time allowed.
 - A value is stuck if it stays the same while the signal moves by more than the tolerance, and is

@@ -1,6 +1,7 @@
 // Finds the times at which a signal was fed in, and the recorder stored nothing usable.
 import ./channels { Channel }
 import ./logs { Blank, Track }
+import ./signals { edge_margin }
 import ./units { Span }
 
 // `after` and `before` are the numbers of the usable samples on either side, if there are any.
@@ -48,17 +49,58 @@ pub fn follows_on(track: Track, period: Int, position: Int) -> Bool {
   not is_too_long(gap.length(), period) and blanks_in(track, gap).is_empty()
 }
 
+// The gap is inside the test, lasts over one and a half periods, and has no usable sample.
+pub spec fn is_unrecorded(track: Track, period: Int, tested: Span, gap: Span) -> Bool {
+  tested.start <= gap.start < gap.end <= tested.end
+    and 2 * (gap.end - gap.start) > 3 * period
+    and every sample in track.samples { sample.time <= gap.start or gap.end <= sample.time }
+}
+
+pub spec fn Dropout.covers(self, gap: Span) -> Bool {
+  @span.start <= gap.start and gap.end <= @span.end
+}
+
 pub fn find(track: Track, period: Int, tested: Span) -> List<Dropout> {
+  require tested.start <= tested.end
+  proved require track.is_in_order()
+
+  // Each unusable sample within a millisecond of the test is cited.
+  claim every blank in track.blanks {
+    if tested.start - 1000 <= blank.time <= tested.end + 1000 {
+      result.any(dropout => dropout.blanks.has(blank.number))
+    }
+  }
+
+  // No stretch of the test goes unrecorded for over one and a half periods without a dropout.
+  claim every gap: Span {
+    if is_unrecorded(track, period, tested, gap) { result.any(dropout => dropout.covers(gap)) }
+  }
+
   var found = List<Dropout>()
-  for at in 0..=track.samples.size {
-    previous = track.samples.get(at - 1)
-    next = track.samples.get(at)
-    span = Span {
-      start: max(previous?.time else tested.start, tested.start),
-      end: min(next?.time else tested.end, tested.end),
+  for at in 0..track.samples.size + 1 {
+    invariant every blank in track.blanks {
+      is_passed = at > track.samples.size or (at > 0 and blank.time <= track.samples[at - 1].time)
+      if is_passed and tested.start - 1000 <= blank.time <= tested.end + 1000 {
+        found.any(dropout => dropout.blanks.has(blank.number))
+      }
     }
 
-    blanks = blanks_in(track, span).map(blank => blank.number)
+    invariant every gap: Span {
+      is_passed = at > track.samples.size or (at > 0 and gap.start < track.samples[at - 1].time)
+      if is_passed and is_unrecorded(track, period, tested, gap) {
+        found.any(dropout => dropout.covers(gap))
+      }
+    }
+
+    previous = track.samples.get(at - 1)
+    next = track.samples.get(at)
+    checked = Span {
+      start: max(previous?.time else Int.min_value(), tested.start - edge_margin),
+      end: min(next?.time else Int.max_value(), tested.end + edge_margin),
+    }
+
+    span = Span { start: tested.clamp(checked.start), end: tested.clamp(checked.end) }
+    blanks = blanks_in(track, checked).map(blank => blank.number)
     if is_too_long(span.length(), period) or not blanks.is_empty() {
       found.push(Dropout { span, after: previous?.number, before: next?.number, blanks })
     }

@@ -35,6 +35,23 @@ test "a sample with no value is a dropout, even if the gap is short" {
   expect not follows_on(track, second, 1)
 }
 
+test "a sample with no value counts up to a millisecond outside the test, as a wrong one does" {
+  outside = each(0, 10, 1000, 1001)
+  blanks: List<Blank> = [
+    Blank { number: 8, time: -outside },
+    Blank { number: 9, time: 3 * second + outside },
+  ]
+  found = find(Track { ..track_at([1.0, 2.0]), blanks }, second, seconds(0, 3))
+  expected: List<Int> = if outside <= 1000 { [8, 9] } else { [] }
+  expect found.flat_map(dropout => dropout.blanks) == expected
+}
+
+test "a dropout that's over just before the test starts is put at its start" {
+  track = Track { ..track_at([-0.0001, 1.0]), blanks: [Blank { number: 9, time: -500 }] }
+  expect find(track, second, seconds(0, 1))
+    == [Dropout { span: seconds(0, 0), after: none, before: 1, blanks: [9] }]
+}
+
 test "the period is the usual gap, unless the channel list gives one" {
   track = track_at([0.0, 1.0, 9.0, 10.0])
   expect period_of(Channel { name: "a", kind: :number }, track) == second

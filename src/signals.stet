@@ -26,7 +26,7 @@ pub fn Signal.new(take channel: Channel, take samples: List<Sample>, log_end: In
 
 // An estimated clock is never exact, so a sample taken just as the test starts or ends may seem to
 // be outside it.
-const edge_margin = units.second / 1000
+pub const edge_margin = units.second / 1000
 
 pub fn Signal.covers(self, time: Int) -> Bool {
   @span.start - edge_margin <= time <= @span.end + edge_margin

@@ -49,6 +49,7 @@ pub data Span { start: Int, end: Int }
 
 pub fn Span.length(self) -> Int { @end - @start }
 pub fn Span.has(self, time: Int) -> Bool { @start <= time <= @end }
+pub fn Span.clamp(self, time: Int) -> Int { time.clamp(@start, @end) }
 
 expect parse_value("-1.5e2") == -150 * one
 expect parse_value("NaN") is none
