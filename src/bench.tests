@@ -93,6 +93,17 @@ test "the most extreme logs are reported on or refused, and never crash" (
   }
 }
 
+test "a large value that's just within tolerance isn't reported" {
+  outcome = compare_texts(
+    "channel,kind,tolerance\na,number,1",
+    "1,0,a,999999999998\n2,1,a,999999999998",
+    "1,0,a,999999999999\n2,1,a,999999999997",
+    KnownClock { offset: 0, drift: 0 },
+  )
+
+  expect outcome.findings.is_empty()
+}
+
 test "a wrong gain that passes for a drift is warned of" {
   stored = List.filled_by(101, at => "{at},{at},a,{at * 101}\n").join("")
   outcome =

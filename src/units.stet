@@ -10,10 +10,27 @@ const max_value = 1_000_000_000_000 * one
 // This is over 300 years, so a log may count its seconds from 1970.
 const max_time = 10_000_000_000 * second
 
+// A float is quicker to read, but beyond this it can't tell one millionth from the next.
+const max_precise_float = 4e9
+
 fn parse_millionths(text: Str, limit: Int) -> Int? {
   require limit >= 0
 
-  ((try text.to_float()) * F64(one)).round().to_int(-limit, limit)
+  number = try text.to_float()
+  if number.abs() < max_precise_float { return (number * F64(one)).round().to_int(-limit, limit) }
+
+  magnitude = try parse_magnitude(text)
+  if magnitude > limit { return none }
+  if number < 0.0 { -magnitude } else { magnitude }
+}
+
+// Reads the millionths from the digits of a large number, which has to be a valid float.
+fn parse_magnitude(text: Str) -> Int? {
+  unsigned = text.trim_prefix("-").trim_prefix("+").lower_ascii()
+  (mantissa, exponent) = unsigned.cut('e')
+  kept = mantissa.find_or_end('.') + (try (exponent else "0").to_int()) + 6
+  digits = mantissa.replace(".", "").pad_end(kept + 1, '0')
+  (try digits[..kept].to_int()).checked_add(if digits[kept] >= '5' { 1 } else { 0 })
 }
 
 pub fn parse_value(text: Str) -> Value? { Value.of(try parse_millionths(text, max_value)) }
@@ -59,3 +76,15 @@ expect fixed(-1_999_600, 3) == "-2.000"
 expect fixed(-400, 3) == "0.000"
 expect fixed(2_500_000, 0) == "3"
 expect exact(100_050_000) == "100.05"
+
+expect parse_value("999999999999") == 999_999_999_999 * one
+expect parse_value("-9.999999999991234565E+11") == -999_999_999_999_123_457
+expect parse_value("+.0005e13") == 5_000_000_000 * one
+expect parse_value("000000000000000000005000000000000001499e-9") == 5_000_000_000_000_001
+expect parse_value(each("1000000000000.000001", "9223372036854.7758079", "-1e308")) is none
+expect parse_time("9999999999.000001") == 9_999_999_999_000_001
+
+test "a value of any size reads back to the millionth" (value: Value) {
+  scaled = value / 10.pow(each(0..7))
+  expect parse_value(exact(scaled)) == scaled
+}
