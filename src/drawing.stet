@@ -2,6 +2,7 @@
 import unicode
 import ./axes
 import ./channels { Kind }
+import ./compass
 import ./dropouts
 import ./extents { Extent }
 import ./inspection { Strip }
@@ -121,6 +122,14 @@ fn mark_samples(edit canvas: Canvas, frame: Frame, strip: Strip, y_of: fn(Sample
 }
 
 fn scale_for(kind: Kind, values: [Value], tolerance: Int) -> Extent {
+  // Every heading is on the scale, and the turn between any two is less than the strip's height.
+  claim if kind is :heading {
+    every value in values {
+      result.has_heading(value)
+        and every other in values { compass.turn(value, other).abs() < result.width() }
+    }
+  }
+
   tight = extents.covering(kind, values)
   room = max(tight.width() / 10, tolerance)
   margin = if room == 0 { units.one } else { room }

@@ -11,11 +11,23 @@ pub const whole_compass = Extent { low: 0, high: full_turn }
 
 pub fn Extent.width(self) -> Int { @high - @low }
 
+pub spec fn Extent.has_heading(self, heading: Int) -> Bool {
+  (heading - @low).floor_mod(full_turn) <= @high - @low
+}
+
 pub fn covering(kind: Kind, values: [Value]) -> Extent {
   require values.size > 0
 
+  // Headings get the whole compass, or an arc of under half a turn that has them all.
+  claim if kind is :heading and result != whole_compass {
+    result.width() < half_turn and every value in values { result.has_heading(value) }
+  }
+
   var below = 0, above = 0
-  for value in values {
+  for at, value in values {
+    invariant below <= 0 <= above
+    invariant every seen in values[..at] { below <= signals.change(kind, values[0], seen) <= above }
+
     change = signals.change(kind, values[0], value)
     (below, above) = (min(below, change), max(above, change))
   }

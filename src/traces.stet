@@ -17,6 +17,11 @@ pub fn height_of(kind: Kind, bottom: Int, value: Value) -> Int {
 
 // Joins two samples. A heading that leaves by one edge of the strip comes back in by the other.
 pub fn join(kind: Kind, bottom: Int, before: Sample, after: Sample) -> List<Stroke> {
+  claim result.first()?.start
+    == Point { time: before.time, height: height_of(kind, bottom, before.value) }
+  claim result.last()?.end
+    == Point { time: after.time, height: height_of(kind, bottom, after.value) }
+
   // The pen travels just as far as the heading turned, so no stroke spans over half of the compass.
   claim if kind is :heading {
     result.sum(stroke => (stroke.end.height - stroke.start.height).abs())
