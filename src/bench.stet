@@ -3,13 +3,28 @@ import ./channels { Channel }
 import ./clocks { Correction, Drift }
 import ./estimation
 import ./inspection { Pair }
-import ./logs { Logbook, StateNames }
+import ./logs { Logbook, StateNames, Track }
 import ./report { Report }
 import ./signals { Signal }
 
 pub type Problem = no_signal(channel: Text) | no_landmarks
 
 pub data KnownClock { offset: Int, drift: Drift }
+
+// The signal has all of its track's samples, and is tested until the last of them, or for a state,
+// until the last of any track.
+pub spec fn is_whole_signal(signal: Signal, tracks: [Track], at: Int) -> Bool {
+  require 0 <= at < tracks.size
+
+  end = signal.span.end
+  signal.samples == tracks[at].samples
+    and if signal.channel.kind is :state {
+      (any track in tracks { track.samples.last()?.time == end })
+        and every track in tracks { track.samples.last() is some(last) and last.time <= end }
+    } else {
+      signal.samples.last()?.time == end
+    }
+}
 
 pub fn compare(
   listed: [Channel],
@@ -26,7 +41,7 @@ pub fn compare(
   claim if succeeds {
     result.strips.size == listed.size and every at, strip in result.strips {
       strip.signal.channel == listed[at]
-        and strip.signal.samples == fed.tracks[at].samples
+        and is_whole_signal(strip.signal, fed.tracks[..listed.size], at)
         and clocks.is_corrected(strip.recorded, stored.tracks[at], result.correction)
     }
   }
@@ -85,7 +100,7 @@ fn pair_up(listed: [Channel], fed: Logbook, stored: Logbook) -> List<Pair> {
   claim if succeeds {
     result.size == listed.size and every at, pair in result {
       pair.signal.channel == listed[at]
-        and pair.signal.samples == fed.tracks[at].samples
+        and is_whole_signal(pair.signal, fed.tracks[..listed.size], at)
         and pair.recorded == stored.tracks[at]
     }
   }

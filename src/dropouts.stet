@@ -60,13 +60,21 @@ pub spec fn Dropout.covers(self, gap: Span) -> Bool {
   @span.start <= gap.start and gap.end <= @span.end
 }
 
+pub spec fn Dropout.is_real(self, track: Track, period: Int, tested: Span) -> Bool {
+  (@blanks.size > 0 or is_unrecorded(track, period, tested, @span)) and every number in @blanks {
+    any blank in track.blanks {
+      blank.number == number and signals.is_checked(tested, blank.time)
+    }
+  }
+}
+
 pub fn find(track: Track, period: Int, tested: Span) -> List<Dropout> {
-  require tested.start <= tested.end
+  require tested.start <= tested.end and period >= 0
   proved require track.is_in_order()
 
   // Each unusable sample within a millisecond of the test is cited.
   claim every blank in track.blanks {
-    if tested.start - 1000 <= blank.time <= tested.end + 1000 {
+    if signals.is_checked(tested, blank.time) {
       result.any(dropout => dropout.blanks.has(blank.number))
     }
   }
@@ -76,11 +84,16 @@ pub fn find(track: Track, period: Int, tested: Span) -> List<Dropout> {
     if is_unrecorded(track, period, tested, gap) { result.any(dropout => dropout.covers(gap)) }
   }
 
+  // A channel with a sample inside the test has no dropout but those.
+  claim if track.samples.any(sample => tested.has(sample.time)) {
+    every dropout in result { dropout.is_real(track, period, tested) }
+  }
+
   var found = List<Dropout>()
   for at in 0..track.samples.size + 1 {
     invariant every blank in track.blanks {
       is_passed = at > track.samples.size or (at > 0 and blank.time <= track.samples[at - 1].time)
-      if is_passed and tested.start - 1000 <= blank.time <= tested.end + 1000 {
+      if is_passed and signals.is_checked(tested, blank.time) {
         found.any(dropout => dropout.blanks.has(blank.number))
       }
     }

@@ -19,7 +19,7 @@ pub spec fn Mismatch.is_measured_against(self, signal: Signal) -> Bool {
 // the signal come within tolerance of it.
 pub spec fn is_wrong(signal: Signal, sample: Sample) -> Bool {
   slack = signal.channel.slack
-  signal.span.start - 1000 <= sample.time <= signal.span.end + 1000
+  signals.is_checked(signal.span, sample.time)
     and not signal.comes_near(sample.time - slack, sample.time + slack, sample.value)
 }
 

@@ -28,7 +28,14 @@ pub fn Signal.new(take channel: Channel, take samples: List<Sample>, log_end: In
 // be outside it.
 pub const edge_margin = units.second / 1000
 
+// The time is within a millisecond of the test.
+pub spec fn is_checked(tested: Span, time: Int) -> Bool {
+  tested.start - 1000 <= time <= tested.end + 1000
+}
+
 pub fn Signal.covers(self, time: Int) -> Bool {
+  claim result == is_checked(@span, time)
+
   @span.start - edge_margin <= time <= @span.end + edge_margin
 }
 
