@@ -6,10 +6,14 @@ import ./units
 const header = "sample,time,channel,value\n"
 
 fn compare_texts(list: Str, fed: Str, stored: Str, known: KnownClock?) -> Report {
+  compare_files(list, header + fed, header + stored, known)
+}
+
+fn compare_files(list: Str, fed: Str, stored: Str, known: KnownClock?) -> Report {
   listed = channels.parse(list)
   var states = StateNames(listed)
-  fed_log = logs.parse(header + fed, :bench, listed, edit states)
-  stored_log = logs.parse(header + stored, :recorder, listed, edit states)
+  fed_log = logs.parse(fed, :bench, listed, edit states)
+  stored_log = logs.parse(stored, :recorder, listed, edit states)
   compare(listed, fed_log, stored_log, states, known)
 }
 
@@ -54,6 +58,76 @@ test "the report cites just the samples that a plain model finds wrong" (
   }
 
   expect cited == wrong
+}
+
+// Reads back the numbers that the report cites after `words`, with each one's channel.
+fn read_citations(printed: Str, words: Str) -> List<(Text, Int)> {
+  var cited = List<(Text, Int)>(), channel = ""
+  for line in printed.lines() {
+    if line.starts_with("#") { channel = line.words().list()[1].trim_suffix(":") }
+    (_, some(ranges)) = line.cut_text(" in recorded sample") else continue
+    if not line.trim().starts_with(words) { continue }
+    for range in ranges.trim_chars(ascii_set("s.")).split(',') {
+      ends = range.trim().split('-').filter_map(digits => digits.to_int())
+      for number in ends[0]..=ends[ends.size - 1] { cited.push((channel, number)) }
+    }
+  }
+
+  cited
+}
+
+// A plain model, for a tolerance of 3. It walks the signal a unit at a time.
+fn is_ever_fed(kind: Kind, corners: [Int], stored: Int) -> Bool {
+  if kind is :state { return corners.has(stored) }
+
+  var value = corners[0], visited: List<Int> = [corners[0]]
+  for corner in corners {
+    while value != corner {
+      is_rising = if kind is :number { corner > value } else { (corner - value + 360) % 360 < 180 }
+      value = (value + if is_rising { 1 } else { 359 }) % 360
+      visited.push(value)
+    }
+  }
+
+  visited.any(
+    fed => (fed - stored).abs() <= 3 or (kind is :heading and (fed - stored).abs() >= 357)
+  )
+}
+
+test "with slack, mixed channels and unusable values, the report cites what a plain model does" (
+  rows: List<(Reading, Reading?)>,
+) {
+  // Every channel is fed and stores the same, once a second. The logs have no sample numbers.
+  slack = each(0..3)
+  corners = rows.map(((signal, _)) => signal.value) + [0]
+  var fed = "time,channel,value\n", stored = "time,channel,value\n"
+  var wrong = List<(Text, Int)>(), unusable = List<(Text, Int)>()
+  for at, corner in corners {
+    for kind in Kind.all {
+      fed.add("{at},{kind.name},{corner}\n")
+      (_, reading) = rows.get(at) else continue
+      stored.add(
+        "{1000.0 + 1.25 * F64(at)},{kind.name},{reading.map(it => "{it.value}") else ""}\n"
+      )
+      nearby = corners[max(at - slack, 0)..min(at + slack + 1, corners.size)]
+      if reading is none { unusable.push((kind.name, at + 1)) }
+      if reading is some(usable) and not is_ever_fed(kind, nearby, usable.value) {
+        wrong.push((kind.name, at + 1))
+      }
+    }
+  }
+
+  list = """
+    channel,kind,tolerance,slack
+    number,number,3,{slack}
+    heading,heading,3,{slack}
+    state,state,,{slack}
+    """
+  clock = KnownClock { offset: 1000 * units.second, drift: clocks.billion / 4 }
+  printed = compare_files(list, fed, stored, clock).printed()
+  expect (read_citations(printed, "Wrong") + read_citations(printed, "Stuck")).sorted()
+    == wrong.sorted()
+  expect read_citations(printed, "No value").sorted() == unusable.sorted()
 }
 
 table Extreme | number: F64 {
