@@ -372,3 +372,39 @@ test "sound recorders have no finding in tests of up to an hour" {
   pairs = draw_sound(edit rng, 3600)
   expect findings(pairs, estimate_for(pairs)) == []
 }
+
+type Hardship = no_slack | long_slack | short_test | full_noise | lost_samples
+
+// Draws a channel of any shape. It's named "late" if it has a lag, and otherwise "sound".
+fn Hardship.draw(self, edit rng: random.Rng, rig: Rig, lag: F64) -> Pair {
+  shape = Shape.all[rng.below(4)]
+  var profile =
+    shape.draw(edit rng, if lag > 0.0 { "late" } else { "sound" }, rig.length, 5.0, 15.0)
+  profile.lag = lag
+  if self is :no_slack { profile.slack = 0.0 }
+  if self is :long_slack { profile.slack = 0.5 }
+  if self is :full_noise { profile.noise = 0.995 }
+
+  var pair = profile.record(rig)
+  if self is :lost_samples {
+    sixth = pair.recorded.samples.size / 6
+    first = rng.below(5 * sixth)
+    pair.recorded.samples.remove_range(first, first + sixth)
+  }
+
+  pair
+}
+
+test "no hardship gets a sound channel blamed, whether or not another is late" (seed: u32) {
+  set_time_limit(120s)
+  var rng = random.new(seed)
+  for hardship in Hardship.all {
+    rig = draw_rig(edit rng, if hardship is :short_test { 30 } else { 60 })
+    var pairs = List<Pair>()
+    for lag in [0.0, 0.0, 1.0].first_items(rng.between(1, 3)) {
+      pairs.push(hardship.draw(edit rng, rig, lag))
+    }
+
+    expect not channels_with_wrong_values(pairs, estimate_for(pairs)).has("sound")
+  }
+}

@@ -13,6 +13,7 @@ pub data Profile {
   kind: Kind,
   corners: List<(F64, F64)>,
   tolerance: F64 = 0.0,
+  slack: F64 = 0.1,
   rate: F64 = 1.0,
   phase: F64 = 0.0,  // when the test's first sample is taken
   lag: F64 = 0.0,
@@ -59,7 +60,13 @@ pub fn Profile.record(self, rig: Rig, overrun: Int = 0) -> Pair {
     stored.push((rig.recorder_time(time), @at(time - @lag) + error * @tolerance))
   }
 
-  channel = Channel { name: @name, kind: @kind, tolerance: millionths(@tolerance) }
+  channel = Channel {
+    name: @name,
+    kind: @kind,
+    tolerance: millionths(@tolerance),
+    slack: millionths(@slack),
+  }
+
   Pair {
     signal: Signal(channel, samples_of(@corners), millionths(rig.length)),
     recorded: Track { samples: samples_of(stored) },
