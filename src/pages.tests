@@ -112,6 +112,49 @@ test "every channel gets one strip, and every finding one enlargement" {
   }
 }
 
+fn first_enlargement(pair: Pair) -> Text {
+  outcome = report_on([pair])
+  render(outcome, list(outcome)[1])
+}
+
+fn shapes(page: Str, element: Str, class: Str) -> List<Text> {
+  page.lines()
+    .filter(line => line.replace("\"", "'").starts_with("<{element} class='{class}"))
+    .map(line => "{line}")
+}
+
+test "an enlargement rings just the wrong samples, and gives the log's numbers at its ends" {
+  var pair = pair_of(:number, [0, 0, 0, 0, 0], [0, 7, 8, 9, 0])
+  for edit sample in pair.recorded.samples { sample.number *= 100 }
+  page = first_enlargement(pair)
+  dots = shapes(page, "circle", "sample").map(dot => attribute(dot, "cx"))
+  expect dots.size == 5
+  expect shapes(page, "circle", "wrong").map(ring => attribute(ring, "cx")) == dots[1..4]
+  expect shapes(page, "text", "tag") is [first, last]
+    and first.contains(">200<")
+    and last.contains(">400<")
+}
+
+test "a page shortens a citation only if it has more than six ranges" {
+  count = each(6, 7)
+  var pair = pair_of(:number, List.filled(count, 0), List.filled(count, 9))
+  for edit sample in pair.recorded.samples { sample.number *= 2 }
+  ending = if count == 6 { "12." } else { "…, 14 (the report lists all)." }
+  expect first_enlargement(pair).contains("recorded samples 2, 4, 6, 8, 10, {ending}<")
+}
+
+test "no trace is drawn across a dropout" {
+  var pair = pair_of(:number, [0, 1, 2, 3, 4], [0, 1, 2, 3, 4])
+  pair.recorded.samples.remove(2)
+  page = first_enlargement(pair)
+  dots = shapes(page, "circle", "sample").map(dot => attribute(dot, "cx"))
+  joined = shapes(page, "path", "recorded")[0].split('M').list()[1..].map(run => {
+    Set.of(run.split('L').map(point => "{point.cut(',').0}")).keys().filter_map(x => x.to_float())
+  })
+
+  expect joined.size == 2 and joined[0] == dots[..2] and joined[1] == dots[2..]
+}
+
 test "a split overview marks a finding only on its own page" {
   outcome = report_on([pair_of(:number, [0, 0, 0, 0, 0, 0], [0, 0, 0, 7, 0, 0])])
   overview = list(outcome, 2 * units.second).filter(page => page.section is :overview)
