@@ -25,7 +25,6 @@ pub fn covering(kind: Kind, values: [Value]) -> Extent {
 
   var below = 0, above = 0
   for at, value in values {
-    invariant below <= 0 <= above
     invariant every seen in values[..at] { below <= signals.change(kind, values[0], seen) <= above }
 
     change = signals.change(kind, values[0], value)

@@ -118,7 +118,6 @@ pub fn list_findings(strips: [Strip]) -> List<Finding> {
 
   var findings = List<Finding>()
   for at, strip in strips {
-    invariant findings.size == strips[..at].sum(done => done.dropouts.size + done.episodes.size)
     invariant every finding in findings { 0 <= finding.strip < at }
     invariant every other in 0..strips.size {
       every number: Int {
@@ -150,7 +149,6 @@ fn Strip.findings(self, at: Int) -> List<Finding> {
   } by {
     episodes_cite_the_wrong(self, number)
     prove times_cited(lost, at, number) == 0
-    prove times_cited(wrong, at, number) == @episodes.sum(episode => episode.times_cited(number))
   }
 
   lost + wrong

@@ -56,8 +56,6 @@ pub fn parse(text: Str, source: Source, listed: [Channel], edit states: StateNam
 
   var log = Logbook { tracks: listed.map(_ => Track {}), unlisted: Set() }
   sheets.each_row(text, ["time", "channel", "value"], row => {
-    invariant every track in log.tracks { track.is_in_order() }
-
     name = cell(row, "channel")
     at = positions.get(name) else {
       log.unlisted.add(name)

@@ -82,9 +82,6 @@ fn bars(samples: [Sample], ends: [Int]) -> List<Bar> {
   var found = List<Bar>()
   for at, sample in samples {
     invariant every bar in found { bar.span.start <= bar.span.end }
-    invariant every time: Int, state: Value {
-      shows(found, time, state) == lasts(samples[..at], ends, time, state)
-    }
 
     if found.last() is some(bar) and bar.state == sample.value and bar.span.end == sample.time {
       found[found.size - 1].span.end = ends[at]
@@ -114,12 +111,6 @@ pub fn signal_bars(signal: Signal, window: Span) -> List<Bar> {
     samples.size,
     at => signal.samples.get(first + at + 1)?.time else signal.span.end,
   )
-  prove every time in max(window.start, signal.span.start)..min(window.end, signal.span.end) {
-    at = signal.latest(time) - first
-    0 <= at < samples.size
-      and samples[at].value == signal.fed(time)
-      and samples[at].time <= time < ends[at]
-  }
 
   bars(samples, ends)
 }

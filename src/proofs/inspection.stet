@@ -1,3 +1,4 @@
+// Why counting a number's citations episode by episode counts the wrong samples that have it.
 part of inspection
 
 proof fn citations_add_up(all: [Episode], number: Int) {

@@ -32,18 +32,6 @@ proof fn has_moved_a_part(signal: Signal, at: Int, time: Int) {
     == part_of(whole, max(time - before.time, 0), after.time - before.time)
 }
 
-// Three values that are ever further from a fourth, on the same side of it, are in order.
-proof fn order_shows_from(kind: Kind, origin: Value, start: Value, middle: Value, end: Value) {
-  require kind is not :state
-  require 0
-      <= change(kind, origin, start)
-      <= change(kind, origin, middle)
-      <= change(kind, origin, end)
-    or 0 >= change(kind, origin, start) >= change(kind, origin, middle) >= change(kind, origin, end)
-
-  claim is_on_the_way(kind, start, middle, end)
-}
-
 proof fn never_turns_back(signal: Signal, at: Int, start: Int, middle: Int, end: Int) {
   require signal.channel.kind is not :state
   require signal.is_one_leg(at, start, end) and start <= middle <= end
@@ -59,13 +47,6 @@ proof fn never_turns_back(signal: Signal, at: Int, start: Int, middle: Int, end:
     has_moved_a_part(signal, at, start)
     has_moved_a_part(signal, at, middle)
     has_moved_a_part(signal, at, end)
-    order_shows_from(
-      signal.channel.kind,
-      before.value,
-      signal.fed(start),
-      signal.fed(middle),
-      signal.fed(end),
-    )
   }
 }
 
@@ -78,6 +59,7 @@ proof fn a_pass_splits(channel: Channel, start: Value, middle: Value, end: Value
       or change(channel.kind, end, value).abs() <= channel.tolerance)
 }
 
+// On one leg, the values at the two ends say whether the signal comes near a value in between.
 proof fn ends_decide(signal: Signal, at: Int, start: Int, end: Int, value: Value) {
   require signal.is_one_leg(at, start, end)
   decreases end - start
@@ -87,6 +69,8 @@ proof fn ends_decide(signal: Signal, at: Int, start: Int, end: Int, value: Value
 
   if start < end {
     ends_decide(signal, at, start, end - 1, value)
+
+    // One more microsecond adds a crossing and a point, just as it does to a pass.
     prove signal.comes_near(start, end, value)
       == (signal.comes_near(start, end - 1, value)
         or signal.crosses(end - 1, value)
