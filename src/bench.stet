@@ -46,6 +46,8 @@ pub fn compare(
     }
   }
 
+  claim if succeeds { result.findings == inspection.list_findings(result.strips) }
+
   // The findings cite each wrong sample once, by its number in the recorder's log, and no other.
   claim if succeeds {
     every at, strip in result.strips {

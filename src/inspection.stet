@@ -93,6 +93,13 @@ pub fn Finding.fault(self) -> Fault {
   }
 }
 
+pub spec fn Strip.has(self, evidence: Evidence) -> Bool {
+  match evidence {
+    :lost(dropout) => @dropouts.has(dropout)
+    :wrong(episode) => @episodes.has(episode)
+  }
+}
+
 // How many times the findings say that a strip's sample with this number is wrong.
 pub spec fn times_cited(findings: [Finding], strip: Int, number: Int) -> Int {
   findings.sum(finding => {
@@ -113,12 +120,17 @@ pub fn list_findings(strips: [Strip]) -> List<Finding> {
 
   claim result.size == strips.sum(strip => strip.dropouts.size + strip.episodes.size)
   claim every at, finding in result {
-    finding.number == at + 1 and 0 <= finding.strip < strips.size
+    finding.number == at + 1
+      and 0 <= finding.strip < strips.size
+      and strips[finding.strip].has(finding.evidence)
   }
 
   var findings = List<Finding>()
   for at, strip in strips {
-    invariant every finding in findings { 0 <= finding.strip < at }
+    invariant every finding in findings {
+      0 <= finding.strip < at and strips[finding.strip].has(finding.evidence)
+    }
+
     invariant every other in 0..strips.size {
       every number: Int {
         times_cited(findings, other, number)
@@ -136,7 +148,7 @@ pub fn list_findings(strips: [Strip]) -> List<Finding> {
 // `at` is the strip's own position.
 fn Strip.findings(self, at: Int) -> List<Finding> {
   claim result.size == @dropouts.size + @episodes.size
-  claim every finding in result { finding.strip == at }
+  claim every finding in result { finding.strip == at and @has(finding.evidence) }
   claim every number: Int { times_cited(result, at, number) == @count_wrong(number) }
 
   lost =
