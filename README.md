@@ -67,20 +67,38 @@ move it. There are things that the logs can't settle, and for those, give `--off
 
 ## What's proved
 
-These hold for every call that returns. Overflows and indexes are checked at run time.
+These hold for every call that returns. They start from the logs as they were read, so reading the
+files and numbering their rows are only tested. Overflows, indexes and that a test signal's times
+rise are checked at run time.
 
-- A heading's error is the shorter way around the compass, so north adds nothing to it.
-- The strokes between two headings rise or fall just as far as that shorter turn, so none spans over
-  half of the compass. Choosing the scale and turning strokes into pixels are only tested.
-- The state that's expected at a time is that of the bench's sample at or before it, until the next.
-  Each bar begins at one of the samples that it's made from, in that sample's state. Where it ends is
-  only tested.
-- All channels' usable samples get the same clock correction, and keep their order, numbers and values.
-- A channel's stuck values and mismatches hold each sample that disagrees once, with its number, and
-  no others. A value within tolerance agrees, and with no slack, no other does. What the slack
-  forgives, which samples fall inside the test, and listing and printing the findings are only tested.
+- **The test signal.** Between the bench's samples, a number moves in a straight line and a heading
+  turns steadily the shorter way, both to the nearest millionth, and a state holds.
+- **What's wrong.** A heading's error is the shorter way around the compass, so north adds nothing to
+  it. A sample is wrong if and only if it's within a millisecond of the test, and the signal doesn't
+  come within tolerance of it at any time within the slack. So the slack forgives nothing where the
+  signal is steady, and never a state that the bench didn't log.
+- **The findings** cite each wrong sample once, under its own channel and by the number that it was
+  read with, and call no other wrong. Grouping the samples into findings, and telling stuck values
+  from mismatches, are only tested.
+- **The printed report** has one paragraph for each finding, and only a run with no findings passes.
+  The ranges of a mismatch or a stuck value stand for just its samples. It also names its worst
+  sample, and the bench's samples that this was compared with. The times and values that are printed,
+  the exit code, and that replacing control characters leaves the numbers alone are only tested.
+- **One clock.** Every recorded sample, usable or not, gets the report's one correction, and keeps its
+  order, its number and any value. The bench's samples aren't moved.
+- **Dropouts.** Each unusable sample within a millisecond of the test is found, and so is each gap in
+  the test of over one and a half periods. Nothing else is, unless the channel has no sample in the
+  test. Working out the period, and carrying dropouts on to the report, are only tested.
+- **A heading's trace.** The strokes from one heading to the next rise or fall just as far as the
+  shorter turn. That's at most half of the compass, and less than the height of a scale that's made
+  for those headings. That the scale is given all of them is only tested.
+- **Bars.** At each moment of the test, the signal's bars show the state that was fed in, and no
+  other. The recorder's show each sample's state until the next sample, or for at most one period
+  before a dropout or the log's end, and nothing else.
 
-The rest is only tested: reading the files, interpolating numbers and headings, estimating the clock
-(on simulated recorders, with noise, faults, late channels and up to 2% of drift), finding dropouts,
-telling stuck values from mismatches, and the pages. So it's tested on drawn recorders, and not
-proved, that the estimate blames no sound channel.
+Turning strokes and bars into pixels is only tested, by reading them back from the pages, as is the
+rest of a page, with its sample numbers.
+
+Estimating the clock is only tested too, on simulated recorders with noise, faults, lost samples, late
+channels, various slacks and up to 2% of drift. So it isn't proved that the estimate blames no sound
+channel.
