@@ -408,3 +408,27 @@ test "no hardship gets a sound channel blamed, whether or not another is late" (
     expect not channels_with_wrong_values(pairs, estimate_for(pairs)).has("sound")
   }
 }
+
+// Adds `length` seconds of some other flight, which began `start` seconds after the test did.
+fn add_flight(
+  edit rng: random.Rng,
+  edit pair: Pair,
+  shape: Shape,
+  rig: Rig,
+  start: F64,
+  length: F64,
+) {
+  flight = shape.draw(edit rng, "flight", length, 5.0, 15.0)
+  stored = flight.record(Rig { ..rig, offset: rig.recorder_time(start), length }).recorded
+  pair.recorded.samples.extend(stored.samples)
+  pair.recorded.samples.sort_by(sample => sample.time)
+}
+
+test "a minute's test is found after an hour of earlier flights" {
+  var rng = random.new(1)
+  var pairs = record_minute([Profile { ..gear_cycles, rate: 4.0, phase: 0.12 }])
+  add_flight(edit rng, edit pairs[0], :states, minute_rig, -3610.0, 3600.0)
+  found = estimate_for(pairs)
+  expect channels_with_wrong_values(pairs, found) == []
+  expect found.error(minute_rig) < 0.25 and not found.is_weak
+}
