@@ -432,3 +432,20 @@ test "a minute's test is found after an hour of earlier flights" {
   expect channels_with_wrong_values(pairs, found) == []
   expect found.error(minute_rig) < 0.25 and not found.is_weak
 }
+
+test "whatever a recorder holds outside the test, its clock is found with no warning" (seed: u32) {
+  set_time_limit(120s)
+  var rng = random.new(seed), pairs = List<Pair>()
+  rig = draw_rig(edit rng, 60)
+  before = F64(rng.between(20, 1180))
+  for shape in [Shape.turns, :states, Shape.all[rng.below(4)]] {
+    var pair = shape.draw(edit rng, "sound", rig.length, 5.0, 15.0).record(rig, overrun: 2)
+    add_flight(edit rng, edit pair, shape, rig, -before - 5.0, before)
+    add_flight(edit rng, edit pair, shape, rig, rig.length + 5.0, 1200.0 - before)
+    pairs.push(pair)
+  }
+
+  found = estimate_for(pairs)
+  expect channels_with_wrong_values(pairs, found) == [] and found.error(rig) < 0.5
+  expect not found.is_weak and not found.is_ambiguous
+}
