@@ -5,7 +5,7 @@
 // landmark as an anchor, supposes that it's each signal landmark of the same event in turn, and
 // tries those guesses on more and more of the log, keeping only the best as it goes.
 import ./inspection { Pair }
-import ./landmarks { Event }
+import ./landmarks { Event, Landmark }
 import ./units { Span, in_seconds }
 
 // A straight line from the recorder's time to the bench's.
@@ -13,29 +13,28 @@ pub data Line { recorder_time: F64, bench_time: F64, slope: F64 }
 
 pub fn Line.at(self, time: F64) -> F64 { @bench_time + (time - @recorder_time) * @slope }
 
+// The recorder may hold much else besides the test, and none of that counts in `share` or `doubt`.
 pub data Match {
   lines: List<Line>,  // the best, and then any different ones that are about as good
   share: F64,         // of all landmarks, how many line up, from 0 to 1
   doubt: F64,         // that of a typical landmark, on the channel where it's largest
 }
 
-// A recorded landmark. `targets` is where `Clues` keeps the signal's times for the same event. Each
-// channel's weights add up to at most 1, so that a busy channel can't outvote the others.
-data Clue { time: F64, doubt: F64, weight: F64, targets: Int }
+// A recorded landmark. `source` is where `Clues` keeps its channel, and `targets` is where it keeps
+// the signal's times for the same event. Each channel's weights add up to at most 1, so that a busy
+// channel can't outvote the others.
+data Clue { time: F64, doubt: F64, weight: F64, source: Int, targets: Int }
 
-data Clues {
-  all: List<Clue>,
-  targets: List<List<F64>>,
-  channel_count: Int,
-  tested: Span,
-  doubt: F64 = 0.0,
-}
+// A channel whose signal has landmarks. The recorded ones are in order of time.
+data Source { fed_count: Int, stored: List<Landmark> }
+
+data Clues { all: List<Clue>, targets: List<List<F64>>, sources: List<Source>, tested: Span }
 
 // The variances say how far off the line may be, at its `recorder_time` and in its slope.
 data Guess { line: Line, time_variance: F64, slope_variance: F64, score: F64 = 0.0 }
 
 const plausible_drift = 0.01
-const anchor_count = 16
+const anchors_per_stretch = 8
 const max_lines = 32
 
 // How many clues each round may try, over all of its guesses.
@@ -59,7 +58,7 @@ pub fn find(pairs: [Pair]) -> Match? {
     if is_new { lines.push(guess.line) }
   }
 
-  Match { lines, share: best.score / F64(clues.channel_count), doubt: clues.doubt }
+  Match { lines, share: clues.share(best.line), doubt: clues.doubt(best.line) }
 }
 
 fn median(numbers: [F64]) -> F64 { numbers.sorted()[numbers.size / 2] }
@@ -74,13 +73,7 @@ fn Clues.rank(self, guess: Guess) -> (F64, Int, F64) {
 }
 
 fn gather_clues(pairs: [Pair]) -> Clues {
-  var clues = Clues {
-    all: [],
-    targets: [],
-    channel_count: 0,
-    tested: inspection.tested_span(pairs),
-  }
-
+  var clues = Clues { all: [], targets: [], sources: [], tested: inspection.tested_span(pairs) }
   for pair in pairs { clues.add_channel(pair) }
   clues.all.sort_by(clue => clue.time)
   clues
@@ -89,7 +82,6 @@ fn gather_clues(pairs: [Pair]) -> Clues {
 fn Clues.add_channel(edit self, pair: Pair) {
   fed = landmarks.find(pair.signal, pair.signal.samples)
   if fed.is_empty() { return }
-  @channel_count += 1
 
   var positions = Map<Event, Int>()
   for landmark in fed {
@@ -98,51 +90,92 @@ fn Clues.add_channel(edit self, pair: Pair) {
     @targets[position].push(landmark.time)
   }
 
-  stored = landmarks.find(pair.signal, pair.recorded.samples)
-  if stored.is_empty() { return }
-  @doubt = max(@doubt, median(stored.map(landmark => landmark.doubt)))
-
+  stored = landmarks.find(pair.signal, pair.recorded.samples).sorted_by(landmark => landmark.time)
+  source = @sources.size
   weight = 1.0 / F64(max(fed.size, stored.size))
   for landmark in stored {
     targets = positions.get(landmark.event) else continue
 
     // The recorder only sees a new state at its next sample, which is half a step late on average.
     delay = if landmark.event is :switches(_, _) { landmark.doubt / 2.0 } else { 0.0 }
-    @all.push(Clue { time: landmark.time - delay, doubt: landmark.doubt, weight, targets })
+    @all.push(Clue { time: landmark.time - delay, doubt: landmark.doubt, weight, source, targets })
   }
+
+  @sources.push(Source { fed_count: fed.size, stored })
+}
+
+// Returns the recorded landmarks that the line puts inside the test.
+fn Source.inside(self, line: Line, tested: Span) -> [Landmark] {
+  later = @stored[@stored.partition_point(mark => line.at(mark.time) < in_seconds(tested.start))..]
+  later[..later.partition_point(mark => line.at(mark.time) <= in_seconds(tested.end))]
+}
+
+fn Clues.share(self, line: Line) -> F64 {
+  counts = @sources.map(source => max(source.fed_count, source.inside(line, @tested).size))
+  total = @all.sum(clue => if @lines_up(line, clue) { 1.0 / F64(counts[clue.source]) } else { 0.0 })
+  total / F64(@sources.size)
+}
+
+fn Clues.doubt(self, line: Line) -> F64 {
+  var largest = 0.0
+  for source in @sources {
+    if source.stored.is_empty() { continue }
+    inside = source.inside(line, @tested)
+    typical = if inside.is_empty() { source.stored[..] } else { inside }
+    largest = max(largest, median(typical.map(landmark => landmark.doubt)))
+  }
+
+  largest
+}
+
+// Returns the clues that could be in the test if this time is, even on a clock that gains a half.
+fn Clues.around(self, time: F64) -> [Clue] {
+  reach = 1.5 * in_seconds(@tested.length())
+  later = @all[@all.partition_point(clue => clue.time < time - reach)..]
+  later[..later.partition_point(clue => clue.time <= time + reach)]
+}
+
+// The test may be anywhere in the recording, so each stretch of half its length gets anchors.
+fn Clues.anchors(self) -> List<Clue> {
+  length = in_seconds(@tested.length()) / 2.0
+  var anchors = List<Clue>()
+  for stretch in @all.chunks_by(clue => ((clue.time - @all[0].time) / length).floor()) {
+    anchors.append(@anchors_among(stretch))
+  }
+
+  anchors
 }
 
 // Rare events make the best anchors, but they may all be on a faulty channel, so every second
 // anchor is taken as it comes.
-fn Clues.anchors(self) -> List<Int> {
-  count = min(anchor_count, @all.size)
+fn Clues.anchors_among(self, stretch: [Clue]) -> List<Clue> {
+  count = min(anchors_per_stretch, stretch.size)
   List.filled_by(count, part => {
-    start = @all.size * part / count
-    if part % 2 == 1 { return start }
-    rarest = @all[start..@all.size * min(part + 2, count) / count].find_min_by(
-      clue => @targets[clue.targets].size
-    )
-    start + (rarest else panic("no part is empty"))
+    start = stretch.size * part / count
+    if part % 2 == 1 { return stretch[start] }
+    end = stretch.size * min(part + 2, count) / count
+    stretch[start..end].min_by(clue => @targets[clue.targets].size) else panic("no part is empty")
   })
 }
 
-fn Clues.grow_from(self, anchor: Int) -> List<Guess> {
-  clue = @all[anchor]
-  var guesses = @targets[clue.targets].map(bench_time => Guess {
-    line: Line { recorder_time: clue.time, bench_time, slope: 1.0 },
-    time_variance: clue.variance(),
+fn Clues.grow_from(self, anchor: Clue) -> List<Guess> {
+  var guesses = @targets[anchor.targets].map(bench_time => Guess {
+    line: Line { recorder_time: anchor.time, bench_time, slope: 1.0 },
+    time_variance: anchor.variance(),
     slope_variance: plausible_drift.powi(2),
   })
 
+  candidates = @around(anchor.time)
+  middle = candidates.partition_point(clue => clue.time < anchor.time)
   var reach = 8
   loop {
-    nearby = @all[max(anchor - reach, 0)..min(anchor + reach + 1, @all.size)]
+    nearby = candidates[max(middle - reach, 0)..min(middle + reach + 1, candidates.size)]
     for edit guess in guesses {
       guess = @refit(@refit(guess, nearby), nearby)
       guess.score = @score(guess.line, nearby)
     }
 
-    if nearby.size == @all.size { return guesses }
+    if nearby.size == candidates.size { return guesses }
     reach *= 2
     guesses.sort_by(guess => @rank(guess))
     guesses.truncate(max(round_budget / (2 * reach), 2))
@@ -161,8 +194,10 @@ fn Clues.miss(self, line: Line, clue: Clue) -> F64 {
   if early.abs() < late.abs() { early } else { late }
 }
 
+fn Clues.lines_up(self, line: Line, clue: Clue) -> Bool { @miss(line, clue).abs() <= clue.doubt }
+
 fn Clues.score(self, line: Line, nearby: [Clue]) -> F64 {
-  nearby.sum(clue => if @miss(line, clue).abs() <= clue.doubt { clue.weight } else { 0.0 })
+  nearby.sum(clue => if @lines_up(line, clue) { clue.weight } else { 0.0 })
 }
 
 // One round of weighted least squares, which trusts a clue less the more it surprises the guess.
