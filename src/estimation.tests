@@ -449,3 +449,23 @@ test "whatever a recorder holds outside the test, its clock is found with no war
   expect channels_with_wrong_values(pairs, found) == [] and found.error(rig) < 0.5
   expect not found.is_weak and not found.is_ambiguous
 }
+
+// The channel stores values at random, as one with a loose wire may.
+fn scramble(edit rng: random.Rng, edit pair: Pair) {
+  is_state = pair.signal.channel.kind is :state
+  for edit sample in pair.recorded.samples {
+    sample.value = if is_state { rng.below(2) } else { rng.between(-5000, 5000) * one }
+  }
+}
+
+test "a channel that stores random values doesn't get the sound ones blamed" {
+  var rng = random.new(each(0..4))
+  loose = Profile { ..altitude([(0.0, 0.0), (60.0, 3000.0)], 8.0, 0.0), name: "loose" }
+  var pairs = record_minute([
+    loose,
+    Profile { ..zigzag, rate: 4.0 },
+    Profile { ..gear_cycles, rate: 4.0, phase: 0.12 },
+  ])
+  scramble(edit rng, edit pairs[0])
+  expect channels_with_wrong_values(pairs, estimate_for(pairs)) == ["loose"]
+}
