@@ -469,3 +469,34 @@ test "a channel that stores random values doesn't get the sound ones blamed" {
   scramble(edit rng, edit pairs[0])
   expect channels_with_wrong_values(pairs, estimate_for(pairs)) == ["loose"]
 }
+
+type Breakage = scrambled | dead | frozen | biased
+
+fn Breakage.apply(self, edit rng: random.Rng, edit pair: Pair) {
+  if self is :scrambled { return scramble(edit rng, edit pair) }
+
+  edit samples = pair.recorded.samples
+  frozen_from = rng.below(samples.size)
+  for at in 0..samples.size {
+    if self is :dead { samples[at].value = 0 }
+    if self is :frozen { samples[at].value = samples[min(at, frozen_from)].value }
+    if self is :biased { samples[at].value += 128 * one }
+  }
+}
+
+test "however one channel is broken, two sound ones aren't blamed" (seed: u32) {
+  set_time_limit(120s)
+  var rng = random.new(seed)
+  for breakage in Breakage.all {
+    rig = draw_rig(edit rng, 180)
+    var pairs = List<Pair>()
+    for (name, longest) in [("broken", 90.0), ("sound", 15.0), ("sound", 15.0)] {
+      shape = Shape.all[rng.below(4)]
+      pairs.push(shape.draw(edit rng, name, rig.length, 5.0, longest).record(rig))
+    }
+
+    breakage.apply(edit rng, edit pairs[0])
+    rng.shuffle(edit pairs)
+    expect not channels_with_wrong_values(pairs, estimate_for(pairs)).has("sound")
+  }
+}
