@@ -34,7 +34,7 @@ data Clues { all: List<Clue>, targets: List<List<F64>>, sources: List<Source>, t
 data Guess { line: Line, time_variance: F64, slope_variance: F64, score: F64 = 0.0 }
 
 const plausible_drift = 0.01
-const anchors_per_stretch = 8
+const parts_per_stretch = 4
 const max_lines = 32
 
 // How many clues each round may try, over all of its guesses.
@@ -146,16 +146,23 @@ fn Clues.anchors(self) -> List<Clue> {
   anchors
 }
 
-// Rare events make the best anchors, but they may all be on a faulty channel, so every second
-// anchor is taken as it comes.
+// Rare events make the best anchors. But a faulty channel may have all of those, and nearly all of
+// the other clues too, so the channels also take turns.
 fn Clues.anchors_among(self, stretch: [Clue]) -> List<Clue> {
-  count = min(anchors_per_stretch, stretch.size)
-  List.filled_by(count, part => {
-    start = stretch.size * part / count
-    if part % 2 == 1 { return stretch[start] }
-    end = stretch.size * min(part + 2, count) / count
-    stretch[start..end].min_by(clue => @targets[clue.targets].size) else panic("no part is empty")
-  })
+  channels = stretch.group_by(clue => clue.source).values()
+  var anchors = List<Clue>()
+  for part in 0..parts_per_stretch {
+    anchors.push_unique(@rarest_in_part(stretch, part))
+    anchors.push_unique(@rarest_in_part(channels[channels.size * part / parts_per_stretch], part))
+  }
+
+  anchors
+}
+
+fn Clues.rarest_in_part(self, clues: [Clue], part: Int) -> Clue {
+  start = clues.size * part / parts_per_stretch
+  end = (clues.size * (part + 1)).ceil_div(parts_per_stretch)
+  clues[start..end].min_by(clue => @targets[clue.targets].size) else panic("no part is empty")
 }
 
 fn Clues.grow_from(self, anchor: Clue) -> List<Guess> {
