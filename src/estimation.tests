@@ -500,3 +500,18 @@ test "however one channel is broken, two sound ones aren't blamed" (seed: u32) {
     expect not channels_with_wrong_values(pairs, estimate_for(pairs)).has("sound")
   }
 }
+
+// A minute of a sine wave that takes `period` seconds, for a channel that's sampled once a second.
+fn steep_wave(period: F64, phase: F64) -> Profile {
+  corners = List.filled_by(601, at => {
+    time = F64(at) / 10.0
+    (time, 1000.0 * (360.0 * time / period).to_radians().sin())
+  })
+
+  altitude(corners, 1.0, phase)
+}
+
+test "a sound recorder passes on a wave that it samples about three times a cycle" {
+  pairs = [steep_wave(2.7, 0.0).record(minute_rig, overrun: 2)]
+  expect findings(pairs, estimate_for(pairs)) == []
+}
