@@ -515,3 +515,13 @@ test "a sound recorder passes on a wave that it samples about three times a cycl
   pairs = [steep_wave(2.7, 0.0).record(minute_rig, overrun: 2)]
   expect findings(pairs, estimate_for(pairs)) == []
 }
+
+test "a sound recorder passes on waves of any steepness" (seed: u32) {
+  set_time_limit(120s)
+  var rng = random.new(seed)
+  for _ in 0..draws {
+    wave = Profile { ..steep_wave(2.5 + 4.0 * rng.float(), rng.float()), noise: rng.float() * 0.9 }
+    pairs = [wave.record(draw_rig(edit rng, 60), overrun: 2 * rng.below(2))]
+    expect findings(pairs, estimate_for(pairs)) == []
+  }
+}
