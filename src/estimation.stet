@@ -3,7 +3,7 @@
 import ./clocks { Correction, Drift, billion }
 import ./fitting { Witness, misfit, thin_out }
 import ./inspection { Pair }
-import ./matching { Line }
+import ./matching { Line, Match }
 import ./polls { Poll }
 import ./regions { Region }
 import ./units { Span, in_seconds, nearest, second }
@@ -20,7 +20,7 @@ pub fn estimate(pairs: [Pair]) -> Estimate? {
   span = inspection.tested_span(pairs)
   found = try matching.find(pairs)
   everyone = pairs.map(pair => fitting.to_witness(pair))
-  contenders = best_fitting(found.lines, everyone, span.start)
+  contenders = best_fitting(found, everyone, span)
   around = try surroundings(try contenders.first(), found.doubt, span)
   var poll = Poll(pairs, around)
   var reached = List<verdicts.Verdict>()
@@ -55,17 +55,33 @@ fn find_strays(pairs: [Pair], poll: Poll) -> Region? {
   surroundings(found.lines[0], found.doubt, poll.tested)
 }
 
-// Landmarks can't always tell lines apart that the values can. This keeps the lines' order.
-fn best_fitting(lines: [Line], witnesses: [Witness], origin: Int) -> List<Line> {
+// How badly the values fit a line as it is, and once it has been fitted to a few of them.
+data Trial { line: Line, rough: F64, refined: F64 }
+
+const samples_per_trial = 200
+
+// Landmarks can't always tell lines apart that the values can. On a steep signal the right line may
+// be too rough to fit them, and a quick fit may be unlucky, so a line is only dropped if it loses
+// both ways. This keeps the lines' order.
+fn best_fitting(found: Match, witnesses: [Witness], span: Span) -> List<Line> {
   all = List.filled_by(witnesses.size, at => at)
-  judged = lines.filter_map(line => {
-    correction = try to_correction(line, origin)
-    some((line, misfit(correction, thin_out(witnesses, all, correction))))
+  trials = found.lines.filter_map(line => {
+    around = try surroundings(line, found.doubt, span)
+    few = thin_out(witnesses, all, around.center, samples_per_trial)
+    fitted = fitting.fit(around, few, span, _ => true)
+    many = thin_out(witnesses, all, around.center)
+    some(Trial { line, rough: misfit(around.center, many), refined: misfit(fitted, many) })
   })
 
-  (_, least) = judged.min_by(((_, cost)) => cost) else return []
-  judged.filter(((_, cost)) => cost <= 1.1 * least + 0.02).map(((line, _)) => line)
+  trials
+    .filter(trial => {
+      trials.all(other => is_about_as_good(trial.rough, other.rough))
+        or trials.all(other => is_about_as_good(trial.refined, other.refined))
+    })
+    .map(trial => trial.line)
 }
+
+fn is_about_as_good(cost: F64, other: F64) -> Bool { cost <= 1.1 * other + 0.02 }
 
 // Returns the clocks that a line's landmarks can't rule out.
 fn surroundings(line: Line, doubt: F64, span: Span) -> Region? {

@@ -29,14 +29,19 @@ pub fn to_witness(pair: Pair) -> Witness {
 
 // Keeps an even spread of the chosen witnesses' samples that a rough correction puts inside the
 // test.
-pub fn thin_out(witnesses: [Witness], chosen: [Int], rough: Correction) -> List<Witness> {
+pub fn thin_out(
+  witnesses: [Witness],
+  chosen: [Int],
+  rough: Correction,
+  budget: Int = sample_budget,
+) -> List<Witness> {
   var thinned = List<Witness>()
   for position in chosen {
     witness = witnesses[position]
     span = witness.signal.span
     start = witness.samples.partition_point(sample => rough.bench_time(sample.time) < span.start)
     end = witness.samples.partition_point(sample => rough.bench_time(sample.time) <= span.end)
-    count = min(end - start, sample_budget.ceil_div(witnesses.size))
+    count = min(end - start, budget.ceil_div(witnesses.size))
     if count == 0 { continue }
     samples = List.filled_by(count, at => witness.samples[start + at * (end - start) / count])
     thinned.push(Witness { signal: witness.signal, samples })
