@@ -162,3 +162,10 @@ test "a split overview marks a finding only on its own page" {
 }
 
 expect not is_page_name(each("overview-1", "overview-01.svg", "overview-old.svg", "photo-1.svg"))
+
+test "the overview marks a wrong first sample that the clock puts just before the test" {
+  var pair = pair_of(:number, [0, 0, 0], [7, 0, 0])
+  pair.recorded.samples[0].time = -100
+  outcome = report_on([pair])
+  expect render(outcome, list(outcome)[0]).count(">#1<") == 1
+}
