@@ -169,3 +169,19 @@ test "the overview marks a wrong first sample that the clock puts just before th
   outcome = report_on([pair])
   expect render(outcome, list(outcome)[0]).count(">#1<") == 1
 }
+
+fn overview_of(outcome: Report, page_length: Int?) -> List<Text> {
+  list(outcome, page_length)
+    .filter(page => page.section is :overview)
+    .map(page => render(outcome, page))
+}
+
+type Nudge = Int where -1000 <= it <= 1000
+
+test "every finding is marked on some page of the overview" (kind: Kind, nudge: Nudge) {
+  var pair = pair_of(kind, [0, 0, 0, 0, 0], [0, 0, 0, 0, 0])
+  pair.recorded.samples[each(0..5)].value = if kind is :state { 1 } else { 7 * units.one }
+  for edit sample in pair.recorded.samples { sample.time += nudge }
+  overview = overview_of(report_on(List.filled(9, pair)), each(2, 3, 4) * units.second).join("")
+  for number in 1..=9 { expect overview.count(">#{number}<") > 0 }
+}
