@@ -103,7 +103,7 @@ fn draw_overview(edit canvas: Canvas, outcome: Report, first: Int, window: Span,
   for strip in first..end {
     frame = frame_for(outcome, strip, y + 24.0, window)
     drawing.draw_paper(edit canvas, frame)
-    tag_findings(edit canvas, frame, outcome.findings, strip)
+    tag_findings(edit canvas, frame, outcome, strip)
     draw_strip(edit canvas, frame, outcome, strip)
     if strip == end - 1 { drawing.draw_time_axis(edit canvas, frame) }
     y = frame.box.bottom()
@@ -174,11 +174,14 @@ fn draw_strip(edit canvas: Canvas, frame: Frame, outcome: Report, at: Int) {
 }
 
 // Where findings crowd together, a shade or a number that would cover another is left out.
-fn tag_findings(edit canvas: Canvas, frame: Frame, findings: [Finding], strip: Int) {
+fn tag_findings(edit canvas: Canvas, frame: Frame, outcome: Report, strip: Int) {
   var shaded_to = Map<Fault, F64>(), tagged_to = 0.0
-  for finding in findings {
+  for finding in outcome.findings {
     fault = finding.fault()
-    is_visible = finding.span.start <= frame.window.end and finding.span.end >= frame.window.start
+
+    // A wrong sample may be just outside the test.
+    (start, end) = (outcome.span.clamp(finding.span.start), outcome.span.clamp(finding.span.end))
+    is_visible = start <= frame.window.end and end >= frame.window.start
     if finding.strip != strip or not is_visible { continue }
     if shaded_to.get(fault) is some(x) and frame.x(finding.span.end) < x { continue }
     box = shade(edit canvas, frame, finding)
