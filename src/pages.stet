@@ -8,7 +8,10 @@ import ./units { Span, exact }
 
 pub type Section = overview | details
 
-pub type Content = strips(first: Int, window: Span) | findings(first: Int)
+pub type Content = strips(Stack) | findings(first: Int)
+
+// One page of the overview. `first` is the position of its top strip.
+pub data Stack { summary: Text, first: Int, window: Span }
 
 // `number` goes from 1 to `count` in each section.
 pub data Page { section: Section, number: Int, count: Int, content: Content }
@@ -34,12 +37,13 @@ pub fn is_page_name(name: Str) -> Bool {
 
 // `page_length` is how much time a page of the overview shows, or none for the whole test.
 pub fn list(outcome: Report, page_length: Int? = none) -> List<Page> {
+  summary = outcome.summary()  // This goes through every sample, so it's only done once.
   var overview = List<Content>()
   length = page_length else max(outcome.span.length(), 1)
   for part in 0..max(outcome.span.length().ceil_div(length), 1) {
     start = outcome.span.start + part * length
     for first in 0..outcome.strips.size by strips_per_page {
-      overview.push(:strips(first, Span { start, end: start + length }))
+      overview.push(:strips(Stack { summary, first, window: Span { start, end: start + length } }))
     }
   }
 
@@ -58,7 +62,7 @@ pub fn render(outcome: Report, page: Page) -> Text {
   title = "Recorder test: {page.section.name} {page.number} of {page.count}"
   top = draw_header(edit canvas, outcome, title)
   bottom = match page.content {
-    :strips(first, window) => draw_overview(edit canvas, outcome, first, window, top)
+    :strips(stack) => draw_overview(edit canvas, outcome, stack, top)
     :findings(first) => draw_details(edit canvas, outcome, first, top)
   }
 
@@ -95,13 +99,13 @@ fn draw_legend(edit canvas: Canvas, left: F64, y: F64) {
   }
 }
 
-fn draw_overview(edit canvas: Canvas, outcome: Report, first: Int, window: Span, top: F64) -> F64 {
-  canvas.text("note", margin, top + 18.0, outcome.summary())
+fn draw_overview(edit canvas: Canvas, outcome: Report, stack: Stack, top: F64) -> F64 {
+  canvas.text("note", margin, top + 18.0, stack.summary)
 
-  end = min(first + strips_per_page, outcome.strips.size)
+  end = min(stack.first + strips_per_page, outcome.strips.size)
   var y = top + 30.0
-  for strip in first..end {
-    frame = frame_for(outcome, strip, y + 24.0, window)
+  for strip in stack.first..end {
+    frame = frame_for(outcome, strip, y + 24.0, stack.window)
     drawing.draw_paper(edit canvas, frame)
     tag_findings(edit canvas, frame, outcome, strip)
     draw_strip(edit canvas, frame, outcome, strip)
