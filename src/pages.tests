@@ -185,3 +185,19 @@ test "every finding is marked on some page of the overview" (kind: Kind, nudge: 
   overview = overview_of(report_on(List.filled(9, pair)), each(2, 3, 4) * units.second).join("")
   for number in 1..=9 { expect overview.count(">#{number}<") > 0 }
 }
+
+// Returns the different points of a trace, as in "240,160.5".
+fn points_of(page: Str, trace: Str) -> List<Text> {
+  path =
+    shapes(page, "path", trace)[0].split_in(ascii_set("'\"")).get(3) else panic("no d attribute")
+  Set.of(path.words().map(step => "{step[1..]}")).keys()
+}
+
+test "a recorded trace runs on to the edge of a page, unless a sample was lost there" {
+  var pair = pair_of(:number, [0, 1, 2, 3, 4, 5], [0, 1, 2, 3, 4, 5])
+  is_lost = each(false, true)
+  if is_lost { pair.recorded.samples.remove(3) }
+  page = overview_of(report_on([pair]), 5 * units.second / 2)[0]
+  edge = "{strip_left + strip_width},"
+  expect points_of(page, "recorded").any(point => point.starts_with(edge)) != is_lost
+}
