@@ -201,3 +201,28 @@ test "a recorded trace runs on to the edge of a page, unless a sample was lost t
   edge = "{strip_left + strip_width},"
   expect points_of(page, "recorded").any(point => point.starts_with(edge)) != is_lost
 }
+
+type Tenths = Int where 4 <= it <= 30
+
+test "however the overview is split, a perfect recording lies on its signal" (
+  fed: [Degrees; 4],
+  page_length: Tenths,
+) {
+  values = fed.map(angle => Int(angle))
+  outcome = report_on([pair_of(each(:number, :heading), values, values)])
+  for page in overview_of(outcome, page_length * units.second / 10) {
+    expect points_of(page, "recorded") == points_of(page, "signal")
+  }
+}
+
+test "however the overview is split, no heading draws a line across its strip" (
+  fed: [Degrees; 4],
+  stored: [Degrees; 4],
+  page_length: Tenths,
+) {
+  outcome =
+    report_on([pair_of(:heading, fed.map(angle => Int(angle)), stored.map(angle => Int(angle)))])
+  for page in overview_of(outcome, page_length * units.second / 10) {
+    expect tallest_line(page) < 110.0  // of 130
+  }
+}
