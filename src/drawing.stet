@@ -74,14 +74,16 @@ fn Plot.trace(self, samples: [Sample], is_joined: fn(Int) -> Bool) -> Pen {
 pub fn draw_traces(edit canvas: Canvas, frame: Frame, strip: Strip) {
   channel = strip.signal.channel
   fed = visible_signal(strip.signal, frame)
-  stored = frame.visible(strip.recorded.samples)
+  (first, stored) = visible_recording(strip, frame.window)
   if fed.is_empty() { return }
 
   // One wild number mustn't flatten the overview. A heading can't be wild, and has to be on the
   // scale for its strokes to take the shorter way.
   var values = fed.map(sample => sample.value)
-  if frame.is_enlarged or channel.kind is :heading {
+  if channel.kind is :heading {
     values.extend(stored.map(sample => sample.value))
+  } else if frame.is_enlarged {
+    values.extend(frame.visible(strip.recorded.samples).map(sample => sample.value))
   }
 
   plot = Plot {
@@ -96,7 +98,6 @@ pub fn draw_traces(edit canvas: Canvas, frame: Frame, strip: Strip) {
     canvas.text("end", frame.box.x - 6.0, y + 4.0, tick.label)
   }
 
-  first = strip.recorded.samples.partition_point(sample => sample.time < frame.window.start)
   canvas.path("signal", plot.trace(fed, _ => true))
   canvas.path(
     "recorded",
@@ -155,6 +156,37 @@ fn visible_signal(signal: Signal, frame: Frame) -> List<Sample> {
 
 fn resampled(signal: Signal, time: Int) -> Sample {
   Sample { ..signal.samples[signal.position(time)], time, value: signal.value_at(time) }
+}
+
+// Returns the position of the first sample to draw, and the samples from there. One that's beyond
+// the window is moved along its line to the edge, if it's in the test and nothing was lost.
+fn visible_recording(strip: Strip, window: Span) -> (Int, List<Sample>) {
+  all = strip.recorded.samples
+  start = all.partition_point(sample => sample.time < window.start)
+  end = all.partition_point(sample => sample.time <= window.end)
+  kind = strip.signal.channel.kind
+
+  var shown = List<Sample>()
+  if has_line_to(strip, start) and strip.signal.covers(all[start - 1].time) {
+    shown.push(partway(kind, all[start - 1], all[start], window.start))
+  }
+
+  first = start - shown.size
+  shown.extend(all[start..end])
+  if has_line_to(strip, end) and strip.signal.covers(all[end].time) {
+    shown.push(partway(kind, all[end - 1], all[end], window.end))
+  }
+
+  (first, shown)
+}
+
+fn has_line_to(strip: Strip, position: Int) -> Bool {
+  position < strip.recorded.samples.size
+    and dropouts.follows_on(strip.recorded, strip.period, position)
+}
+
+fn partway(kind: Kind, before: Sample, after: Sample, time: Int) -> Sample {
+  Sample { ..before, time, value: signals.interpolate(kind, before, after, time) }
 }
 
 pub fn draw_states(edit canvas: Canvas, frame: Frame, strip: Strip, names: [Text]) {

@@ -124,15 +124,17 @@ pub fn Signal.value_at(self, time: Int) -> Value {
   before = @samples[at]
   if @channel.kind is :state or time <= before.time { return before.value }
   after = @samples.get(at + 1) else return before.value
-  moved = change(@channel.kind, before.value, after.value)
+  interpolate(@channel.kind, before, after, time)
+}
+
+// Returns a number's or a heading's value at a time between two of its samples.
+pub fn interpolate(kind: Kind, before: Sample, after: Sample, time: Int) -> Value {
+  require kind is not :state
+
+  moved = change(kind, before.value, after.value)
       .mul_div(time - before.time, after.time - before.time, :half_even)
     else panic("a part of a change is smaller than the whole")
-
-  if @channel.kind is :heading {
-    compass.bearing(before.value + moved)
-  } else {
-    before.value + moved
-  }
+  if kind is :heading { compass.bearing(before.value + moved) } else { before.value + moved }
 }
 
 pub fn Signal.is_sloping(self, time: Int) -> Bool {
