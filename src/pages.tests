@@ -226,3 +226,30 @@ test "however the overview is split, no heading draws a line across its strip" (
     expect tallest_line(page) < 110.0  // of 130
   }
 }
+
+// How many tenths of a pixel of the signal's row are left in this state's color, once every bar has
+// been painted.
+fn tenths_showing(page: Str, state: Int) -> Int {
+  bars = shapes(page, "rect", "state")
+  var is_showing = List.filled(14_000, false)
+  for bar in bars.filter(bar => attribute(bar, "y") == attribute(bars[0], "y")) {
+    left = units.nearest(10.0 * attribute(bar, "x"))
+    has_state = bar.contains("state{state}")
+    for at in left..left + units.nearest(10.0 * attribute(bar, "width")) {
+      is_showing[at] = has_state
+    }
+  }
+
+  is_showing.count(shows => shows)
+}
+
+// The state changes at each time, and the test lasts a day.
+fn overview_of_a_day(changes: [(F64, Int)]) -> Text {
+  signal =
+    signal_of(:state, changes.map(((time, state)) => (time, F64(state) / 1e6)) + [(86_400.0, 0.0)])
+  overview_of(report_on([Pair { signal, recorded: Track {} }]), none)[0]
+}
+
+test "a state that lasts a second still shows on a day's overview" {
+  expect tenths_showing(overview_of_a_day([(0.0, 0), (5000.0, 1), (5001.0, 0)]), 1) >= 9
+}
