@@ -253,3 +253,15 @@ fn overview_of_a_day(changes: [(F64, Int)]) -> Text {
 test "a state that lasts a second still shows on a day's overview" {
   expect tenths_showing(overview_of_a_day([(0.0, 0), (5000.0, 1), (5001.0, 0)]), 1) >= 9
 }
+
+test "each state of a burst shows, however brief" (start: u16, burst: [(State, u8); 5]) {
+  var changes: List<(F64, Int)> = [(0.0, 0)], time = F64(start) + 1.0
+  for (state, seconds) in burst {
+    changes.push((time, state))
+    time += F64(seconds) + 1.0
+  }
+
+  // Rounding may take a tenth from a bar of one pixel.
+  page = overview_of_a_day(changes + [(time, 0)])
+  for (state, _) in burst { expect tenths_showing(page, state) >= 9 }
+}
