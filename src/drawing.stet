@@ -202,23 +202,27 @@ pub fn draw_states(edit canvas: Canvas, frame: Frame, strip: Strip, names: [Text
 }
 
 const state_colors = 8  // This is how many style.html has.
+const max_push = 3.0    // pixels
 
 fn draw_bars(edit canvas: Canvas, row: Frame, label: Str, bars: [Bar], names: [Text]) {
   baseline = row.box.y + row.box.height / 2.0 + 4.0
   canvas.text("end", row.box.x - 6.0, baseline, label)
 
-  // A bar is at least a pixel wide, and one that's hidden under the last of its state is left out.
-  var drawn_to = Map<Int, F64>()
+  // A bar is at least a pixel wide, and pushes the next one along. One is left out if the last of
+  // its state already reaches past it, or if it would be pushed too far.
+  var drawn_to = Map<Int, F64>(), reached = row.box.x
   for bar in bars {
     (left, right) = (row.x(bar.span.start), row.x(bar.span.end))
-    if right <= (drawn_to.get(bar.state) else row.box.x) { continue }
-    box = Rect { ..row.box, x: left, width: max(right - left, 1.0) }
-    drawn_to[bar.state] = box.right()
+    if right <= (drawn_to.get(bar.state) else row.box.x) or right + max_push < reached { continue }
+    x = max(left, reached)
+    box = Rect { ..row.box, x, width: max(right - x, 1.0) }
+    reached = box.right()
+    drawn_to[bar.state] = reached
     canvas.rect("state{bar.state % state_colors}", box)
 
     name = names[bar.state]
     if F64(unicode.display_width(name)) * 7.5 + 4.0 <= box.width {
-      canvas.text("on-bar middle", left + box.width / 2.0, baseline, name)
+      canvas.text("on-bar middle", x + box.width / 2.0, baseline, name)
     }
   }
 }
