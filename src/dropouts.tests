@@ -57,3 +57,12 @@ test "the period is the usual gap, unless the channel list gives one" {
   expect period_of(Channel { name: "a", kind: :number }, track) == second
   expect period_of(Channel { name: "a", kind: :number, period: 5 }, track) == 5
 }
+
+test "a slow channel with no sample in the test has its samples on either side named" {
+  expect find(track_at([-1.0, 63.0]), 64 * second, seconds(0, 60))
+    == [Dropout { span: seconds(0, 60), after: 1, before: 2, blanks: [] }]
+}
+
+test "a slow channel passes on a sample that's checked, though it's just outside the test" {
+  expect find(track_at([-0.0001, 63.9999]), 64 * second, seconds(0, 60)).is_empty()
+}
