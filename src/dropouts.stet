@@ -68,6 +68,17 @@ pub spec fn Dropout.is_real(self, track: Track, period: Int, tested: Span) -> Bo
   }
 }
 
+// It lies between the usable samples that it names, which follow one another. One that's outside
+// the test counts as at its edge.
+pub spec fn Dropout.names_neighbors(self, track: Track, tested: Span) -> Bool {
+  any at in 0..=track.samples.size {
+    @after == track.samples.get(at - 1)?.number
+      and @before == track.samples.get(at)?.number
+      and (at == 0 or min(track.samples[at - 1].time, tested.end) <= @span.start)
+      and (at == track.samples.size or @span.end <= max(track.samples[at].time, tested.start))
+  }
+}
+
 pub fn find(track: Track, period: Int, tested: Span) -> List<Dropout> {
   require tested.start <= tested.end and period >= 0
   proved require track.is_in_order()
@@ -84,10 +95,12 @@ pub fn find(track: Track, period: Int, tested: Span) -> List<Dropout> {
     if is_unrecorded(track, period, tested, gap) { result.any(dropout => dropout.covers(gap)) }
   }
 
-  // A channel with a sample inside the test has no dropout but those.
-  claim if track.samples.any(sample => tested.has(sample.time)) {
+  // A channel with a sample that's checked has no dropout but those.
+  claim if track.samples.any(sample => signals.is_checked(tested, sample.time)) {
     every dropout in result { dropout.is_real(track, period, tested) }
   }
+
+  claim every dropout in result { dropout.names_neighbors(track, tested) }
 
   var found = List<Dropout>()
   for at in 0..track.samples.size + 1 {
