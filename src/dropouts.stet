@@ -102,6 +102,7 @@ pub fn find(track: Track, period: Int, tested: Span) -> List<Dropout> {
 
   claim every dropout in result { dropout.names_neighbors(track, tested) }
 
+  covered = Span { start: tested.start - edge_margin, end: tested.end + edge_margin }
   var found = List<Dropout>()
   for at in 0..track.samples.size + 1 {
     invariant every blank in track.blanks {
@@ -121,8 +122,8 @@ pub fn find(track: Track, period: Int, tested: Span) -> List<Dropout> {
     previous = track.samples.get(at - 1)
     next = track.samples.get(at)
     checked = Span {
-      start: max(previous?.time else Int.min_value(), tested.start - edge_margin),
-      end: min(next?.time else Int.max_value(), tested.end + edge_margin),
+      start: max(previous?.time else Int.min_value(), covered.start),
+      end: min(next?.time else Int.max_value(), covered.end),
     }
 
     span = Span { start: tested.clamp(checked.start), end: tested.clamp(checked.end) }
@@ -133,8 +134,10 @@ pub fn find(track: Track, period: Int, tested: Span) -> List<Dropout> {
   }
 
   // However short the test was, a channel can't pass it without one sample being checked.
-  if found.is_empty() and not track.samples.any(sample => tested.has(sample.time)) {
-    found.push(Dropout { span: tested, after: none, before: none, blanks: [] })
+  if found.is_empty() and not track.samples.any(sample => covered.has(sample.time)) {
+    at = track.samples.partition_point(sample => sample.time < tested.start)
+    (after, before) = (track.samples.get(at - 1)?.number, track.samples.get(at)?.number)
+    found.push(Dropout { span: tested, after, before, blanks: [] })
   }
 
   found
