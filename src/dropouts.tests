@@ -66,3 +66,8 @@ test "a slow channel with no sample in the test has its samples on either side n
 test "a slow channel passes on a sample that's checked, though it's just outside the test" {
   expect find(track_at([-0.0001, 63.9999]), 64 * second, seconds(0, 60)).is_empty()
 }
+
+test "an unusable sample on the same microsecond as a usable one is cited once" {
+  track = Track { ..track_at([0.0, 1.0, 2.0]), blanks: [Blank { number: 9, time: second }] }
+  expect find(track, second, seconds(0, 2)).flat_map(dropout => dropout.blanks) == [9]
+}
