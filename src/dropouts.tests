@@ -71,3 +71,16 @@ test "an unusable sample on the same microsecond as a usable one is cited once" 
   track = Track { ..track_at([0.0, 1.0, 2.0]), blanks: [Blank { number: 9, time: second }] }
   expect find(track, second, seconds(0, 2)).flat_map(dropout => dropout.blanks) == [9]
 }
+
+type Tick = Int where -2 <= it <= 6
+
+test "each unusable sample in the test is cited just once" (
+  usable: List<Tick>,
+  unusable: List<Tick>,
+) {
+  var track = track_at(usable.sorted().map(tick => F64(tick)))
+  for number, tick in unusable.sorted() { track.blanks.push(Blank { number, time: tick * second }) }
+  tested = seconds(0, 4)
+  expect find(track, second, tested).flat_map(dropout => dropout.blanks)
+    == track.blanks.filter(blank => tested.has(blank.time)).map(blank => blank.number)
+}
