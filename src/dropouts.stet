@@ -106,7 +106,7 @@ pub fn find(track: Track, period: Int, tested: Span) -> List<Dropout> {
   var found = List<Dropout>()
   for at in 0..track.samples.size + 1 {
     invariant every blank in track.blanks {
-      is_passed = at > track.samples.size or (at > 0 and blank.time <= track.samples[at - 1].time)
+      is_passed = at > track.samples.size or (at > 0 and blank.time < track.samples[at - 1].time)
       if is_passed and signals.is_checked(tested, blank.time) {
         found.any(dropout => dropout.blanks.has(blank.number))
       }
@@ -123,11 +123,13 @@ pub fn find(track: Track, period: Int, tested: Span) -> List<Dropout> {
     next = track.samples.get(at)
     checked = Span {
       start: max(previous?.time else Int.min_value(), covered.start),
-      end: min(next?.time else Int.max_value(), covered.end),
+      end: min(next?.time else Int.max_value(), covered.end + 1),
     }
 
     span = Span { start: tested.clamp(checked.start), end: tested.clamp(checked.end) }
-    blanks = blanks_in(track, checked).map(blank => blank.number)
+
+    // An unusable sample at the very time of the next usable one belongs to the next gap.
+    blanks = blanks_in(track, Span { ..checked, end: checked.end - 1 }).map(blank => blank.number)
     if is_too_long(span.length(), period) or not blanks.is_empty() {
       found.push(Dropout { span, after: previous?.number, before: next?.number, blanks })
     }
