@@ -249,3 +249,17 @@ test "a recorder that starts late has a dropout, with no time allowed" {
 
     """
 }
+
+// The channel has no declared rate, and the test lasts from 0 to `end` seconds.
+fn dropouts_at(times: [Int], end: Int) -> List<units.Span> {
+  stored = times.map(time => "0,{time},gear,UP\n").join("")
+  clock = KnownClock { offset: 0, drift: 0 }
+  compare_texts("channel,kind\ngear,state", "1,0,gear,UP\n2,{end},gear,UP", stored, clock).findings
+    .map(finding => finding.span)
+}
+
+test "a recorder that idled at a slow rate before the test still has its dropout found" {
+  idling = List.filled_by(20, at => 4 * at - 80)
+  expect dropouts_at(idling + [0, 1, 2, 6, 7, 8], 8)
+    == [units.Span { start: 2 * units.second, end: 6 * units.second }]
+}
