@@ -263,3 +263,21 @@ test "a recorder that idled at a slow rate before the test still has its dropout
   expect dropouts_at(idling + [0, 1, 2, 6, 7, 8], 8)
     == [units.Span { start: 2 * units.second, end: 6 * units.second }]
 }
+
+type Gap = Int where 1 <= it <= 8
+
+test "nothing that's stored outside the test hides a dropout in it" (
+  inside: [Gap; 6],
+  earlier: List<Gap>,
+  later: List<Gap>,
+) {
+  var times: List<Int> = [0]
+  for gap in inside { times.push(times[times.size - 1] + gap) }
+  end = times[times.size - 1]
+  alone = dropouts_at(times, end)
+
+  for gap in earlier { times.insert(0, times[0] - gap) }
+  for gap in later { times.push(times[times.size - 1] + gap) }
+  together = dropouts_at(times, end)
+  expect alone.all(span => together.has(span))
+}
