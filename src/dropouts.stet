@@ -1,17 +1,22 @@
 // Finds the times at which a signal was fed in, and the recorder stored nothing usable.
 import ./channels { Channel }
-import ./logs { Blank, Track }
+import ./logs { Blank, Sample, Track }
 import ./signals { edge_margin }
 import ./units { Span }
 
 // `after` and `before` are the numbers of the usable samples on either side, if there are any.
 pub data Dropout { span: Span, after: Int?, before: Int?, blanks: List<Int> }
 
-// Returns the declared time between samples, or else the median one. It's 0 if there's no telling.
-pub fn period_of(channel: Channel, track: Track) -> Int {
+// Returns the declared time between samples. Otherwise it's the median one in the test or in the
+// whole log, whichever is shorter, or 0 if there's no telling.
+pub fn period_of(channel: Channel, track: Track, tested: Span) -> Int {
   if channel.period is some(declared) { return declared }
-  samples = track.samples
-  if samples.size < 2 { return 0 }
+  overall = median_gap(track.samples) else return 0
+  min(overall, median_gap(track.samples.filter(sample => tested.has(sample.time))) else overall)
+}
+
+fn median_gap(samples: [Sample]) -> Int? {
+  if samples.size < 2 { return none }
 
   steps = List.filled_by(samples.size - 1, at => samples[at + 1].time - samples[at].time).sorted()
   steps[(steps.size - 1) / 2]

@@ -55,7 +55,7 @@ fn inspect_channel(pair: Pair, correction: Correction) -> Strip {
 
   signal = pair.signal
   recorded = correction.apply(pair.recorded)
-  period = dropouts.period_of(signal.channel, recorded)
+  period = dropouts.period_of(signal.channel, recorded, signal.span)
   lost = dropouts.find(recorded, period, signal.span)
   wrong = episodes.gather(mismatches.find(signal, recorded.samples), signal, recorded, period)
   Strip { signal, recorded, period, dropouts: lost, episodes: wrong }

@@ -58,7 +58,8 @@ pub fn Voter.new(pair: Pair, max_changes: Int, around: Region, tested: Span) -> 
   for change in changes { samples.extend(change) }
   samples.dedup()
 
-  period = dropouts.period_of(pair.signal.channel, pair.recorded)
+  period =
+    dropouts.period_of(pair.signal.channel, around.center.apply(pair.recorded), pair.signal.span)
   var voter = Voter { pair, period, changes, samples }
   voter.find_best_clock(around, tested)
   voter
