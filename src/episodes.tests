@@ -36,3 +36,7 @@ test "a state that changes early isn't stuck" {
 test "nearby mismatches are one episode" {
   expect describe(:number, [0, 0, 0, 0, 0, 0], [5, 0, 5, 0, 0, 5]) == "wrong [1, 3], wrong [6]"
 }
+
+test "a state that never changes is stuck, even if the signal ends up there too" {
+  expect describe(:state, [0, 0, 0, 0, 1, 1], [1, 1, 1, 1, 1, 1]) == "stuck [1, 2, 3, 4]"
+}
