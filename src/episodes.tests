@@ -40,3 +40,14 @@ test "nearby mismatches are one episode" {
 test "a state that never changes is stuck, even if the signal ends up there too" {
   expect describe(:state, [0, 0, 0, 0, 1, 1], [1, 1, 1, 1, 1, 1]) == "stuck [1, 2, 3, 4]"
 }
+
+type Level = Int where 0 <= it < 3
+
+test "a dead channel is stuck if the signal moves and it's wrong three times" (
+  kind: Kind,
+  levels: [Level; 6],
+) {
+  fed = levels.map(level => 10 * level)
+  is_stuck = fed.count(value => value != 0) >= 3 and fed.any(value => value != fed[0])
+  expect describe(kind, fed, [0; 6]).starts_with("stuck") == is_stuck
+}
