@@ -69,9 +69,13 @@ fn stuck_holds(found: [Mismatch], signal: Signal, track: Track, period: Int) -> 
   var holds = List<Int?>()
   for run in found.chunks_by(mismatch => starts[mismatch.position]) {
     last = run[run.size - 1].position
-    is_stuck =
-      run.size >= min_stuck_samples and moves_during(signal, track.samples[starts[last]..last + 1])
-    holds.grow_by(run.size, if is_stuck { starts[last] } else { none })
+    start = starts[last]
+
+    // If the signal only moves to catch up with a new value, that value was early and not stuck.
+    is_new = start > 0 and signal.covers(track.samples[start - 1].time)
+    end = if is_new { last + 1 } else { starts.partition_point(other => other <= start) }
+    is_stuck = run.size >= min_stuck_samples and moves_during(signal, track.samples[start..end])
+    holds.grow_by(run.size, if is_stuck { start } else { none })
   }
 
   holds
