@@ -21,6 +21,7 @@ pub type Strip {
   pub readonly episodes: List<Episode>,
 }
   claim @recorded.is_in_order()
+  claim @dropouts == dropouts.find(@recorded, @period, @signal.span)
   // The episodes hold each wrong sample once, and no others.
   claim @episodes.flat_map(episode => episode.mismatches).map(mismatch => mismatch.sample)
     == @recorded.samples.filter(sample => mismatches.is_wrong(@signal, sample))
@@ -118,6 +119,13 @@ pub fn list_findings(strips: [Strip]) -> List<Finding> {
     every number: Int { times_cited(result, at, number) == strip.count_wrong(number) }
   }
 
+  // No dropout is left out.
+  claim every at, strip in strips {
+    every dropout in strip.dropouts {
+      result.any(finding => finding.strip == at and finding.evidence == :lost(dropout))
+    }
+  }
+
   claim result.size == strips.sum(strip => strip.dropouts.size + strip.episodes.size)
   claim every at, finding in result {
     finding.number == at + 1
@@ -149,6 +157,7 @@ pub fn list_findings(strips: [Strip]) -> List<Finding> {
 fn Strip.findings(self, at: Int) -> List<Finding> {
   claim result.size == @dropouts.size + @episodes.size
   claim every finding in result { finding.strip == at and @has(finding.evidence) }
+  claim every dropout in @dropouts { result.any(finding => finding.evidence == :lost(dropout)) }
   claim every number: Int { times_cited(result, at, number) == @count_wrong(number) }
 
   lost =
