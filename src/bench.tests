@@ -281,3 +281,11 @@ test "nothing that's stored outside the test hides a dropout in it" (
   together = dropouts_at(times, end)
   expect alone.all(span => together.has(span))
 }
+
+test "a recording that shows few of the signal's changes is warned of" {
+  changes = [0, 5, 12, 20, 31, 45]
+  fed = List.filled_by(6, at => "{at},{changes[at]},gear,{at}\n").join("")
+  stored = List.filled_by(46, at => "{at},{at},gear,{min(at / 5, 1)}\n").join("")
+  expect compare_texts("channel,kind\ngear,state", fed, stored, none).warnings
+    == ["Warning: the clock may be wrong, as most changes in the logs don't line up."]
+}

@@ -132,3 +132,18 @@ test "findings are enlarged, until a later run has none" with scenarios {
     expect read_file("out/details-1.svg") is none
   })
 }
+
+test "a given drift is applied, and a recorder that stops early has its last sample named"
+    with scenarios {
+  with_logs(recorder_log.replace("13,103,heading,10\n14,104,heading,20\n", ""), () => {
+    stdout = """
+      Recorder clock: offset +100.000 s at bench time 0.000 s, drift +1000.0 ppm.
+      Checked 6 samples in 2 channels: 1 dropout, 0 stuck values, 0 mismatches.
+
+      #1 heading: dropout from 1.998 to 4.000 s
+        Nothing usable after recorded sample 12.
+
+      """
+    expect run_command("{command} --drift 1000") == CommandResult { exit_code: 1, stdout }
+  })
+}

@@ -265,3 +265,35 @@ test "each state of a burst shows, however brief" (start: u16, burst: [(State, u
   page = overview_of_a_day(changes + [(time, 0)])
   for (state, _) in burst { expect tenths_showing(page, state) >= 9 }
 }
+
+fn label_position(page: Str, class: Str, words: Str, axis: Str) -> F64 {
+  [label] = shapes(page, "text", class).filter(text => text.contains(">{words}<"))
+    else panic("there isn't just one such label")
+  attribute(label, axis)
+}
+
+test "read against its axes, an enlargement gives each sample's time and value" {
+  stored = [100, 160, 140, 120, 100]
+  pair = pair_of(:number, [100; 5], stored)
+  page = first_enlargement(pair)
+  xs = List.filled_by(5, at => label_position(page, "middle", "{at}", "x"))
+
+  // A label's baseline is 4 pixels below the level that it names.
+  ys = stored.map(value => label_position(page, "end", "{value}", "y") - 4.0)
+  expect xs.is_sorted() and ys[1] < ys[0]
+
+  points =
+    points_of(page, "recorded").map(point => point.split(',').filter_map(it => it.to_float()))
+  for at in 0..5 {
+    expect points[at][0] == xs[at] and points[at][1].is_near(ys[at], 0.11)
+  }
+
+  [shaded] = shapes(page, "rect", "shade") else panic("there isn't just one shade")
+  expect attribute(shaded, "x").is_near(xs[1], 0.11)
+  expect attribute(shaded, "width").is_near(xs[3] - xs[1], 0.11)
+}
+
+test "every page carries the report's warnings" {
+  outcome = Report { ..report_on([pair_of(:number, [0, 0], [0, 7])]), warnings: ["Warning: odd."] }
+  expect list(outcome).map(page => render(outcome, page).count(">Warning: odd.<")) == [1, 1]
+}
