@@ -4,6 +4,17 @@
 - If one clock puts every sample on time and within tolerance, the recorder passes, by rule 7. That
   holds even if most channels fit another clock better, under which one would be late. The report
   then only warns. Should that be a finding?
+- If the recording holds several runs of the same test, the one that fits best is checked. So an
+  earlier sound run passes a recorder whose latest run is faulty, with no warning. Should it be the
+  latest run, or should there be a warning whenever much of the recording is outside the test?
+- With no `rate`, a channel passes if most of its gaps are dropouts, as when it loses every second
+  sample, even if its sample numbers skip. And one that mostly ran faster outside the test has
+  dropouts throughout. Should `rate` be required, or a skipped number be a dropout?
+- A number or a heading isn't checked after its last signal sample, even if the test goes on, so a
+  steady one has to be logged at both ends. Should it hold to the end, as a state does?
+- A heading is taken modulo 360, so a stored 3600 agrees with north. Should it be unusable?
+- A repeated time, or a byte that isn't UTF-8, gets the recorder's whole log refused. Should those be
+  findings?
 
 ## Rules that must always hold
 1. A heading that passes through north never counts as a large error.
@@ -28,9 +39,11 @@
   last signal sample of any channel. Samples up to a millisecond outside that are checked too, whether
   they're usable or not.
 - A gap of over one and a half sample periods is a dropout, and no trace is drawn across it.
-- A recorder that starts late or stops early has a dropout there, with no time allowed.
+- A recorder that starts late or stops early by that much has a dropout there, with no time allowed
+  for starting up. A channel with no sample in the test has one too, however slow it is.
 - A value is stuck if it stays the same while the signal moves by more than the tolerance, and is
-  wrong in three samples or more. Only its wrong samples are cited.
+  wrong in three samples or more. Only its wrong samples are cited. If the recorder changed to it
+  during the test, and the signal only moved to catch up, it's a mismatch instead.
 - Other wrong samples are one mismatch if they're within a second, or two and a half periods, of
   each other. A finding gives the values of its worst sample.
 - The report cites every sample. A page shortens a citation that has more than six ranges.
@@ -46,4 +59,6 @@
 - A page has up to eight strips or four findings.
 - In the overview, a number's scale fits its test signal, and a wild value runs along the edge. An
   enlargement's scale fits both.
+- A state's bar is at least a pixel wide, and may push later ones along by a few pixels.
+- States have eight colors. A channel with more states reuses them, and has no key.
 - A heading's strip shows the whole compass, or just an arc if its values span under 180 degrees.

@@ -38,7 +38,8 @@ follow one another, but each one's times have to rise.
 | `sample` | Optional: the number to cite. By default, each channel's rows count from 1. |
 
 Between the bench's samples, a number moves in a straight line, a heading turns the shorter way, and
-a state holds. So that log may have just the corners and the changes.
+a state holds. So that log may have just the corners and the changes. A number or a heading is only
+tested up to its last row, so log it again when the test ends.
 
 **The channel list** has a row for each strip, as in [example/channels.csv](example/channels.csv).
 
@@ -47,19 +48,25 @@ a state holds. So that log may have just the corners and the changes.
 | `channel`, `kind` | The kind is `number`, `heading` or `state`. |
 | `tolerance` | How far off a number or a heading may be. |
 | `unit` | Optional: a label. |
-| `rate` | Optional: the samples a second to expect. By default, it's the channel's usual rate in the recording, so give it to catch a channel that's slow throughout. |
+| `rate` | Optional: the samples a second to expect. By default, it's the channel's usual rate in the test or in the whole recording, whichever is faster. So give it to catch a channel that's slow or loses samples most of the time. |
 | `slack` | Optional: how many seconds early or late a value may be. The default is 0.1. |
 
 ## The estimated clock
+
+The recording may hold other flights before and after the test. Those aren't checked.
 
 Where channels disagree about timing, the clock goes with the larger number of them, whether they're
 smooth, stepped or states. It's then fitted to those alone, so a late channel is reported and doesn't
 move it. There are things that the logs can't settle, and for those, give `--offset`:
 
+- **Several runs of one test.** If the recording has more than one, only the run that fits best is
+  checked, and a faulty run can go unnoticed.
+- **Signals that repeat, or have very few changes,** may line up in the wrong place, especially if the
+  recording is much longer or shorter than the test.
 - **Equal numbers.** With as many channels on one side as on the other, the report takes one side, and
   warns that another offset fits about as well. The channels that it blames may be the sound ones.
-  The warning can be missed if a channel is many seconds late, and either repeats or shows no more
-  than half of its changes.
+  The warning can be missed if a channel is seconds late, and either repeats or shows no more than
+  half of its changes.
 - **Steps and states** fix the clock only to within a range, and the report gives one clock in it.
 - **A fault that looks like a sound recorder's log** under some clock passes. That may be a lag that
   fits between the other channels' samples and within their tolerances, or a wrong sample beside a
@@ -88,7 +95,8 @@ rise are checked at run time.
   order, its number and any value. The bench's samples aren't moved.
 - **Dropouts.** Each unusable sample within a millisecond of the test is found, and so is each gap in
   the test of over one and a half periods. Nothing else is, unless the channel has no sample in the
-  test. Working out the period, and carrying dropouts on to the report, are only tested.
+  test. Each dropout becomes a finding, with the numbers of the usable samples on either side. Working
+  out the period, citing no unusable sample twice, and a dropout's wording are only tested.
 - **A heading's trace.** The strokes from one heading to the next rise or fall just as far as the
   shorter turn. That's at most half of the compass, and less than the height of a scale that's made
   for those headings. That the scale is given all of them is only tested.
@@ -100,5 +108,5 @@ Turning strokes and bars into pixels is only tested, by reading them back from t
 rest of a page, with its sample numbers.
 
 Estimating the clock is only tested too, on simulated recorders with noise, faults, lost samples, late
-channels, various slacks and up to 2% of drift. So it isn't proved that the estimate blames no sound
-channel.
+or broken channels, steep waves, other flights, various slacks and up to 2% of drift. So it isn't
+proved that the estimate blames no sound channel.
