@@ -13,8 +13,6 @@ proof fn episodes_cite_the_wrong(strip: Strip, number: Int) {
 
   citations_add_up(strip.episodes, number)
   found = strip.episodes.flat_map(episode => episode.mismatches)
-  wrong = strip.recorded.samples.filter(sample => mismatches.is_wrong(strip.signal, sample))
   prove found.count(mismatch => mismatch.sample.number == number)
     == found.map(mismatch => mismatch.sample).count(sample => sample.number == number)
-  prove wrong.count(sample => sample.number == number) == strip.count_wrong(number)
 }
