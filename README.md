@@ -65,6 +65,7 @@ move it. There are things that the logs can't settle, and for those, give `--off
   recording is much longer or shorter than the test.
 - **Equal numbers.** With as many channels on one side as on the other, the report takes one side, and
   warns that another offset fits about as well. The channels that it blames may be the sound ones.
+  A steady ramp that reads high or low counts here as early or late, since it looks just the same.
   The warning can be missed if a channel is seconds late, and either repeats or shows no more than
   half of its changes.
 - **Steps and states** fix the clock only to within a range, and the report gives one clock in it.

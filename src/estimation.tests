@@ -484,7 +484,7 @@ fn Breakage.apply(self, edit rng: random.Rng, edit pair: Pair) {
   }
 }
 
-test "however one channel is broken, two sound ones aren't blamed" (seed: u32) {
+test "however one channel is broken, sound ones are only blamed in a tie" (seed: u32) {
   set_time_limit(120s)
   var rng = random.new(seed)
   for breakage in Breakage.all {
@@ -497,7 +497,12 @@ test "however one channel is broken, two sound ones aren't blamed" (seed: u32) {
 
     breakage.apply(edit rng, edit pairs[0])
     rng.shuffle(edit pairs)
-    expect not channels_with_wrong_values(pairs, estimate_for(pairs)).has("sound")
+    found = estimate_for(pairs)
+    blamed = channels_with_wrong_values(pairs, found).count(name => name == "sound")
+
+    // A biased ramp is also an early one, and one sound channel may accept its clock too.
+    is_tie = breakage is :biased and blamed == 1 and found.is_ambiguous
+    expect blamed == 0 or is_tie
   }
 }
 
@@ -524,4 +529,20 @@ test "a sound recorder passes on waves of any steepness" (seed: u32) {
     pairs = [wave.record(draw_rig(edit rng, 60), overrun: 2 * rng.below(2))]
     expect findings(pairs, estimate_for(pairs)) == []
   }
+}
+
+test "a biased ramp is a tie for a heading, if a slow state accepts either clock" {
+  climb = altitude([(0.0, 0.0), (50.0, 13_600.0), (60.0, 13_600.0)], 2.0, 0.25)
+  turns = Profile {
+    ..slow_turn,
+    corners: every_ten_seconds([0, 95, 10, 120, 200, 130, 40]),
+    rate: 4.0,
+    phase: 0.1,
+  }
+
+  var pairs = record_minute([climb, turns, gear(toggled([11.0, 24.0, 35.0, 41.0], 60.0), 1.0, 0.2)])
+  for edit sample in pairs[0].recorded.samples { sample.value += 128 * one }
+  found = estimate_for(pairs)
+  blamed = channels_with_wrong_values(pairs, found)
+  expect found.is_ambiguous and blamed.has("altitude") and not blamed.has("gear")
 }
