@@ -1,20 +1,7 @@
 # Notes
 
 ## Open questions
-- If one clock puts every sample on time and within tolerance, the recorder passes, by rule 7. That
-  holds even if most channels fit another clock better, under which one would be late. The report
-  then only warns. Should that be a finding?
-- If the recording holds several runs of the same test, the one that fits best is checked. So an
-  earlier sound run passes a recorder whose latest run is faulty, with no warning. Should it be the
-  latest run, or should there be a warning whenever much of the recording is outside the test?
-- With no `rate`, a channel passes if most of its gaps are dropouts, as when it loses every second
-  sample, even if its sample numbers skip. And one that mostly ran faster outside the test has
-  dropouts throughout. Should `rate` be required, or a skipped number be a dropout?
-- A number or a heading isn't checked after its last signal sample, even if the test goes on, so a
-  steady one has to be logged at both ends. Should it hold to the end, as a state does?
-- A heading is taken modulo 360, so a stored 3600 agrees with north. Should it be unusable?
-- A repeated time, or a byte that isn't UTF-8, gets the recorder's whole log refused. Should those be
-  findings?
+None.
 
 ## Rules that must always hold
 1. A heading that passes through north never counts as a large error.
@@ -23,16 +10,20 @@
 4. One clock correction applies to all channels.
 5. Each reported mismatch cites the sample numbers of the original logs.
 6. Every sample that disagrees with the test signal is reported once, and none that agrees is.
-7. A recorder that stored every sample on time and within tolerance, with a steady drift within
-   1,000 ppm, gets no mismatch or stuck value because of the estimated clock.
+7. A recorder that stored every sample on time and within tolerance throughout the test, with a steady
+   drift within 1,000 ppm, gets no finding of any kind because of the estimated clock.
 8. When most of the changing channels are sound and one is late, the sound ones get no mismatch or
    stuck value.
+9. A mismatch's or stuck value's printed error is always beyond the channel's tolerance.
+10. A warning never adds, removes or changes a finding.
 
 ## Other rules
 - Times are kept to a microsecond, up to ±1e10 s, and values to a millionth, up to ±1e12.
 - A value that's empty, isn't a number or is beyond that range is unusable. That's a dropout in the
   recorder's log, and an error in the bench's.
-- A log in which a channel's time repeats or goes back is refused.
+- A log in which a channel's time repeats or goes back, or with a byte that isn't UTF-8, is refused.
+- A heading is taken modulo 360, so a stored 3600 agrees with north.
+- A skipped sample number isn't a dropout, since channels may share one count.
 - Names of channels and states have to match exactly, apart from spaces around them.
 - A channel that isn't listed gets a warning. A listed one with no test signal is an error.
 - A number or a heading is tested from its first signal sample to its last, and a state until the
@@ -54,8 +45,18 @@
   or fit better, then to the one under which the recording covers the test, and then to the one that
   makes the rest late and not early.
 - A channel with no changes that line up under any clock has no vote.
-- There's a warning if the clock fits poorly, fits as well elsewhere, or drifts by over 1,000 ppm.
-  Warnings don't change the exit code.
+- A recorder passes if one clock puts every sample on time and within tolerance. If most channels fit
+  another clock better, it still passes, with a warning.
+- Warnings don't change the exit code. They come in this order, and the last two name channels in the
+  list's order. For them, the test runs from the first bench row of any listed channel to the last.
+  - The estimated clock fits poorly, fits as well elsewhere, or drifts by over 1,000 ppm.
+  - A channel isn't listed.
+  - The estimated clock puts a listed channel's sample, usable or not, over half the test's length
+    after its end.
+  - A channel has no `rate`.
+  - A number's or a heading's last bench row is over 5 s before the test's end, or a state's is a
+    change at the very end. A state's only row isn't a change.
+- Every page shows the warnings, each cut to 180 characters. The report has them whole.
 - A page has up to eight strips or four findings.
 - In the overview, a number's scale fits its test signal, and a wild value runs along the edge. An
   enlargement's scale fits both.
