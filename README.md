@@ -51,6 +51,15 @@ tested up to its last row, so log it again when the test ends.
 | `rate` | Optional: the samples a second to expect. By default, it's the channel's usual rate in the test or in the whole recording, whichever is faster. So give it to catch a channel that's slow or loses samples most of the time. |
 | `slack` | Optional: how many seconds early or late a value may be. The default is 0.1. |
 
+## What a pass leaves unchecked
+
+These warnings show in the report and on the pages, and don't change the exit code. Deal with them
+before you sign a unit off.
+
+| Warning | What to do |
+|-|-|
+| The recording goes on long after the test | Only the run that fits best was checked. If you ran the test again, give the later run's `--offset`, or erase the recorder and run it once. |
+
 ## The estimated clock
 
 The recording may hold other flights before and after the test. Those aren't checked.
@@ -60,7 +69,7 @@ smooth, stepped or states. It's then fitted to those alone, so a late channel is
 move it. There are things that the logs can't settle, and for those, give `--offset`:
 
 - **Several runs of one test.** If the recording has more than one, only the run that fits best is
-  checked, and a faulty run can go unnoticed.
+  checked. There's a warning if a later one may follow it, but none for an earlier one.
 - **Signals that repeat, or have very few changes,** may line up in the wrong place, especially if the
   recording is much longer or shorter than the test.
 - **Equal numbers.** With as many channels on one side as on the other, the report takes one side, and

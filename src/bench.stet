@@ -6,6 +6,7 @@ import ./inspection { Pair }
 import ./logs { Logbook, StateNames, Track }
 import ./report { Report }
 import ./signals { Signal }
+import ./unchecked
 
 pub type Problem = no_signal(channel: Text) | no_landmarks
 
@@ -77,6 +78,7 @@ pub fn compare(
 
   strips = inspection.inspect(pairs, correction)
   findings = inspection.list_findings(strips)
+  warnings.append(unchecked.warnings(strips, span, is_estimated: known is none))
   Report { span, correction, strips, findings, state_names: states.list(), warnings }
 }
 

@@ -289,3 +289,44 @@ test "a recording that shows few of the signal's changes is warned of" {
   expect compare_texts("channel,kind\ngear,state", fed, stored, none).warnings
     == ["Warning: the clock may be wrong, as most changes in the logs don't line up."]
 }
+
+const later_run = "Warning: the recording goes on long after the test, so it may hold a later run that isn't checked."
+
+// The bench feeds in the altitudes, ten seconds apart.
+fn compare_altitude(stored: Str, known: KnownClock? = none) -> Report {
+  fed = List.filled_by(altitudes.size, at => "{at + 1},{10 * at},altitude,{altitudes[at]}\n")
+  compare_texts("channel,kind,tolerance,rate\naltitude,number,25,1", fed.join(""), stored, known)
+}
+
+// What's stored of a run that begins at `start` on the recorder's clock.
+fn altitude_run(start: Int, stuck_from: Int = 60) -> Text {
+  var stored = ""
+  for at in 0..60 {
+    halves = 2 * min(at, stuck_from) + 1
+    (from, to) = (altitudes[halves / 20], altitudes[halves / 20 + 1])
+    stored.add("{start + at},{start + at}.5,altitude,{from + (to - from) * (halves % 20) / 20}\n")
+  }
+
+  stored
+}
+
+test "a later run is warned of, unless the clock is given" {
+  stored = altitude_run(100) + altitude_run(170, stuck_from: 25)
+  expect compare_altitude(stored).printed() == """
+    Recorder clock: offset +100.000 s at bench time 0.000 s, drift +0.0 ppm.
+    {later_run}
+    Checked 60 samples in 1 channel: 0 dropouts, 0 stuck values, 0 mismatches.
+
+    """
+  given = compare_altitude(stored, KnownClock { offset: 100 * units.second, drift: 0 })
+  expect given.warnings == [] and given.findings == []
+}
+
+test "any sample over half the test's length after it may be a later run, but no earlier one" {
+  stored = "0,5,altitude,0\n" + altitude_run(100)
+  value = each("0", "")
+  expect compare_altitude("{stored}0,190,altitude,{value}").warnings == []
+  expect compare_altitude("{stored}0,190.000001,altitude,{value}").warnings == [later_run]
+  expect compare_altitude("{stored}0,500,pitch,{value}").warnings
+    == ["Warning: not in the channel list, so not checked: pitch."]
+}

@@ -1,0 +1,32 @@
+// Warns of what a comparison leaves unchecked, where a faulty recorder could pass.
+import ./inspection { Strip }
+import ./logs { Track }
+import ./units { Span }
+
+pub fn warnings(strips: [Strip], tested: Span, is_estimated: Bool) -> List<Text> {
+  var found = List<Text>()
+
+  // A clock that's given says which run is meant.
+  if is_estimated and strips.any(strip => goes_on_long_after(strip.recorded, tested)) {
+    found.push(later_run)
+  }
+
+  found
+}
+
+const later_run = "Warning: the recording goes on long after the test, so it may hold a later run that isn't checked."
+
+fn goes_on_long_after(recorded: Track, tested: Span) -> Bool {
+  proved require recorded.is_in_order()
+
+  // Some sample, usable or not, is over half the test's length after its end.
+  claim result
+    == ((any sample in recorded.samples {
+      2 * (sample.time - tested.end) > tested.end - tested.start
+    })
+      or any blank in recorded.blanks { 2 * (blank.time - tested.end) > tested.end - tested.start })
+
+  limit = tested.end + tested.length().floor_div(2)
+  (recorded.samples.last() is some(sample) and sample.time > limit)
+    or (recorded.blanks.last() is some(blank) and blank.time > limit)
+}
