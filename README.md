@@ -59,6 +59,7 @@ before you sign a unit off.
 | Warning | What to do |
 |-|-|
 | The recording goes on long after the test | Only the run that fits best was checked. If you ran the test again, give the later run's `--offset`, or erase the recorder and run it once. |
+| No rate is listed | A channel that loses every second sample just looks slow. Give each named channel its `rate` in the channel list. |
 
 ## The estimated clock
 

@@ -180,8 +180,12 @@ test "a large value that's just within tolerance isn't reported" {
 
 test "a wrong gain that passes for a drift is warned of" {
   stored = List.filled_by(101, at => "{at},{at},a,{at * 101}\n").join("")
-  outcome =
-    compare_texts("channel,kind,tolerance\na,number,5", "1,0,a,0\n2,100,a,10000", stored, none)
+  outcome = compare_texts(
+    "channel,kind,tolerance,rate\na,number,5,1",
+    "1,0,a,0\n2,100,a,10000",
+    stored,
+    none,
+  )
   expect outcome.warnings
     == ["Warning: so large a drift may be hiding a fault, such as a wrong gain."]
 }
@@ -286,7 +290,7 @@ test "a recording that shows few of the signal's changes is warned of" {
   changes = [0, 5, 12, 20, 31, 45]
   fed = List.filled_by(6, at => "{at},{changes[at]},gear,{at}\n").join("")
   stored = List.filled_by(46, at => "{at},{at},gear,{min(at / 5, 1)}\n").join("")
-  expect compare_texts("channel,kind\ngear,state", fed, stored, none).warnings
+  expect compare_texts("channel,kind,rate\ngear,state,1", fed, stored, none).warnings
     == ["Warning: the clock may be wrong, as most changes in the logs don't line up."]
 }
 
@@ -329,4 +333,32 @@ test "any sample over half the test's length after it may be a later run, but no
   expect compare_altitude("{stored}0,190.000001,altitude,{value}").warnings == [later_run]
   expect compare_altitude("{stored}0,500,pitch,{value}").warnings
     == ["Warning: not in the channel list, so not checked: pitch."]
+}
+
+// Rows for one channel, `step` seconds apart. Their numbers count the seconds from 1.
+fn rows_of(channel: Str, values: Str, start: F64 = 0.0, step: Int = 1) -> Text {
+  var rows = ""
+  for at, value in values.words().list() {
+    rows.add("{at * step + 1},{start + F64(at * step)},{channel},{value}\n")
+  }
+
+  rows
+}
+
+const same_clock = KnownClock { offset: 0, drift: 0 }
+
+test "each channel with no rate is named, and a skipped sample number isn't a dropout" {
+  list = "channel,kind,tolerance,rate\naltitude,number,25,\nflaps,number,1,1\ngear,state,,"
+  fed = "1,0,gear,DOWN\n1,0,altitude,0\n2,10,altitude,1000\n1,0,flaps,5\n2,10,flaps,5"
+  stored = rows_of("altitude", "0 200 400 600 800 1000", step: 2)
+    + rows_of("flaps", "5 ".repeat(11))
+    + rows_of("gear", "DOWN ".repeat(11))
+    + rows_of("pitch", "2")
+  expect compare_texts(list, fed, stored, same_clock).printed() == """
+    Recorder clock: offset +0.000 s at bench time 0.000 s, drift +0.0 ppm.
+    Warning: not in the channel list, so not checked: pitch.
+    Warning: no rate is listed, so a steady loss of samples would go unnoticed: altitude, gear.
+    Checked 28 samples in 3 channels: 0 dropouts, 0 stuck values, 0 mismatches.
+
+    """
 }

@@ -1,7 +1,7 @@
 // These tests run the real main on a simulated machine.
 import server/scenarios { CommandResult, check_concurrent, read_file, run_command, write_file }
 
-const channel_list = "channel,kind,unit,tolerance\nheading,heading,deg,1\ngear,state,,\n"
+const channel_list = "channel,kind,unit,tolerance,rate\nheading,heading,deg,1,1\ngear,state,,,0.5\n"
 
 const signal_log = """
   time,channel,value

@@ -1,7 +1,11 @@
 // Warns of what a comparison leaves unchecked, where a faulty recorder could pass.
 import ./inspection { Strip }
 import ./logs { Track }
+import ./signals { Signal }
 import ./units { Span }
+
+const later_run = "Warning: the recording goes on long after the test, so it may hold a later run that isn't checked."
+const no_rate = "Warning: no rate is listed, so a steady loss of samples would go unnoticed"
 
 pub fn warnings(strips: [Strip], tested: Span, is_estimated: Bool) -> List<Text> {
   var found = List<Text>()
@@ -11,10 +15,20 @@ pub fn warnings(strips: [Strip], tested: Span, is_estimated: Bool) -> List<Text>
     found.push(later_run)
   }
 
+  unrated = names_where(strips, signal => signal.channel.period is none)
+  if not unrated.is_empty() { found.push("{no_rate}: {unrated.join(", ")}.") }
+
   found
 }
 
-const later_run = "Warning: the recording goes on long after the test, so it may hold a later run that isn't checked."
+fn names_where(strips: [Strip], applies: fn(Signal) -> Bool) -> List<Text> {
+  var names = List<Text>()
+  for strip in strips {
+    if applies(strip.signal) { names.push(strip.signal.channel.name) }
+  }
+
+  names
+}
 
 fn goes_on_long_after(recorded: Track, tested: Span) -> Bool {
   proved require recorded.is_in_order()
