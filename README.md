@@ -60,6 +60,7 @@ before you sign a unit off.
 |-|-|
 | The recording goes on long after the test | Only the run that fits best was checked. If you ran the test again, give the later run's `--offset`, or erase the recorder and run it once. |
 | No rate is listed | A channel that loses every second sample just looks slow. Give each named channel its `rate` in the channel list. |
+| The test signal stops too soon | A number's or a heading's last bench row is over 5 s before the test's end, or a state changes at the very end. Let the test run on for a few samples after the last change, and then log every channel again. |
 
 ## The estimated clock
 

@@ -290,8 +290,10 @@ test "a recording that shows few of the signal's changes is warned of" {
   changes = [0, 5, 12, 20, 31, 45]
   fed = List.filled_by(6, at => "{at},{changes[at]},gear,{at}\n").join("")
   stored = List.filled_by(46, at => "{at},{at},gear,{min(at / 5, 1)}\n").join("")
-  expect compare_texts("channel,kind,rate\ngear,state,1", fed, stored, none).warnings
-    == ["Warning: the clock may be wrong, as most changes in the logs don't line up."]
+  expect compare_texts("channel,kind,rate\ngear,state,1", fed, stored, none).warnings == [
+    "Warning: the clock may be wrong, as most changes in the logs don't line up.",
+    "{early_stop}: gear.",
+  ]
 }
 
 const later_run = "Warning: the recording goes on long after the test, so it may hold a later run that isn't checked."
@@ -361,4 +363,50 @@ test "each channel with no rate is named, and a skipped sample number isn't a dr
     Checked 28 samples in 3 channels: 0 dropouts, 0 stuck values, 0 mismatches.
 
     """
+}
+
+const early_stop = "Warning: the test signal stops too soon, so later samples aren't checked"
+
+test "each signal that stops too soon is named, and what follows it still isn't checked" {
+  list = """
+    channel,kind,tolerance,rate
+    flaps,number,1,1
+    heading,heading,2,
+    gear,state,,1
+    brake,state,,1
+    """
+  fed = "1,0,gear,DOWN\n2,4,gear,UP\n3,10,gear,DOWN\n1,0,flaps,0\n2,3,flaps,15\n"
+    + "1,0,heading,90\n2,5,heading,90\n1,0,brake,ON\n2,2,brake,OFF"
+  stored = rows_of("flaps", "2.5 7.5 12.5" + " 40".repeat(11), 0.5)
+    + rows_of("heading", "90 ".repeat(14), 0.5)
+    + rows_of("gear", "DOWN ".repeat(4) + "UP ".repeat(10), 0.5)
+    + rows_of("brake", "ON ON" + " OFF".repeat(12), 0.5)
+  expect compare_texts(list, fed, stored, same_clock).printed() == """
+    Recorder clock: offset +0.000 s at bench time 0.000 s, drift +0.0 ppm.
+    Warning: no rate is listed, so a steady loss of samples would go unnoticed: heading.
+    {early_stop}: flaps, gear.
+    Checked 28 samples in 4 channels: 0 dropouts, 0 stuck values, 0 mismatches.
+
+    """
+}
+
+// The test ends at 10 s, though a channel that isn't listed goes on.
+fn is_named_as_stopping(kind: Kind, fed: Str) -> Bool {
+  list = "channel,kind,tolerance\na,{kind.name},0\nb,number,0"
+  compare_texts(list, "1,0,b,0\n2,10,b,0\n1,99,unlisted,0\n{fed}", "", same_clock).warnings
+    .has("{early_stop}: a.")
+}
+
+test "a number or a heading may stop up to 5 s before the test does" {
+  kind: Kind = each(:number, :heading)
+  expect is_named_as_stopping(kind, each("1,0,a,0", "1,0,a,0\n2,4.999999,a,0"))
+  expect not is_named_as_stopping(kind, "1,0,a,0\n2,{each(5, 10)},a,1")
+}
+
+test "a state stops too soon only if it changes at the very end" {
+  expect is_named_as_stopping(:state, "1,0,a,UP\n2,10,a,DOWN")
+  expect not is_named_as_stopping(
+    :state,
+    each("1,0,a,UP\n2,9.999999,a,DOWN", "1,0,a,DOWN\n2,1,a,UP\n3,10,a,UP", "1,0,a,UP", "1,10,a,UP"),
+  )
 }

@@ -147,3 +147,20 @@ test "a given drift is applied, and a recorder that stops early has its last sam
     expect run_command("{command} --drift 1000") == CommandResult { exit_code: 1, stdout }
   })
 }
+
+test "what a pass leaves unchecked is on the page too, and leaves it a pass" with scenarios {
+  with_logs(recorder_log + "\n73,107,gear,UP", () => {
+    write_file("channels.csv", channel_list.replace("0.5", ""))
+    write_file("fed.csv", signal_log + "\n3.99,gear,DOWN\n4,gear,UP")
+    ran = run_command("fed.csv stored.csv -c channels.csv -o out")
+    warnings = ran.stdout.lines().filter(line => line.starts_with("Warning"))
+    expect ran.exit_code == 0
+    expect warnings.map(line => line.cut(',').0) == [
+      "Warning: the recording goes on long after the test",
+      "Warning: no rate is listed",
+      "Warning: the test signal stops too soon",
+    ]
+    expect read_file("out/overview-1.svg") is some(page)
+      and warnings.all(line => page.replace("&#39;", "'").contains(">{line}<"))
+  })
+}

@@ -6,6 +6,10 @@ import ./units { Span }
 
 const later_run = "Warning: the recording goes on long after the test, so it may hold a later run that isn't checked."
 const no_rate = "Warning: no rate is listed, so a steady loss of samples would go unnoticed"
+const early_stop = "Warning: the test signal stops too soon, so later samples aren't checked"
+
+// How long before the test's end a number's or a heading's last row may be.
+const max_unchecked_time = 5 * units.second
 
 pub fn warnings(strips: [Strip], tested: Span, is_estimated: Bool) -> List<Text> {
   var found = List<Text>()
@@ -17,6 +21,9 @@ pub fn warnings(strips: [Strip], tested: Span, is_estimated: Bool) -> List<Text>
 
   unrated = names_where(strips, signal => signal.channel.period is none)
   if not unrated.is_empty() { found.push("{no_rate}: {unrated.join(", ")}.") }
+
+  stopped = names_where(strips, signal => stops_too_soon(signal, tested.end))
+  if not stopped.is_empty() { found.push("{early_stop}: {stopped.join(", ")}.") }
 
   found
 }
@@ -43,4 +50,10 @@ fn goes_on_long_after(recorded: Track, tested: Span) -> Bool {
   limit = tested.end + tested.length().floor_div(2)
   (recorded.samples.last() is some(sample) and sample.time > limit)
     or (recorded.blanks.last() is some(blank) and blank.time > limit)
+}
+
+// A state holds until the test ends, so only a change at that very time is never looked for.
+fn stops_too_soon(signal: Signal, end: Int) -> Bool {
+  if signal.channel.kind is not :state { return end - signal.span.end > max_unchecked_time }
+  signal.samples.last_items(2) is [before, last] and last.time == end and last.value != before.value
 }
