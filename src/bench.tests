@@ -410,3 +410,17 @@ test "a state stops too soon only if it changes at the very end" {
     each("1,0,a,UP\n2,9.999999,a,DOWN", "1,0,a,DOWN\n2,1,a,UP\n3,10,a,UP", "1,0,a,UP", "1,10,a,UP"),
   )
 }
+
+// Returns the report's last line, for a steady signal and one wrong sample.
+fn last_line(kind: Kind, tolerance: Int, fed: Str, stored: Str) -> Text {
+  list = "channel,kind,tolerance,rate\na,{kind.name},{tolerance},1"
+  outcome = compare_texts(list, rows_of("a", "{fed} {fed}"), rows_of("a", stored, 0.5), same_clock)
+  outcome.printed().lines().last() else panic("a report is never empty")
+}
+
+test "an error is rounded, unless that would bring it within tolerance" {
+  expect last_line(:number, 1, fed: "9.998", stored: "11")
+    == "  Sample 1 has 11 instead of 9.998 (signal samples 1-2), off by +1.002."
+  expect last_line(:number, 1, fed: "9.998", stored: "13")
+    == "  Sample 1 has 13 instead of 10 (signal samples 1-2), off by +3."
+}
