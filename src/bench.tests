@@ -424,3 +424,28 @@ test "an error is rounded, unless that would bring it within tolerance" {
   expect last_line(:number, 1, fed: "9.998", stored: "13")
     == "  Sample 1 has 13 instead of 10 (signal samples 1-2), off by +3."
 }
+
+fn number_after(words: Str, printed: Str) -> Int {
+  (_, some(rest)) = printed.cut_text(words) else panic("the report doesn't say that")
+  units.parse_value(rest.words().list()[0].trim_suffix(".")) else panic("not a number")
+}
+
+type Tolerance = Int where 0 <= it <= 100 * units.one
+
+test "the printed error of a mismatch or a stuck value is beyond the tolerance" (
+  tolerance: Tolerance,
+  excess: u16,
+  held: i32,
+) {
+  // The signal moves away from a value that the recorder holds, for one sample or for three.
+  (kind, count) = (each("number", "heading"), each(1, 3))
+  error = each(-1, 1) * (tolerance + excess + 1)
+  printed = compare_texts(
+    "channel,kind,tolerance,slack\na,{kind},{units.exact(tolerance)},0",
+    rows_of("a", units.exact(held) + " {units.exact(held - error)}".repeat(count)),
+    rows_of("a", "{units.exact(held)} ".repeat(count + 1)),
+    same_clock,
+  ).printed()
+  expect printed.contains("Stuck at") == (count == 3)
+  expect number_after("off by", printed) * error.sign() > tolerance
+}

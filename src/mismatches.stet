@@ -13,6 +13,7 @@ pub data Mismatch {
 pub spec fn Mismatch.is_measured_against(self, signal: Signal) -> Bool {
   @expected == signal.fed(@sample.time)
     and @error == signals.change(signal.channel.kind, @expected, @sample.value)
+    and @error.abs() > signal.channel.tolerance
 }
 
 // A sample is wrong if it's within a millisecond of the test, and at no time within its slack does

@@ -1,5 +1,6 @@
 // Puts the findings into words, for both the printed report and the pages.
 import printf
+import ./channels { Channel }
 import ./citations { cite }
 import ./clocks { Correction }
 import ./dropouts { Dropout }
@@ -108,13 +109,26 @@ fn Report.describe_mismatch(self, strip: Int, mismatch: Mismatch) -> Text {
 
   signal = @strips[strip].signal
   sample = mismatch.sample
-  expected = @quantity(strip, tidy(mismatch.expected, signal.channel.tolerance))
+  figures = to_figures(mismatch, signal.channel)
   stored = "Sample {sample.number} has {@quantity(strip, sample.value)}"
-  fed = "{expected} (signal {cite(signal.sources(sample.time))})"
+  fed = "{@quantity(strip, figures.expected)} (signal {cite(signal.sources(sample.time))})"
   if signal.channel.kind is :state { return "{stored} instead of {fed}." }
 
-  error = @quantity(strip, tidy(mismatch.error, signal.channel.tolerance))
-  "{stored} instead of {fed}, off by {with_sign(error)}."
+  "{stored} instead of {fed}, off by {with_sign(@quantity(strip, figures.error))}."
+}
+
+// A mismatch's computed values, as they're printed.
+data Figures { expected: Int, error: Int }
+
+fn to_figures(mismatch: Mismatch, channel: Channel) -> Figures {
+  // A wrong sample never reads as within tolerance.
+  claim if mismatch.error.abs() > channel.tolerance { result.error.abs() > channel.tolerance }
+
+  // The error is right to half a hundredth of the tolerance.
+  claim 200 * (result.error - mismatch.error).abs() <= channel.tolerance
+
+  tolerance = channel.tolerance
+  Figures { expected: tidy(mismatch.expected, tolerance), error: tidy(mismatch.error, tolerance) }
 }
 
 // Rounds off the digits of a computed value that are below a hundredth of the tolerance.
