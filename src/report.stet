@@ -128,7 +128,9 @@ fn to_figures(mismatch: Mismatch, channel: Channel) -> Figures {
   claim 200 * (result.error - mismatch.error).abs() <= channel.tolerance
 
   tolerance = channel.tolerance
-  Figures { expected: tidy(mismatch.expected, tolerance), error: tidy(mismatch.error, tolerance) }
+  var (expected, error) = (tidy(mismatch.expected, tolerance), tidy(mismatch.error, tolerance))
+  if error.abs() <= tolerance { (expected, error) = (mismatch.expected, mismatch.error) }
+  Figures { expected, error }
 }
 
 // Rounds off the digits of a computed value that are below a hundredth of the tolerance.
