@@ -449,3 +449,12 @@ test "the printed error of a mismatch or a stuck value is beyond the tolerance" 
   expect printed.contains("Stuck at") == (count == 3)
   expect number_after("off by", printed) * error.sign() > tolerance
 }
+
+test "an expected heading that rounds to 360 is printed as 0, and a number isn't" {
+  expect last_line(:heading, 2, fed: "359.999", stored: "10")
+    == "  Sample 1 has 10 instead of 0 (signal samples 1-2), off by +10."
+  expect last_line(:heading, 2, fed: "359.999", stored: "2")
+    == "  Sample 1 has 2 instead of 359.999 (signal samples 1-2), off by +2.001."
+  expect last_line(:number, 2, fed: "359.999", stored: "10")
+    == "  Sample 1 has 10 instead of 360 (signal samples 1-2), off by -350."
+}
