@@ -3,6 +3,7 @@ import printf
 import ./channels { Channel }
 import ./citations { cite }
 import ./clocks { Correction }
+import ./compass { full_turn }
 import ./dropouts { Dropout }
 import ./inspection { Fault, Finding, Strip }
 import ./mismatches { Mismatch }
@@ -124,8 +125,13 @@ fn to_figures(mismatch: Mismatch, channel: Channel) -> Figures {
   // A wrong sample never reads as within tolerance.
   claim if mismatch.error.abs() > channel.tolerance { result.error.abs() > channel.tolerance }
 
-  // The error is right to half a hundredth of the tolerance.
+  // Both are right to half a hundredth of the tolerance, where a heading's 360 is written as 0.
   claim 200 * (result.error - mismatch.error).abs() <= channel.tolerance
+  claim 200 * (result.expected - mismatch.expected).abs() <= channel.tolerance
+    or (channel.kind is :heading
+      and result.expected == 0
+      and 200 * (full_turn - mismatch.expected).abs() <= channel.tolerance)
+  claim if channel.kind is :heading { result.expected != full_turn }
 
   tolerance = channel.tolerance
   var (expected, error) = (tidy(mismatch.expected, tolerance), tidy(mismatch.error, tolerance))
