@@ -38,7 +38,8 @@ None.
 - Other wrong samples are one mismatch if they're within a second, or two and a half periods, of
   each other. A finding gives the values of its worst sample.
 - An expected value and an error lose their digits below a hundredth of the tolerance. If that would
-  bring the error within tolerance, both are given to the millionth.
+  bring the error within tolerance, both are given to the millionth. An expected heading that comes
+  to 360 is given as 0.
 - The report cites every sample. A page shortens a citation that has more than six ranges.
 - The drift is given as 0 unless it clearly improves the fit, or a steady clock would cause findings.
 - Of the clocks that steps and states allow, the estimate prefers one that makes no dropout at the

@@ -136,6 +136,7 @@ fn to_figures(mismatch: Mismatch, channel: Channel) -> Figures {
   tolerance = channel.tolerance
   var (expected, error) = (tidy(mismatch.expected, tolerance), tidy(mismatch.error, tolerance))
   if error.abs() <= tolerance { (expected, error) = (mismatch.expected, mismatch.error) }
+  if channel.kind is :heading and expected == full_turn { expected = 0 }
   Figures { expected, error }
 }
 
