@@ -546,3 +546,16 @@ test "a biased ramp is a tie for a heading, if a slow state accepts either clock
   blamed = channels_with_wrong_values(pairs, found)
   expect found.is_ambiguous and blamed.has("altitude") and not blamed.has("gear")
 }
+
+const slow_climb = altitude([(0.0, 0.0), (10.0, 0.0), (50.0, 1000.0), (60.0, 1000.0)], 4.0, 0.125)
+
+test "a recorder that reads a little high passes, unless it starts later than a clock explains" {
+  var pairs = record_minute([slow_climb])
+  for edit sample in pairs[0].recorded.samples { sample.value += 10 * one }
+  found = estimate_for(pairs)
+  expect findings(pairs, found) == []
+  expect found.error(minute_rig) < 0.001 and not found.is_ambiguous
+
+  pairs[0].recorded.samples.remove_range(0, 20)
+  expect findings(pairs, estimate_for(pairs)) == ["altitude dropout"]
+}
