@@ -602,3 +602,25 @@ test "no error that's within tolerance gets a recorder a finding" (seed: u32) {
     expect findings(pairs, estimate_for(pairs)) == []
   }
 }
+
+test "a bad first sample stays in the test, unless it only seemed to be there because of a bias" {
+  // A recorder that reads high has it just before the test, and an exact one just inside.
+  is_high = each(false, true)
+  var pairs = record_minute([Profile { ..slow_climb, phase: if is_high { -0.125 } else { 0.125 } }])
+  edit recorded = pairs[0].recorded
+  for edit sample in recorded.samples {
+    sample.value += if is_high { 10 * one } else { 0 }
+  }
+
+  recorded.samples[0].value = -900 * one
+  expected: List<Text> = if is_high { [] } else { ["altitude mismatch"] }
+  expect findings(pairs, estimate_for(pairs)) == expected
+}
+
+test "a recorder that reads a little high, and loses a sample, has just that dropout" {
+  var pairs = record_minute([slow_climb])
+  for edit sample in pairs[0].recorded.samples { sample.value += 10 * one }
+  pairs[0].recorded.samples.remove(100)
+  found = estimate_for(pairs)
+  expect findings(pairs, found) == ["altitude dropout"] and found.error(minute_rig) < 0.001
+}

@@ -8,7 +8,11 @@ import ./signals { Signal }
 import ./units { Span }
 
 // The recorded samples of one channel that a correction is judged by.
-pub data Witness { signal: read Signal, samples: List<Sample> }
+pub data Witness {
+  signal: read Signal,
+  samples: List<Sample>,
+  may_be_biased: Bool = false,  // it costs nothing if they all read high or low by the same amount
+}
 
 // How many samples the channels may bring between them.
 const sample_budget = 30_000
@@ -54,13 +58,30 @@ pub fn thin_out(
 pub fn misfit(correction: Correction, witnesses: [Witness]) -> F64 {
   witnesses.sum(witness => {
     scale = F64(max(witness.signal.channel.tolerance, 1))
+    bias = if witness.may_be_biased { witness.mean_error(correction) } else { 0.0 }
     total = witness.samples.sum(sample => {
-      error = F64(witness.signal.error_at(correction.bench_time(sample.time), sample.value)) / scale
+      error = (F64(witness.error(sample, correction)) - bias) / scale
       error * error / (1.0 + error * error)
     })
 
     total / F64(witness.samples.size)
   })
+}
+
+fn Witness.error(self, sample: Sample, correction: Correction) -> Int {
+  @signal.error_at(correction.bench_time(sample.time), sample.value)
+}
+
+fn Witness.mean_error(self, correction: Correction) -> F64 {
+  @samples.sum(sample => F64(@error(sample, correction))) / F64(@samples.size)
+}
+
+// A wild value would spoil the mean, so this keeps just the samples that a clock with no mismatches
+// puts inside the test.
+pub fn allow_bias(witnesses: [Witness], passing: Correction) -> List<Witness> {
+  var biased = thin_out(witnesses, List.filled_by(witnesses.size, at => at), passing)
+  for edit witness in biased { witness.may_be_biased = true }
+  biased
 }
 
 // Starts from the region's center, and looks about as far as its shift.
@@ -95,6 +116,14 @@ pub fn slopes_prefer(freer: Correction, other: Correction, witnesses: [Witness])
   }
 
   is_clearly_better(freer, other, sloping)
+}
+
+// With a bias, a steady ramp fits every offset alike, but for what a log has rounded.
+const rounding_misfit = 1e-9
+
+// Like `slopes_prefer`, but with the level stretches too, which tell a bias from an offset.
+pub fn values_prefer(freer: Correction, other: Correction, witnesses: [Witness]) -> Bool {
+  misfit(other, witnesses) > rounding_misfit and is_clearly_better(freer, other, witnesses)
 }
 
 const several = 8

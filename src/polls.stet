@@ -38,6 +38,8 @@ pub fn Poll.tally(self, region: Region) -> Tally {
   tally
 }
 
+pub fn Poll.passes(self, clock: Correction) -> Bool { @voters.all(voter => voter.passes(clock)) }
+
 // Returns the largest party, and one for each other channel that can gather as many.
 pub fn Poll.largest_parties(self) -> List<Party> {
   rough = @tally(Region { center: @around.center })

@@ -41,14 +41,31 @@ fn fit(poll: Poll, party: Party, witnesses: [Witness]) -> Correction {
 }
 
 // The fit is more exact than the vote, but it may cause findings that the party's clock doesn't. It
-// may only do so where sloping signals insist, and never at the cost of blaming a member.
+// may only do so where sloping signals insist, and never at the cost of blaming a member or of
+// failing a sound recorder.
 fn settle(poll: Poll, party: Party, fitted: Correction, witnesses: [Witness]) -> Correction {
   blames_member = party.members.any(at => poll.voters[at].is_blamed(fitted))
   if not blames_member and harm(poll, fitted) <= harm(poll, party.clock) { return fitted }
 
   harmless = fit_harmlessly(poll, party, witnesses)
-  if blames_member { return harmless }
-  if fitting.slopes_prefer(fitted, harmless, witnesses) { fitted } else { harmless }
+  if blames_member or not fitting.slopes_prefer(fitted, harmless, witnesses) { return harmless }
+  acquit(poll, party, fitted, witnesses) else fitted
+}
+
+// On a slope, reading high or low looks like being early or late, so an error that's within
+// tolerance can drag the fit. If only the fit fails the recorder, this returns a clock that passes
+// it.
+fn acquit(poll: Poll, party: Party, fitted: Correction, witnesses: [Witness]) -> Correction? {
+  if poll.passes(fitted) or not poll.passes(party.clock) { return none }
+
+  biased = fitting.allow_bias(witnesses, party.clock)
+  passing = fit_harmlessly(poll, party, biased)
+
+  // A bad sample isn't pushed out of the test if the values insist on it, even allowing for a bias.
+  hides_fault = poll.voters.any(voter => voter.has_bad_sample(fitted))
+    and fitted.is_plausible()
+    and fitting.values_prefer(fitted, passing, biased)
+  if hides_fault { none } else { passing }
 }
 
 // Only tries clocks that do as well in the vote as the party's.

@@ -58,8 +58,10 @@ pub fn Voter.new(pair: Pair, max_changes: Int, around: Region, tested: Span) -> 
   for change in changes { samples.extend(change) }
   samples.dedup()
 
-  period =
-    dropouts.period_of(pair.signal.channel, around.center.apply(pair.recorded), pair.signal.span)
+  // Unless a rate is listed, the period depends on the drift. This takes the shortest.
+  drift = max(around.center.drift, clocks.max_plausible_drift)
+  aligned = around.center.with_drift(drift, around.pivot).apply(pair.recorded)
+  period = dropouts.period_of(pair.signal.channel, aligned, pair.signal.span)
   var voter = Voter { pair, period, changes, samples }
   voter.find_best_clock(around, tested)
   voter
@@ -233,6 +235,20 @@ pub fn Voter.accepts(self, region: Region) -> Bool { @tally(region).dissenters =
 
 pub fn Voter.is_blamed(self, clock: Correction) -> Bool {
   @tally(Region { center: clock }).blamed > 0
+}
+
+// Returns true if nothing that the vote goes by is a finding under this clock.
+pub fn Voter.passes(self, clock: Correction) -> Bool {
+  tally = @tally(Region { center: clock })
+  @flaw is :timing and tally.blamed + tally.mismatches + tally.edge_findings == 0
+}
+
+// Returns true if the clock puts a doubtful sample in the test, and that isn't just what the
+// recorder stores with no signal.
+pub fn Voter.has_bad_sample(self, clock: Correction) -> Bool {
+  @doubtful.any(sample => {
+    @is_mismatch(sample, Region { center: clock }) and not @starts_or_ends_unfed(sample, clock)
+  })
 }
 
 // A state that changes at random would get a quarter.
