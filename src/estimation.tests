@@ -1,5 +1,6 @@
 import random
 import ./fixtures { millionths }
+import ./logs { Blank, Sample }
 import ./profiles { Profile, Shape, every_ten_seconds, stepped, toggled }
 import ./rig { Feed, Rig }
 import ./units { one }
@@ -623,4 +624,18 @@ test "a recorder that reads a little high, and loses a sample, has just that dro
   pairs[0].recorded.samples.remove(100)
   found = estimate_for(pairs)
   expect findings(pairs, found) == ["altitude dropout"] and found.error(minute_rig) < 0.001
+}
+
+test "a recorder that reads a little high passes, though it holds an earlier flight" {
+  var pairs = record_minute([slow_climb])
+  for edit sample in pairs[0].recorded.samples { sample.value += 10 * one }
+  pairs[0].recorded.samples.insert(0, Sample { number: 0, time: 50 * second, value: 0 })
+  expect findings(pairs, estimate_for(pairs)) == []
+}
+
+test "a recorder that reads a little high passes, though it stored no values until it was fed" {
+  var pairs = record_minute([Profile { ..slow_climb, rate: 1.0, phase: 0.8 }])
+  for edit sample in pairs[0].recorded.samples { sample.value += 10 * one }
+  pairs[0].recorded.blanks = [98.8, 99.8].map(time => Blank { number: 0, time: millionths(time) })
+  expect findings(pairs, estimate_for(pairs)) == []
 }
