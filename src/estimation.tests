@@ -1,6 +1,6 @@
 import random
 import ./fixtures { millionths }
-import ./logs { Blank, Sample }
+import ./logs { Blank, Sample, Track }
 import ./profiles { Profile, Shape, every_ten_seconds, stepped, toggled }
 import ./rig { Feed, Rig }
 import ./units { one }
@@ -638,4 +638,41 @@ test "a recorder that reads a little high passes, though it stored no values unt
   for edit sample in pairs[0].recorded.samples { sample.value += 10 * one }
   pairs[0].recorded.blanks = [98.8, 99.8].map(time => Blank { number: 0, time: millionths(time) })
   expect findings(pairs, estimate_for(pairs)) == []
+}
+
+// What a recorder may hold from before or after its test.
+type Idling = nothing | other_flight | unusable
+
+// `way` is -1 to add ten samples before the log, and 1 to add them after it.
+fn Idling.apply(self, way: Int, edit recorded: Track) {
+  period = recorded.samples[1].time - recorded.samples[0].time
+  edge = recorded.samples[if way < 0 { 0 } else { recorded.samples.size - 1 }]
+  for count in 1..=10 {
+    time = edge.time + way * count * period
+    match self {
+      :nothing => {}
+      :other_flight => recorded.samples.push(Sample { ..edge, time: time + way * 20 * second })
+      :unusable => recorded.blanks.push(Blank { number: 0, time })
+    }
+  }
+
+  recorded.samples.sort_by(sample => sample.time)
+  recorded.blanks.sort_by(blank => blank.time)
+}
+
+test "whatever it holds outside the test, a recorder that's within tolerance has no finding" (
+  seed: u32,
+  skew: Skew,
+  before: Idling,
+  after: Idling,
+) {
+  set_time_limit(120s)
+  var rng = random.new(seed)
+  for _ in 0..draws {
+    rig = draw_rig(edit rng, 60)
+    var pair = draw_skewed(edit rng, rig, skew)
+    after.apply(1, edit pair.recorded)
+    before.apply(-1, edit pair.recorded)
+    expect findings([pair], estimate_for([pair])) == []
+  }
 }
