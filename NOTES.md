@@ -44,8 +44,9 @@ None.
 - The drift is given as 0 unless it clearly improves the fit, or a steady clock would cause findings.
 - Of the clocks that steps and states allow, the estimate prefers one that makes no dropout at the
   ends of the test.
-- A clock that would pass the recorder isn't taken if it puts a wrong sample outside the test, and the
-  values clearly fit a plausible one that keeps it inside, even if they may all read high or low.
+- A clock that would pass the recorder isn't taken if it puts a wrong or unusable sample outside the
+  test, and the values clearly fit one within 1,000 ppm that keeps it inside, even if they may all read
+  high or low. It is taken if the recorder goes on storing such samples outside the test.
 - If as many channels back one clock as another, it goes to the side whose changes clearly line up
   or fit better, then to the one under which the recording covers the test, and then to the one that
   makes the rest late and not early.

@@ -25,7 +25,7 @@ fn median_gap(samples: [Sample]) -> Int? {
 // One lost sample doubles a gap, so this is halfway between a sound gap and a dropout.
 pub fn is_too_long(gap: Int, period: Int) -> Bool { 2 * gap > 3 * period }
 
-fn blanks_in(track: Track, span: Span) -> [Blank] {
+pub fn blanks_in(track: Track, span: Span) -> [Blank] {
   claim if track.is_in_order() {
     every blank: Blank {
       result.has(blank) == (track.blanks.has(blank) and span.start <= blank.time <= span.end)

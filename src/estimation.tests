@@ -613,8 +613,14 @@ test "a bad first sample stays in the test, unless it only seemed to be there be
     sample.value += if is_high { 10 * one } else { 0 }
   }
 
-  recorded.samples[0].value = -900 * one
-  expected: List<Text> = if is_high { [] } else { ["altitude mismatch"] }
+  fault = each("mismatch", "dropout")
+  if fault == "mismatch" {
+    recorded.samples[0].value = -900 * one
+  } else {
+    recorded.blanks.push(Blank { number: 1, time: recorded.samples.remove(0).time })
+  }
+
+  expected: List<Text> = if is_high { [] } else { ["altitude {fault}"] }
   expect findings(pairs, estimate_for(pairs)) == expected
 }
 

@@ -17,6 +17,17 @@ pub fn Region.leeway(self, time: Int) -> Int {
   units.nearest(apart / F64(billion + @center.drift - @tilt))
 }
 
+// The first and the last bench time that the region's clocks may give a recorder's time.
+pub fn Region.earliest(self, recorder_time: Int) -> Int {
+  time = @center.bench_time(recorder_time)
+  time - @leeway(time)
+}
+
+pub fn Region.latest(self, recorder_time: Int) -> Int {
+  time = @center.bench_time(recorder_time)
+  time + @leeway(time)
+}
+
 // The same readings at the pivot, first with no drift and then with any plausible one.
 pub fn Region.plausible(self) -> List<Region> {
   [0, clocks.max_plausible_drift].map(tilt => Region {

@@ -2,7 +2,7 @@
 // samples are wrong as under the clock that suits it best. That means the same for a ramp, a step
 // and a state, and it holds no fault against a clock if no other clock would mend it.
 import ./clocks { Correction }
-import ./dropouts
+import ./edges { Edges }
 import ./inspection { Pair }
 import ./logs { Sample, Track }
 import ./mismatches
@@ -12,7 +12,7 @@ import ./units { Span }
 
 pub type Voter {
   pair: read Pair,
-  period: Int,
+  edges: Edges,
   changes: List<Change>,
   samples: List<Sample>,        // those that clocks are judged by
   doubtful: List<Sample> = [],  // those that are either faults, or from just outside the test
@@ -58,11 +58,7 @@ pub fn Voter.new(pair: Pair, max_changes: Int, around: Region, tested: Span) -> 
   for change in changes { samples.extend(change) }
   samples.dedup()
 
-  // Unless a rate is listed, the period depends on the drift. This takes the shortest.
-  drift = max(around.center.drift, clocks.max_plausible_drift)
-  aligned = around.center.with_drift(drift, around.pivot).apply(pair.recorded)
-  period = dropouts.period_of(pair.signal.channel, aligned, pair.signal.span)
-  var voter = Voter { pair, period, changes, samples }
+  var voter = Voter { pair, edges: Edges(pair, around), changes, samples }
   voter.find_best_clock(around, tested)
   voter
 }
@@ -184,15 +180,7 @@ fn Voter.is_mismatch(self, sample: Sample, region: Region) -> Bool {
 }
 
 fn Voter.count_edge_findings(self, region: Region) -> Int {
-  samples = @pair.recorded.samples
-  if samples.is_empty() { return 0 }
-
-  span = @pair.signal.span
-  start = region.center.bench_time(samples[0].time)
-  end = region.center.bench_time(samples[samples.size - 1].time)
-  gaps = [start - region.leeway(start) - span.start, span.end - end - region.leeway(end)]
-  gaps.count(gap => dropouts.is_too_long(gap, @period))
-    + @doubtful.count(sample => @is_mismatch(sample, region))
+  @edges.count_dropouts(region) + @doubtful.count(sample => @is_mismatch(sample, region))
 }
 
 // Adds what the channel holds against every clock in the region.
@@ -243,9 +231,13 @@ pub fn Voter.passes(self, clock: Correction) -> Bool {
   @flaw is :timing and tally.blamed + tally.mismatches + tally.edge_findings == 0
 }
 
-// Returns true if the clock puts a doubtful sample in the test, and that isn't just what the
-// recorder stores with no signal.
+// Returns true if the clock puts an unusable or a doubtful sample in the test, and nothing outside
+// the test shows that it's just what the recorder stores with no signal.
 pub fn Voter.has_bad_sample(self, clock: Correction) -> Bool {
+  blanks = @pair.recorded.blanks
+  are_all_tested = blanks.all(blank => @pair.signal.covers(clock.bench_time(blank.time)))
+  if are_all_tested and not blanks.is_empty() { return true }
+
   @doubtful.any(sample => {
     @is_mismatch(sample, Region { center: clock }) and not @starts_or_ends_unfed(sample, clock)
   })

@@ -1,0 +1,70 @@
+// The gaps in a recording at either end of its test, which are dropouts under only some clocks.
+import ./clocks
+import ./dropouts
+import ./inspection { Pair }
+import ./regions { Region }
+import ./signals { edge_margin }
+import ./units { Span }
+
+pub type Edges {
+  pair: read Pair,
+  period: Int,
+  gaps: List<List<Gap>>,  // those near the start, and those near the end
+}
+
+// The recorder's times for the usable samples on either side, unless the log ends there.
+data Gap { after: Int?, before: Int? }
+
+// Keeps the gaps that a clock in the region, or a plausible one near it, may put at an end.
+pub fn Edges.new(pair: Pair, around: Region) -> Edges {
+  span = pair.signal.span
+
+  // Unless a rate is listed, the period depends on the drift. This takes the shortest.
+  drift = max(around.center.drift, clocks.max_plausible_drift)
+  aligned = around.center.with_drift(drift, around.pivot).apply(pair.recorded)
+  period = dropouts.period_of(pair.signal.channel, aligned, span)
+
+  samples = pair.recorded.samples
+  var all = List<Gap>()
+  for at in 0..=samples.size {
+    // Even with nothing lost, a slow channel's gap may hold the whole test.
+    is_harmless = at < samples.size
+      and dropouts.follows_on(aligned, period, at)
+      and samples[at].time - samples[at - 1].time < span.length() / 2
+    if is_harmless { continue }
+    all.push(Gap { after: samples.get(at - 1)?.time, before: samples.get(at)?.time })
+  }
+
+  searched = around.plausible() + [around]
+  gaps = [span.start, span.end].map(edge => {
+    all.filter(gap => searched.any(region => gap.may_hold(edge, region)))
+  })
+
+  Edges { pair, period, gaps }
+}
+
+fn Gap.may_hold(self, time: Int, region: Region) -> Bool {
+  start = @after.map(after => region.earliest(after)) else Int.min_value()
+  end = @before.map(before => region.latest(before)) else Int.max_value()
+  start <= time <= end
+}
+
+// Returns how many of the two ends have a dropout under every clock in the region.
+pub fn Edges.count_dropouts(self, region: Region) -> Int {
+  @gaps.count(nearby => nearby.any(gap => @is_dropout(gap, region)))
+}
+
+// As in `dropouts.find`, it leaves no sample in the test, or is too long, or has an unusable one.
+fn Edges.is_dropout(self, gap: Gap, region: Region) -> Bool {
+  tested = @pair.signal.span
+  covered = Span { start: tested.start - edge_margin, end: tested.end + edge_margin }
+  start = gap.after.map(time => region.latest(time)) else Int.min_value()
+  end = gap.before.map(time => region.earliest(time)) else Int.max_value()
+  if start < covered.start and end > covered.end { return true }
+  if dropouts.is_too_long(tested.clamp(end) - tested.clamp(start), @period) { return true }
+
+  between = Span { start: gap.after else Int.min_value(), end: gap.before else Int.max_value() }
+  blanks = dropouts.blanks_in(@pair.recorded, between)
+  first = blanks.partition_point(blank => region.earliest(blank.time) < covered.start)
+  blanks.get(first) is some(blank) and region.latest(blank.time) <= covered.end
+}
