@@ -682,3 +682,15 @@ test "whatever it holds outside the test, a recorder that's within tolerance has
     expect findings([pair], estimate_for([pair])) == []
   }
 }
+
+test "a recorder that reads a little low passes, though it fell to 0 once it wasn't fed" {
+  corners = every_ten_seconds([2000, 2000, 2100, 2200, 2300, 2300, 2300])
+  var pairs = [
+    Profile { ..slow_climb, corners, rate: 16.0, phase: 0.03 }.record(minute_rig, overrun: 5),
+  ]
+  for edit sample in pairs[0].recorded.samples {
+    sample.value = if sample.time > 160 * second { 0 } else { sample.value - 5 * one }
+  }
+
+  expect findings(pairs, estimate_for(pairs)) == []
+}
