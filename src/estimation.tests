@@ -694,3 +694,25 @@ test "a recorder that reads a little low passes, though it fell to 0 once it was
 
   expect findings(pairs, estimate_for(pairs)) == []
 }
+
+test "whatever level it jumps to with no signal, a recorder within tolerance has no finding" (
+  seed: u32,
+  before: i16,
+  after: i16,
+) {
+  set_time_limit(120s)
+  var rng = random.new(seed)
+  for skew in Skew.all {
+    rig = draw_rig(edit rng, 60)
+    step = rng.between(60, 250)
+    corners = every_ten_seconds([0, 0, step, 2 * step, 3 * step, 4 * step, 4 * step])
+    var pair = Profile { ..slow_climb, corners }.record(rig, overrun: 10)
+    skew.apply(1.8 * rng.float() - 0.9, edit pair)
+    for edit sample in pair.recorded.samples {
+      if in_seconds(sample.time) < rig.recorder_time(0.0) { sample.value = before * one }
+      if in_seconds(sample.time) > rig.recorder_time(60.0) { sample.value = after * one }
+    }
+
+    expect findings([pair], estimate_for([pair])) == []
+  }
+}
