@@ -26,7 +26,7 @@ pub data Match {
 data Clue { time: F64, doubt: F64, weight: F64, source: Int, targets: Int }
 
 // A channel whose signal has landmarks. The recorded ones are in order of time.
-data Source { fed_count: Int, stored: List<Landmark> }
+data Source { fed_count: Int, fed_events: Set<Event>, stored: List<Landmark> }
 
 data Clues { all: List<Clue>, targets: List<List<F64>>, sources: List<Source>, tested: Span }
 
@@ -101,7 +101,7 @@ fn Clues.add_channel(edit self, pair: Pair) {
     @all.push(Clue { time: landmark.time - delay, doubt: landmark.doubt, weight, source, targets })
   }
 
-  @sources.push(Source { fed_count: fed.size, stored })
+  @sources.push(Source { fed_count: fed.size, fed_events: Set.of(positions.keys()), stored })
 }
 
 // Returns the recorded landmarks that the line puts inside the test.
@@ -121,7 +121,11 @@ fn Clues.doubt(self, line: Line) -> F64 {
   for source in @sources {
     if source.stored.is_empty() { continue }
     inside = source.inside(line, @tested)
-    typical = if inside.is_empty() { source.stored[..] } else { inside }
+    seen = if inside.is_empty() { source.stored[..] } else { inside }
+
+    // A jump that the signal never made, as when it's unplugged, doesn't make the line more exact.
+    fed = seen.filter(landmark => source.fed_events.has(landmark.event))
+    typical = if fed.is_empty() { seen } else { fed[..] }
     largest = max(largest, median(typical.map(landmark => landmark.doubt)))
   }
 
