@@ -43,23 +43,38 @@ pub fn Edges.new(pair: Pair, around: Region) -> Edges {
   Edges { pair, period, gaps }
 }
 
+// Under every clock in the region, the gap lasts at least from this start to this end.
+fn Gap.start(self, region: Region) -> Int {
+  @after.map(time => region.latest(time)) else Int.min_value()
+}
+
+fn Gap.end(self, region: Region) -> Int {
+  @before.map(time => region.earliest(time)) else Int.max_value()
+}
+
 fn Gap.may_hold(self, time: Int, region: Region) -> Bool {
   start = @after.map(after => region.earliest(after)) else Int.min_value()
   end = @before.map(before => region.latest(before)) else Int.max_value()
   start <= time <= end
 }
 
+// A gap that's wholly inside the test is a dropout, unless it's one of a slow channel's few.
+const enough_gaps = 4
+
 // Returns how many of the two ends have a dropout under every clock in the region.
 pub fn Edges.count_dropouts(self, region: Region) -> Int {
-  @gaps.count(nearby => nearby.any(gap => @is_dropout(gap, region)))
+  start = @pair.signal.span.start - edge_margin
+  @gaps.count(nearby => {
+    first = nearby.partition_point(gap => gap.end(region) < start)
+    nearby[first..].first_items(enough_gaps).any(gap => @is_dropout(gap, region))
+  })
 }
 
 // As in `dropouts.find`, it leaves no sample in the test, or is too long, or has an unusable one.
 fn Edges.is_dropout(self, gap: Gap, region: Region) -> Bool {
   tested = @pair.signal.span
   covered = Span { start: tested.start - edge_margin, end: tested.end + edge_margin }
-  start = gap.after.map(time => region.latest(time)) else Int.min_value()
-  end = gap.before.map(time => region.earliest(time)) else Int.max_value()
+  (start, end) = (gap.start(region), gap.end(region))
   if start < covered.start and end > covered.end { return true }
   if dropouts.is_too_long(tested.clamp(end) - tested.clamp(start), @period) { return true }
 
