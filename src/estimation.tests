@@ -695,12 +695,8 @@ test "a recorder that reads a little low passes, though it fell to 0 once it was
   expect findings(pairs, estimate_for(pairs)) == []
 }
 
-test "whatever level it jumps to with no signal, a recorder within tolerance has no finding" (
-  seed: u32,
-  before: i16,
-  after: i16,
-) {
-  set_time_limit(120s)
+// The recorder stores one steady value before the test, and another after it.
+fn check_idle_levels(seed: u32, before: Int, after: Int) {
   var rng = random.new(seed)
   for skew in Skew.all {
     rig = draw_rig(edit rng, 60)
@@ -715,4 +711,17 @@ test "whatever level it jumps to with no signal, a recorder within tolerance has
 
     expect findings([pair], estimate_for([pair])) == []
   }
+}
+
+test "whatever level it jumps to with no signal, a recorder within tolerance has no finding" (
+  seed: u32,
+  before: i16,
+  after: i16,
+) {
+  set_time_limit(120s)
+  check_idle_levels(seed, before, after)
+}
+
+test "a recorder passes though it idled just beyond the tolerance of the first value" {
+  check_idle_levels(seed: 20, before: 26, after: 0)
 }
