@@ -89,8 +89,11 @@ fn Voter.find_best_clock(edit self, around: Region, tested: Span) {
   (roughly, _) = @own_cost(Region { center: around.center })
   var best = Best { clock: around.center, cost: (Flaw.slopes.allowance(roughly) + 1, 0) }
   for region in around.plausible() { region.search(tested, edit best, part => @own_cost(part)) }
-  with_plausible_drift = best.cost
+  plausible = best
   around.search(tested, edit best, part => @own_cost(part))
+
+  // A large drift mustn't make up a fault inside the test, just to match what's outside it.
+  if plausible.cost.1 == 0 and best.cost.1 > 0 { best = plausible }
 
   own = Region { center: best.clock }
   @share = @share_under(own)
@@ -102,7 +105,7 @@ fn Voter.find_best_clock(edit self, around: Region, tested: Span) {
   wrong = @samples.filter(sample => @is_mistimed(sample, own) and @is_tested(sample, own))
   @flaw = diagnose(@pair.signal, best.clock.apply(Track { samples: wrong }).samples)
   @allowance = @flaw.allowance(wrong.size)
-  @needs_large_drift = with_plausible_drift.0 > @flaw.allowance(best.cost.0)
+  @needs_large_drift = plausible.cost.0 > @flaw.allowance(best.cost.0)
 
   // A channel that's mostly wrong under every clock says nothing about time.
   if 2 * wrong.size > @samples.size { @samples.clear() }
@@ -112,11 +115,12 @@ fn Voter.find_best_clock(edit self, around: Region, tested: Span) {
 // make a sample right than to put it outside.
 fn Voter.own_cost(self, region: Region) -> (Int, Int) {
   mistimed = @samples.filter(sample => @is_mistimed(sample, region))
+  inside = mistimed.count(sample => @is_tested(sample, region))
 
   // On a noisy channel, it would take long to rule out that some clock gains a little by luck. So
   // a region is passed over unless it could gain more than that.
-  luck = if region.shift > 0 or region.tilt > 0 { mistimed.size / 4 } else { 0 }
-  (mistimed.size + luck, mistimed.count(sample => @is_tested(sample, region)))
+  luck = if region.shift > 0 or region.tilt > 0 { inside / 4 } else { 0 }
+  (mistimed.size + luck, inside)
 }
 
 fn Voter.share_under(self, own: Region) -> F64 {
