@@ -62,6 +62,10 @@ pub fn compare(
     result.correction.offset == clock.offset and result.correction.drift == clock.drift
   }
 
+  claim if succeeds and result.warnings.is_empty() {
+    every strip in result.strips { unchecked.is_well_checked(strip, result.span, known is none) }
+  }
+
   pairs = pair_up(listed, fed, stored)
   span = inspection.tested_span(pairs)
   var warnings = List<Text>()

@@ -108,6 +108,12 @@ fn Report.describe_mismatch(self, strip: Int, mismatch: Mismatch) -> Text {
   claim result.starts_with("Sample {mismatch.sample.number} has ")
   claim result.contains("(signal {cite(@strips[strip].signal.sources(mismatch.sample.time))})")
 
+  // The error that it gives is the one that `to_figures` vouches for.
+  spec channel = @strips[strip].signal.channel
+  claim if channel.kind is not :state {
+    result.ends_with("off by {with_sign(@quantity(strip, to_figures(mismatch, channel).error))}.")
+  }
+
   signal = @strips[strip].signal
   sample = mismatch.sample
   figures = to_figures(mismatch, signal.channel)

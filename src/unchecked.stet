@@ -11,7 +11,19 @@ const early_stop = "Warning: the test signal stops too soon, so later samples ar
 // How long before the test's end a number's or a heading's last row may be.
 const max_unchecked_time = 5 * units.second
 
+// The channel has a rate, a number or a heading is tested to within 5 s of the end, and an
+// estimated clock puts no sample long after that.
+pub spec fn is_well_checked(strip: Strip, tested: Span, is_estimated: Bool) -> Bool {
+  strip.signal.channel.period is not none
+    and (strip.signal.channel.kind is :state or tested.end - strip.signal.span.end <= 5_000_000)
+    and not (is_estimated and has_late_sample(strip.recorded, tested))
+}
+
 pub fn warnings(strips: [Strip], tested: Span, is_estimated: Bool) -> List<Text> {
+  claim if result.is_empty() {
+    every strip in strips { is_well_checked(strip, tested, is_estimated) }
+  }
+
   var found = List<Text>()
 
   // A clock that's given says which run is meant.
@@ -30,22 +42,28 @@ pub fn warnings(strips: [Strip], tested: Span, is_estimated: Bool) -> List<Text>
 
 fn names_where(strips: [Strip], applies: fn(Signal) -> Bool) -> List<Text> {
   var names = List<Text>()
-  for strip in strips {
+  for at, strip in strips {
+    invariant if names.is_empty() {
+      every seen in strips[..at] { not applies(seen.signal) }
+    }
+
     if applies(strip.signal) { names.push(strip.signal.channel.name) }
   }
 
   names
 }
 
+// Some sample, usable or not, is over half the test's length after its end.
+spec fn has_late_sample(recorded: Track, tested: Span) -> Bool {
+  length = tested.end - tested.start
+  (any sample in recorded.samples { 2 * (sample.time - tested.end) > length })
+    or any blank in recorded.blanks { 2 * (blank.time - tested.end) > length }
+}
+
 fn goes_on_long_after(recorded: Track, tested: Span) -> Bool {
   proved require recorded.is_in_order()
 
-  // Some sample, usable or not, is over half the test's length after its end.
-  claim result
-    == ((any sample in recorded.samples {
-      2 * (sample.time - tested.end) > tested.end - tested.start
-    })
-      or any blank in recorded.blanks { 2 * (blank.time - tested.end) > tested.end - tested.start })
+  claim result == has_late_sample(recorded, tested)
 
   limit = tested.end + tested.length().floor_div(2)
   (recorded.samples.last() is some(sample) and sample.time > limit)
