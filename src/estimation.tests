@@ -666,13 +666,7 @@ fn Idling.apply(self, way: Int, edit recorded: Track) {
   recorded.blanks.sort_by(blank => blank.time)
 }
 
-test "whatever it holds outside the test, a recorder that's within tolerance has no finding" (
-  seed: u32,
-  skew: Skew,
-  before: Idling,
-  after: Idling,
-) {
-  set_time_limit(120s)
+fn check_idling(seed: u32, skew: Skew, before: Idling, after: Idling) {
   var rng = random.new(seed)
   for _ in 0..draws {
     rig = draw_rig(edit rng, 60)
@@ -681,6 +675,20 @@ test "whatever it holds outside the test, a recorder that's within tolerance has
     before.apply(-1, edit pair.recorded)
     expect findings([pair], estimate_for([pair])) == []
   }
+}
+
+test "whatever it holds outside the test, a recorder that's within tolerance has no finding" (
+  seed: u32,
+  skew: Skew,
+  before: Idling,
+  after: Idling,
+) {
+  set_time_limit(120s)
+  check_idling(seed, skew, before, after)
+}
+
+test "a gain that passes for a drift, and so shortens the period, makes no dropout" {
+  check_idling(999_999_999, :gain, :nothing, :nothing)
 }
 
 test "a recorder that reads a little low passes, though it fell to 0 once it wasn't fed" {
