@@ -1,5 +1,5 @@
 // The gaps in a recording at either end of its test, which are dropouts under only some clocks.
-import ./clocks
+import ./clocks { billion }
 import ./dropouts
 import ./inspection { Pair }
 import ./regions { Region }
@@ -8,7 +8,7 @@ import ./units { Span }
 
 pub type Edges {
   pair: read Pair,
-  period: Int,
+  period: Int,            // under a clock with no drift
   gaps: List<List<Gap>>,  // those near the start, and those near the end
 }
 
@@ -18,10 +18,7 @@ data Gap { after: Int?, before: Int? }
 // Keeps the gaps that a clock in the region, or a plausible one near it, may put at an end.
 pub fn Edges.new(pair: Pair, around: Region) -> Edges {
   span = pair.signal.span
-
-  // Unless a rate is listed, the period depends on the drift. This takes the shortest.
-  drift = max(around.center.drift, clocks.max_plausible_drift)
-  aligned = around.center.with_drift(drift, around.pivot).apply(pair.recorded)
+  aligned = around.center.with_drift(0, around.pivot).apply(pair.recorded)
   period = dropouts.period_of(pair.signal.channel, aligned, span)
 
   samples = pair.recorded.samples
@@ -76,10 +73,19 @@ fn Edges.is_dropout(self, gap: Gap, region: Region) -> Bool {
   covered = Span { start: tested.start - edge_margin, end: tested.end + edge_margin }
   (start, end) = (gap.start(region), gap.end(region))
   if start < covered.start and end > covered.end { return true }
-  if dropouts.is_too_long(tested.clamp(end) - tested.clamp(start), @period) { return true }
+  if dropouts.is_too_long(tested.clamp(end) - tested.clamp(start), @longest_period(region)) {
+    return true
+  }
 
   between = Span { start: gap.after else Int.min_value(), end: gap.before else Int.max_value() }
   blanks = dropouts.blanks_in(@pair.recorded, between)
   first = blanks.partition_point(blank => region.earliest(blank.time) < covered.start)
   blanks.get(first) is some(blank) and region.latest(blank.time) <= covered.end
+}
+
+// Unless a rate is listed, the period is measured on the corrected clock.
+fn Edges.longest_period(self, region: Region) -> Int {
+  if @pair.signal.channel.period is not none { return @period }
+  @period.mul_div(billion, billion + region.center.drift - region.tilt, :floor)
+    else panic("twice a log's length fits in an Int")
 }
