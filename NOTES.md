@@ -1,7 +1,10 @@
 # Notes
 
 ## Open questions
-None.
+- Rules 6 and 7 clash over a wrong or unusable sample at an end of the test, since some clock within
+  tolerance can often put it outside. It's reported if the other values clearly put it inside (see
+  below). That can fail a sound recorder that stored it just outside, and whose errors look like a
+  shift in time. Should it always pass? A bad first or last sample would then usually go unnoticed.
 
 ## Rules that must always hold
 1. A heading that passes through north never counts as a large error.
@@ -51,8 +54,8 @@ None.
   or fit better, then to the one under which the recording covers the test, and then to the one that
   makes the rest late and not early.
 - A channel with no changes that line up under any clock has no vote.
-- A recorder passes if one clock puts every sample on time and within tolerance. If most channels fit
-  another clock better, it still passes, with a warning.
+- A recorder passes if one clock puts every sample on time and within tolerance, and makes no
+  dropout, except as above. If most channels fit another clock better, it still passes, with a warning.
 - Warnings don't change the exit code. They come in this order, and the last two name channels in the
   list's order. For them, the test runs from the first bench row of any listed channel to the last.
   - The estimated clock fits poorly, fits as well elsewhere, or drifts by over 1,000 ppm.

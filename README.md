@@ -82,7 +82,11 @@ move it. There are things that the logs can't settle, and for those, give `--off
 - **Steps and states** fix the clock only to within a range, and the report gives one clock in it.
 - **A fault that looks like a sound recorder's log** under some clock passes. That may be a lag that
   fits between the other channels' samples and within their tolerances, or a wrong sample beside a
-  step that could have been taken partway up it.
+  step that could have been taken partway up it. It may also be a late start or an early stop that's
+  too short to put a value out of tolerance, so a steep signal is a sharper test.
+- **A wrong or unusable sample at an end of the test** may be from just outside it. It's reported if
+  the other values clearly put it inside, even allowing for channels that read high or low. So it can
+  go unnoticed, or rarely, fail a sound recorder whose errors look like a shift in time.
 
 ## What's proved
 
@@ -101,8 +105,13 @@ rise are checked at run time.
   from mismatches, are only tested.
 - **The printed report** has one paragraph for each finding, and only a run with no findings passes.
   The ranges of a mismatch or a stuck value stand for just its samples. It also names its worst
-  sample, and the bench's samples that this was compared with. The times and values that are printed,
+  sample, and the bench's samples that this was compared with. The error that it gives is beyond the
+  tolerance, and right to half a hundredth of it. Writing numbers as digits, the other times and values,
   the exit code, and that replacing control characters leaves the numbers alone are only tested.
+- **Warnings.** If there's none, each channel has a rate, each number and heading is tested to within
+  5 s of the end, and an estimated clock puts no sample over half the test's length after it. The
+  findings are as above whatever the warnings. Finding the test's start and end, a warning's wording
+  and names, printing it, and the warning of a state's last change are only tested.
 - **One clock.** Every recorded sample, usable or not, gets the report's one correction, and keeps its
   order, its number and any value. The bench's samples aren't moved.
 - **Dropouts.** Each unusable sample within a millisecond of the test is found, and so is each gap in
@@ -119,6 +128,6 @@ rise are checked at run time.
 Turning strokes and bars into pixels is only tested, by reading them back from the pages, as is the
 rest of a page, with its sample numbers.
 
-Estimating the clock is only tested too, on simulated recorders with noise, faults, lost samples, late
-or broken channels, steep waves, other flights, various slacks and up to 2% of drift. So it isn't
-proved that the estimate blames no sound channel.
+Estimating the clock is only tested too, on simulated recorders with noise, biases, faults, lost
+samples, late or broken channels, steep waves, other flights, various slacks and up to 2% of drift. So
+it isn't proved that the estimate gives a sound channel no finding.
