@@ -593,8 +593,7 @@ fn draw_skewed(edit rng: random.Rng, rig: Rig, skew: Skew) -> Pair {
   pair
 }
 
-test "no error that's within tolerance gets a recorder a finding" (seed: u32) {
-  set_time_limit(120s)
+fn check_skews(seed: u32) {
   var rng = random.new(seed)
   for skew in Skew.all {
     rig = draw_rig(edit rng, 60)
@@ -602,6 +601,15 @@ test "no error that's within tolerance gets a recorder a finding" (seed: u32) {
     for _ in 0..rng.between(1, 2) { pairs.push(draw_skewed(edit rng, rig, skew)) }
     expect findings(pairs, estimate_for(pairs)) == []
   }
+}
+
+test "no error that's within tolerance gets a recorder a finding" (seed: u32) {
+  set_time_limit(120s)
+  check_skews(seed)
+}
+
+test "a usual gap that's a microsecond shorter under the final clock makes no dropout" {
+  check_skews(5_000_001)
 }
 
 test "a bad first sample stays in the test, unless it only seemed to be there because of a bias" {
