@@ -73,7 +73,7 @@ fn Edges.is_dropout(self, gap: Gap, region: Region) -> Bool {
   covered = Span { start: tested.start - edge_margin, end: tested.end + edge_margin }
   (start, end) = (gap.start(region), gap.end(region))
   if start < covered.start and end > covered.end { return true }
-  if dropouts.is_too_long(tested.clamp(end) - tested.clamp(start), @longest_period(region)) {
+  if dropouts.is_too_long(tested.clamp(end) - tested.clamp(start), @period_under(region)) {
     return true
   }
 
@@ -83,9 +83,10 @@ fn Edges.is_dropout(self, gap: Gap, region: Region) -> Bool {
   blanks.get(first) is some(blank) and region.latest(blank.time) <= covered.end
 }
 
-// Unless a rate is listed, the period is measured on the corrected clock.
-fn Edges.longest_period(self, region: Region) -> Int {
+// Unless a rate is listed, the period is measured on the corrected clock. It's a median, which
+// also varies a little with the samples that are in the test, so this keeps a hundredth in hand.
+fn Edges.period_under(self, region: Region) -> Int {
   if @pair.signal.channel.period is not none { return @period }
-  @period.mul_div(billion, billion + region.center.drift - region.tilt, :floor)
+  (@period - @period / 100).mul_div(billion, billion + region.center.drift - region.tilt, :floor)
     else panic("twice a log's length fits in an Int")
 }
