@@ -1,10 +1,9 @@
 # Notes
 
 ## Open questions
-- Rules 6 and 7 clash over a wrong or unusable sample at an end of the test, since some clock within
-  tolerance can often put it outside. It's reported if the other values clearly put it inside (see
-  below). That can fail a sound recorder that stored it just outside, and whose errors look like a
-  shift in time. Should it always pass? A bad first or last sample would then usually go unnoticed.
+- Should a count in `invalid` or `codes` that the channel's `bits` can't give be refused? The ticket
+  gives counts no range, so it's accepted and never matches. That includes 4095 for twelve signed bits,
+  whose count is -1.
 
 ## Rules that must always hold
 1. A heading that passes through north never counts as a large error.
@@ -14,21 +13,36 @@
 5. Each reported mismatch cites the sample numbers of the original logs.
 6. Every sample that disagrees with the test signal is reported once, and none that agrees is.
 7. A recorder that stored every sample on time and within tolerance throughout the test, with a steady
-   drift within 1,000 ppm, gets no finding of any kind because of the estimated clock.
+   drift within 1,000 ppm, gets no finding of any kind because of the estimated clock. The one
+   exception is a wrong or unusable sample that the other values clearly put inside the test. That's
+   reported, even if it was really stored just outside.
 8. When most of the changing channels are sound and one is late, the sound ones get no mismatch or
    stuck value.
 9. A mismatch's or stuck value's printed error is always beyond the channel's tolerance.
 10. A warning never adds, removes or changes a finding.
+11. A raw log gets the same clock and findings, with the same sample numbers, as that log converted
+    beforehand by the channel list's rules.
+12. Bits of a word outside a channel's `bits` never change that channel's value.
+13. The stored number that a finding gives is the one in the cited row of the recorder's log.
 
 ## Other rules
 - Times are kept to a microsecond, up to ±1e10 s, and values to a millionth, up to ±1e12.
 - A value that's empty, isn't a number or is beyond that range is unusable. That's a dropout in the
   recorder's log, and an error in the bench's.
+- A decoded channel's stored number isn't rounded, or held to that range: only its result is. So
+  1002.0000001 isn't whole, while 1002.0 and 1e3 are. A finding gives all of its digits, with no
+  exponent or trailing zeros. As for any value, one too large for a 64-bit float isn't a number, and
+  one too small for it is 0.
+- A scale's digits beyond 12 places are rounded, halves away from zero, before its range is checked.
+- A count in `invalid` or `codes` is a whole number that fits in 64 signed bits. An empty item, as in
+  `1;2;`, is malformed. A state's name is all that follows the first `=`.
+- With `codes` and no `bits`, a stored 1.5 is a state called `code 1.5`.
 - A log in which a channel's time repeats or goes back, or with a byte that isn't UTF-8, is refused.
 - A heading is taken modulo 360, so a stored 3600 agrees with north.
 - A skipped sample number isn't a dropout, since channels may share one count.
 - Names of channels and states have to match exactly, apart from spaces around them.
-- A channel that isn't listed gets a warning. A listed one with no test signal is an error.
+- A name gets the warning that it isn't listed if it's no channel's name in the bench's log, or no
+  channel's source in the recorder's. A listed channel with no test signal is an error.
 - A number or a heading is tested from its first signal sample to its last, and a state until the
   last signal sample of any channel. Samples up to a millisecond outside that are checked too, whether
   they're usable or not.
@@ -66,7 +80,7 @@
   - A number's or a heading's last bench row is over 5 s before the test's end, or a state's is a
     change at the very end. A state's only row isn't a change.
 - Every page shows the warnings, each cut to 180 characters. The report has them whole.
-- A page has up to eight strips or four findings.
+- A page has up to eight strips or four findings. A strip's name and source are cut to 22 characters.
 - In the overview, a number's scale fits its test signal, and a wild value runs along the edge. An
   enlargement's scale fits both.
 - A state's bar is at least a pixel wide, and may push later ones along by a few pixels.
