@@ -12,9 +12,14 @@ pub data Channel {
   tolerance: Value = 0,
   slack: Int = default_slack,  // how early or late a recorded value may be
   period: Int? = none,         // the time that the recorder should leave between samples
+  source: Text? = none,        // its name in the recorder's log, if the list gives one
 } where tolerance >= 0 and slack >= 0 and (kind is not :state or tolerance == 0)
 
 const default_slack = second / 10
+
+pub fn Channel.stored_name(self) -> Str {
+  if @source is some(source) { source } else { @name }
+}
 
 pub fn parse(text: Str) -> List<Channel> {
   var channels = List<Channel>()
@@ -40,6 +45,7 @@ fn parse_channel(row: csv.Reader) -> Channel {
   kind = Kind.from_name(cell(row, "kind"))
     else fail bad(row, "the kind must be number, heading or state")
 
+  source = cell(row, "source")
   Channel {
     name,
     kind,
@@ -47,6 +53,7 @@ fn parse_channel(row: csv.Reader) -> Channel {
     tolerance: parse_tolerance(row, kind),
     slack: parse_slack(row),
     period: parse_period(row),
+    source: if source.is_empty() { none } else { source },
   }
 }
 

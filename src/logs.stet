@@ -51,20 +51,26 @@ pub fn parse(text: Str, source: Source, listed: [Channel], edit states: StateNam
     every track in result.tracks { track.is_in_order() }
   }
 
-  var positions = Map<Text, Int>()
-  for at, channel in listed { positions[channel.name] = at }
+  // In the recorder's log, several channels may share a name.
+  var positions = Map<Text, List<Int>>()
+  for at, channel in listed {
+    name: Str = if source is :recorder { channel.stored_name() } else { channel.name }
+    positions.get_or_insert(name, []).push(at)
+  }
 
   var log = Logbook { tracks: listed.map(_ => Track {}), unlisted: Set() }
   sheets.each_row(text, ["time", "channel", "value"], row => {
     name = cell(row, "channel")
-    at = positions.get(name) else {
+    readers = positions.get(name) else {
       log.unlisted.add(name)
       return
     }
 
-    value = parse_value(cell(row, "value"), listed[at], edit states.codes[at])
-    if value is none and source is :bench { fail bad(row, "{name} has no usable value") }
-    log.tracks[at].add(row, value)
+    for at in readers {
+      value = parse_value(cell(row, "value"), listed[at], edit states.codes[at])
+      if value is none and source is :bench { fail bad(row, "{name} has no usable value") }
+      log.tracks[at].add(row, value)
+    }
   })
 
   log

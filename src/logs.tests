@@ -57,3 +57,25 @@ test "a test signal has to be known" {
     reason: "altitude has no usable value",
   }
 }
+
+fn read_by(list: Str, text: Str, source: Source) -> Logbook {
+  listed = channels.parse(list)
+  var states = StateNames(listed)
+  parse(text, source, listed, edit states)
+}
+
+test "each channel gets all the rows of its source, but only in the recorder's log" {
+  list = "channel,kind,tolerance,source\na,number,1,b\nb,state,,W5\nc,number,1, W5 \nd,state,,\n"
+  text = "time,channel,value\n0,W5,X\n1,W5,7\n2,a,7\n3,b,7\n4,d,7\n"
+  (source, rows, unlisted) = each(
+    (Source.recorder, "1 at 3; 1 at 0, 2 at 1; 2 at 1; 1 at 4", "a"),
+    (Source.bench, "1 at 2; 1 at 3; ; 1 at 4", "W5"),
+  )
+  log = read_by(list, text, source)
+  found = log.tracks.map(track => {
+    track.samples.map(sample => "{sample.number} at {sample.time / second}").join(", ")
+  })
+
+  expect found.join("; ") == rows
+  expect log.unlisted.keys() == [unlisted]
+}

@@ -164,3 +164,19 @@ test "what a pass leaves unchecked is on the page too, and leaves it a pass" wit
       and warnings.all(line => page.replace("&#39;", "'").contains(">{line}<"))
   })
 }
+
+test "a source is named on the overview, unless it's the channel's own name" with scenarios {
+  with_logs(recorder_log, () => {
+    plain = run_command(command)
+    renamed = each("heading", "gear")
+    list = "channel,kind,tolerance,rate,source\nheading,heading,1,1,heading\ngear,state,,0.5,gear\n"
+    write_file("channels.csv", list.replace("{renamed}\n", "W5\n"))
+    write_file("stored.csv", recorder_log.replace(renamed, "W5"))
+    expect run_command("{command} -o out") == plain
+
+    page = read_file("out/overview-1.svg") else panic("no overview")
+    expect page.count(">from ") == 1 and page.contains(">{renamed}<")
+    expect page.cut_text(">from W5<") is (above, some(_))
+      and above.contains(">gear<") == (renamed == "gear")
+  })
+}

@@ -1,5 +1,6 @@
 // Lays the strips out on SVG pages.
 import unicode
+import ./channels { Channel }
 import ./drawing { Frame }
 import ./inspection { Fault, Finding }
 import ./report { Report }
@@ -109,6 +110,7 @@ fn draw_overview(edit canvas: Canvas, outcome: Report, stack: Stack, top: F64) -
     drawing.draw_paper(edit canvas, frame)
     tag_findings(edit canvas, frame, outcome, strip)
     draw_strip(edit canvas, frame, outcome, strip)
+    label_source(edit canvas, frame, outcome.strips[strip].signal.channel)
     if strip == end - 1 { drawing.draw_time_axis(edit canvas, frame) }
     y = frame.box.bottom()
   }
@@ -175,6 +177,12 @@ fn draw_strip(edit canvas: Canvas, frame: Frame, outcome: Report, at: Int) {
     canvas.text("note", margin, frame.box.y + 32.0, tolerance)
     drawing.draw_traces(edit canvas, frame, strip)
   }
+}
+
+fn label_source(edit canvas: Canvas, frame: Frame, channel: Channel) {
+  if channel.stored_name() == channel.name { return }
+  y = frame.box.y + if channel.kind is :state { 32.0 } else { 50.0 }  // below any tolerance
+  canvas.text("", margin, y, "from {unicode.truncate(channel.stored_name(), 22)}")
 }
 
 // Where findings crowd together, a shade or a number that would cover another is left out.
