@@ -1,5 +1,7 @@
 // The channel list, which says what each channel holds and how closely it has to match.
 import csv
+import ./decoders { Decoder, Scale, unit_scale }
+import ./numbers
 import ./sheets { bad, cell }
 import ./units { Value, second }
 
@@ -13,6 +15,7 @@ pub data Channel {
   slack: Int = default_slack,  // how early or late a recorded value may be
   period: Int? = none,         // the time that the recorder should leave between samples
   source: Text? = none,        // its name in the recorder's log, if the list gives one
+  decoder: Decoder? = none,    // how to read that log's values, unless they're taken as they are
 } where tolerance >= 0 and slack >= 0 and (kind is not :state or tolerance == 0)
 
 const default_slack = second / 10
@@ -54,6 +57,7 @@ fn parse_channel(row: csv.Reader) -> Channel {
     slack: parse_slack(row),
     period: parse_period(row),
     source: if source.is_empty() { none } else { source },
+    decoder: parse_decoder(row, kind),
   }
 }
 
@@ -83,4 +87,38 @@ fn parse_period(row: csv.Reader) -> Int? {
   }
 
   fail bad(row, "the rate must be a number of samples a second from 1e-6 to 1e6")
+}
+
+fn is_given(row: csv.Reader, column: Str) -> Bool { not cell(row, column).is_empty() }
+
+fn parse_decoder(row: csv.Reader, kind: Kind) -> Decoder? {
+  decoder = Decoder { scale: parse_scale(row), bias: parse_bias(row) }
+  check_columns_suit(row, kind)
+  if ["scale", "bias"].any(column => is_given(row, column)) { decoder } else { none }
+}
+
+fn check_columns_suit(row: csv.Reader, kind: Kind) {
+  if kind is not :state { return }
+  for column in ["scale", "bias"] {
+    if is_given(row, column) { fail bad(row, "a state can't have a {column}") }
+  }
+}
+
+fn parse_scale(row: csv.Reader) -> Scale {
+  text = cell(row, "scale")
+  if text.is_empty() { return unit_scale }
+  if read_scale(text) is some(scale) and scale != 0 { return scale }
+  fail bad(row, "the scale must be a number from -1e6 to 1e6 that isn't 0 to 12 decimal places")
+}
+
+fn read_scale(text: Str) -> Scale? {
+  number = try numbers.parse(text)
+  rounded = number.digits.mul_int(unit_scale).div_rounded(numbers.ten_to(number.places), :half_up)
+  Scale.of(try rounded?.to_int())
+}
+
+fn parse_bias(row: csv.Reader) -> Value {
+  text = cell(row, "bias")
+  if text.is_empty() { return 0 }
+  units.parse_value(text) else fail bad(row, "the bias must be a number from -1e12 to 1e12")
 }

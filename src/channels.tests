@@ -36,3 +36,28 @@ test "a mistake is refused with its line" {
 expect parse("channel,kind\n") fails BadLine { line: 1, reason: "no channels are listed" }
 expect parse("channel\n") fails BadLine { line: 1, reason: "the header has no column called kind" }
 expect parse("channel,kind\n\"a,state\n") fails BadLine { line: 2, reason: "a quote isn't closed" }
+
+// Returns why a channel on line 3, with these further columns and cells, is refused.
+fn refusal(kind: Str, columns: Str, cells: Str) -> Text {
+  _ = parse("channel,kind,tolerance,{columns}\n\na,{kind},0,{cells}\n") catch e {
+    if e.line != 3 { panic("the line is wrong") }
+    return e.reason
+  }
+
+  "accepted"
+}
+
+test "a scale or a bias has to be in range, and not on a state" {
+  expect refusal("number", "scale", each("x", "1/2", "0", "4e-13", "1000000.000000000001", "-1e7"))
+    == "the scale must be a number from -1e6 to 1e6 that isn't 0 to 12 decimal places"
+  expect refusal("heading", "scale", each("1e6", "-1e6", "5e-13")) == "accepted"
+  expect refusal("number", "bias", each("x", "2e12"))
+    == "the bias must be a number from -1e12 to 1e12"
+  expect refusal("state", "scale", "1") == "a state can't have a scale"
+  expect refusal("state", "bias", "0") == "a state can't have a bias"
+}
+
+test "an empty cell is as if absent" {
+  expect parse("channel,kind,source,bits,signed,invalid,scale,bias,codes\ngear,state, ,,,, ,,\n")
+    == parse("channel,kind\ngear,state\n")
+}

@@ -1,6 +1,8 @@
 // Reads a log, whose rows are the samples of all of its channels.
 import csv
 import ./channels { Channel }
+import ./decoders { Decoder }
+import ./numbers
 import ./sheets { bad, cell }
 import ./units { Value }
 
@@ -66,8 +68,14 @@ pub fn parse(text: Str, source: Source, listed: [Channel], edit states: StateNam
       return
     }
 
+    logged = cell(row, "value")
     for at in readers {
-      value = parse_value(cell(row, "value"), listed[at], edit states.codes[at])
+      value = if source is :recorder and listed[at].decoder is some(decoder) {
+        decode(logged, decoder)
+      } else {
+        parse_value(logged, listed[at], edit states.codes[at])
+      }
+
       if value is none and source is :bench { fail bad(row, "{name} has no usable value") }
       log.tracks[at].add(row, value)
     }
@@ -82,6 +90,8 @@ fn parse_value(text: Str, channel: Channel, edit codes: Map<Text, Value>) -> Val
   next = codes.size
   codes.get_or_insert(text, next)
 }
+
+fn decode(text: Str, decoder: Decoder) -> Value? { decoder.value(try numbers.parse(text)) }
 
 fn Track.add(edit self, row: csv.Reader, reading: Value?) {
   claim if (old self).is_in_order() { @is_in_order() }

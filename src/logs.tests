@@ -79,3 +79,10 @@ test "each channel gets all the rows of its source, but only in the recorder's l
   expect found.join("; ") == rows
   expect log.unlisted.keys() == [unlisted]
 }
+
+test "only the recorder's values are scaled" {
+  list = "channel,kind,tolerance,scale,bias\na,{each("number", "heading")},1,4,-10\n"
+  (source, value) = each((Source.recorder, 18), (Source.bench, 7))
+  expect read_by(list, "time,channel,value\n0,a,7\n", source).tracks[0].samples[0].value
+    == value * one
+}
