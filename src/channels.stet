@@ -92,13 +92,17 @@ fn parse_period(row: csv.Reader) -> Int? {
 fn is_given(row: csv.Reader, column: Str) -> Bool { not cell(row, column).is_empty() }
 
 fn parse_decoder(row: csv.Reader, kind: Kind) -> Decoder? {
-  decoder = Decoder { scale: parse_scale(row), bias: parse_bias(row) }
+  decoder = Decoder { scale: parse_scale(row), bias: parse_bias(row), codes: parse_codes(row) }
   check_columns_suit(row, kind)
-  if ["scale", "bias"].any(column => is_given(row, column)) { decoder } else { none }
+  if ["scale", "bias", "codes"].any(column => is_given(row, column)) { decoder } else { none }
 }
 
 fn check_columns_suit(row: csv.Reader, kind: Kind) {
-  if kind is not :state { return }
+  if kind is not :state {
+    if is_given(row, "codes") { fail bad(row, "only a state can have codes") }
+    return
+  }
+
   for column in ["scale", "bias"] {
     if is_given(row, column) { fail bad(row, "a state can't have a {column}") }
   }
@@ -121,4 +125,26 @@ fn parse_bias(row: csv.Reader) -> Value {
   text = cell(row, "bias")
   if text.is_empty() { return 0 }
   units.parse_value(text) else fail bad(row, "the bias must be a number from -1e12 to 1e12")
+}
+
+fn items(row: csv.Reader, column: Str) -> List<Str> {
+  from row
+
+  if is_given(row, column) { cell(row, column).split(';').list() } else { [] }
+}
+
+fn read_count(text: Str) -> Int? { numbers.parse(text.trim())?.to_int() }
+
+fn parse_codes(row: csv.Reader) -> Map<Int, Text> {
+  var codes = Map<Int, Text>()
+  for item in items(row, "codes") {
+    (digits, rest) = item.cut('=')
+    (some(count), some(name)) = (read_count(digits), rest)
+      else fail bad(row, "the codes must be whole counts and their names, such as 0=UP;1=DOWN")
+    if name.is_blank() { fail bad(row, "count {count} has no name in the codes") }
+    if codes.has(count) { fail bad(row, "count {count} is in the codes twice") }
+    codes[count] = name.trim()
+  }
+
+  codes
 }

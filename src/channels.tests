@@ -61,3 +61,12 @@ test "an empty cell is as if absent" {
   expect parse("channel,kind,source,bits,signed,invalid,scale,bias,codes\ngear,state, ,,,, ,,\n")
     == parse("channel,kind\ngear,state\n")
 }
+
+test "codes have to give each of their counts one name, on a state" {
+  expect refusal("state", "codes", each("UP", "0", "=UP", "0.5=UP", "UP=0", "0=UP;", "1e19=UP"))
+    == "the codes must be whole counts and their names, such as 0=UP;1=DOWN"
+  expect refusal("state", "codes", each("1=UP;01=DOWN", "1=UP;1=UP"))
+    == "count 1 is in the codes twice"
+  expect refusal("state", "codes", "0= ;1=UP") == "count 0 has no name in the codes"
+  expect refusal(each("number", "heading"), "codes", "0=UP") == "only a state can have codes"
+}

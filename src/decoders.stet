@@ -7,7 +7,11 @@ pub type Scale = Int where -max_scale <= it <= max_scale
 pub const unit_scale = 1_000_000_000_000
 const max_scale = 1_000_000 * unit_scale
 
-pub data Decoder { scale: Scale = unit_scale, bias: Value = 0 }
+pub data Decoder {
+  scale: Scale = unit_scale,
+  bias: Value = 0,
+  codes: Map<Int, Text> = Map(),  // the state that each count stands for
+}
 
 // Returns count × scale + bias, or none if that's out of range.
 pub fn Decoder.value(self, count: Number) -> Value? {
@@ -16,4 +20,9 @@ pub fn Decoder.value(self, count: Number) -> Value? {
   exact = count.digits.mul_int(@scale).add(millionth.mul_int(@bias))
   rounded = exact.div_rounded(millionth, :half_up) else panic("a power of ten isn't 0")
   Value.of(try rounded.to_int())
+}
+
+pub fn Decoder.state(self, count: Number) -> Text {
+  if count.to_int() is some(whole) and @codes.get(whole) is some(name) { return name }
+  "code {count.text()}"
 }

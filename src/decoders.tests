@@ -30,3 +30,9 @@ test "a result beyond ±1e12 is unusable" {
   count = number(each("1000000.000000000001", "-1000000.000000000001", "1e12", "-1e308"))
   expect decoder_of("scale", "1e6").value(count) is none
 }
+
+test "a state has its count's name, or is called by its count" {
+  decoder = decoder_of("codes", " 0 = UP ; 1=DOWN;2=DOWN; -1=A = B", "state")
+  expect ["0", "1", "2.0", "-1", "03", "1.50"].map(count => decoder.state(number(count)))
+    == ["UP", "DOWN", "DOWN", "A = B", "code 3", "code 1.5"]
+}

@@ -1,6 +1,6 @@
 // Reads a log, whose rows are the samples of all of its channels.
 import csv
-import ./channels { Channel }
+import ./channels { Channel, Kind }
 import ./decoders { Decoder }
 import ./numbers
 import ./sheets { bad, cell }
@@ -71,7 +71,7 @@ pub fn parse(text: Str, source: Source, listed: [Channel], edit states: StateNam
     logged = cell(row, "value")
     for at in readers {
       value = if source is :recorder and listed[at].decoder is some(decoder) {
-        decode(logged, decoder)
+        decode(logged, decoder, listed[at].kind, edit states.codes[at])
       } else {
         parse_value(logged, listed[at], edit states.codes[at])
       }
@@ -87,11 +87,19 @@ pub fn parse(text: Str, source: Source, listed: [Channel], edit states: StateNam
 fn parse_value(text: Str, channel: Channel, edit codes: Map<Text, Value>) -> Value? {
   if text.is_empty() { return none }
   if channel.kind is not :state { return units.parse_value(text) }
-  next = codes.size
-  codes.get_or_insert(text, next)
+  code_of(text, edit codes)
 }
 
-fn decode(text: Str, decoder: Decoder) -> Value? { decoder.value(try numbers.parse(text)) }
+fn decode(text: Str, decoder: Decoder, kind: Kind, edit codes: Map<Text, Value>) -> Value? {
+  count = try numbers.parse(text)
+  if kind is not :state { return decoder.value(count) }
+  code_of(decoder.state(count), edit codes)
+}
+
+fn code_of(state: Str, edit codes: Map<Text, Value>) -> Value {
+  next = codes.size
+  codes.get_or_insert(state, next)
+}
 
 fn Track.add(edit self, row: csv.Reader, reading: Value?) {
   claim if (old self).is_in_order() { @is_in_order() }

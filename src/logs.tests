@@ -86,3 +86,12 @@ test "only the recorder's values are scaled" {
   expect read_by(list, "time,channel,value\n0,a,7\n", source).tracks[0].samples[0].value
     == value * one
 }
+
+test "a decoded state has to be stored as a number" {
+  log = read_by(
+    "channel,kind,codes\na,state,0=UP\n",
+    "time,channel,value\n0,a,UP\n1,a,\n2,a,0\n",
+    :recorder,
+  )
+  expect log.tracks[0].blanks.map(blank => blank.number) == [1, 2]
+}
