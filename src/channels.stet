@@ -1,6 +1,7 @@
 // The channel list, which says what each channel holds and how closely it has to match.
 import csv
 import ./decoders { Decoder, Scale, unit_scale }
+import ./fields { Bit, Field }
 import ./numbers
 import ./sheets { bad, cell }
 import ./units { Value, second }
@@ -92,9 +93,17 @@ fn parse_period(row: csv.Reader) -> Int? {
 fn is_given(row: csv.Reader, column: Str) -> Bool { not cell(row, column).is_empty() }
 
 fn parse_decoder(row: csv.Reader, kind: Kind) -> Decoder? {
-  decoder = Decoder { scale: parse_scale(row), bias: parse_bias(row), codes: parse_codes(row) }
+  decoder = Decoder {
+    field: parse_field(row),
+    invalid: parse_invalid(row),
+    scale: parse_scale(row),
+    bias: parse_bias(row),
+    codes: parse_codes(row),
+  }
+
   check_columns_suit(row, kind)
-  if ["scale", "bias", "codes"].any(column => is_given(row, column)) { decoder } else { none }
+  columns = ["bits", "invalid", "scale", "bias", "codes"]
+  if columns.any(column => is_given(row, column)) { decoder } else { none }
 }
 
 fn check_columns_suit(row: csv.Reader, kind: Kind) {
@@ -106,6 +115,42 @@ fn check_columns_suit(row: csv.Reader, kind: Kind) {
   for column in ["scale", "bias"] {
     if is_given(row, column) { fail bad(row, "a state can't have a {column}") }
   }
+
+  for column in ["bits", "invalid"] {
+    if is_given(row, column) and not is_given(row, "codes") {
+      fail bad(row, "a state with {column} needs codes")
+    }
+  }
+}
+
+fn parse_field(row: csv.Reader) -> Field? {
+  is_signed = match cell(row, "signed") {
+    "yes" => true
+    "no" | "" => false
+    else => fail bad(row, "signed must be yes or no")
+  }
+
+  if not is_given(row, "bits") {
+    if is_signed { fail bad(row, "a signed channel needs bits") }
+    return none
+  }
+
+  (first, last) = cell(row, "bits").cut('-')
+  (some(low), some(high)) = (read_bit(first), read_bit(last else first))
+    else fail bad(row, "the bits must be one bit, or a range such as 3-12, from 1 to 32")
+  if low > high {
+    fail bad(row, "the bits must run upward, as in {high}-{low}")
+  }
+
+  Field { low, high, is_signed }
+}
+
+fn read_bit(text: Str) -> Bit? { Bit.of(try text.trim().parse_digits(10)) }
+
+fn parse_invalid(row: csv.Reader) -> Set<Int> {
+  Set.of(items(row, "invalid").map(item => {
+    read_count(item) else fail bad(row, "invalid must be whole counts, such as 4094;4095")
+  }))
 }
 
 fn parse_scale(row: csv.Reader) -> Scale {

@@ -70,3 +70,21 @@ test "codes have to give each of their counts one name, on a state" {
   expect refusal("state", "codes", "0= ;1=UP") == "count 0 has no name in the codes"
   expect refusal(each("number", "heading"), "codes", "0=UP") == "only a state can have codes"
 }
+
+test "bits, signed and invalid have to be well formed, and come with what they need" {
+  expect refusal(
+    "number",
+    "bits",
+    each("0", "33", "1-33", "-3", "3-", "1-2-3", "1;2", "1.5", "1 2"),
+  ) == "the bits must be one bit, or a range such as 3-12, from 1 to 32"
+  expect refusal("number", "bits", "12-3") == "the bits must run upward, as in 3-12"
+  expect refusal("number", "bits", each("1", "32", "5-5", "1-32")) == "accepted"
+  expect refusal("number", "bits,signed", each("1-4,true", ",Yes")) == "signed must be yes or no"
+  expect refusal(each(Kind.all).name, "signed", "yes") == "a signed channel needs bits"
+  expect refusal("number", "invalid", each("x", "1.5", "1-3", "1;", "1;;2", "1e19"))
+    == "invalid must be whole counts, such as 4094;4095"
+  expect refusal("state", "bits,codes", "1,") == "a state with bits needs codes"
+  expect refusal("state", "invalid", "1") == "a state with invalid needs codes"
+}
+
+expect parse("channel,kind,source,signed\ngear,state,W5,no\n")[0].decoder is none

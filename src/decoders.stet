@@ -1,4 +1,5 @@
 // Turns the numbers that a recorder stored into one channel's values.
+import ./fields { Field }
 import ./numbers { Number, ten_to }
 import ./units { Value }
 
@@ -8,9 +9,22 @@ pub const unit_scale = 1_000_000_000_000
 const max_scale = 1_000_000 * unit_scale
 
 pub data Decoder {
+  field: Field? = none,
+  invalid: Set<Int> = Set(),  // the counts that mean no data
   scale: Scale = unit_scale,
   bias: Value = 0,
   codes: Map<Int, Text> = Map(),  // the state that each count stands for
+}
+
+// Returns none if the sample is unusable.
+pub fn Decoder.count(self, stored: Number) -> Number? {
+  count = if @field is some(field) {
+    Number(field.count(try u32.of(try stored.to_int())))
+  } else {
+    stored
+  }
+
+  if count.to_int() is some(whole) and @invalid.has(whole) { none } else { count }
 }
 
 // Returns count × scale + bias, or none if that's out of range.

@@ -36,3 +36,20 @@ test "a state has its count's name, or is called by its count" {
   expect ["0", "1", "2.0", "-1", "03", "1.50"].map(count => decoder.state(number(count)))
     == ["UP", "DOWN", "DOWN", "A = B", "code 3", "code 1.5"]
 }
+
+test "with bits, a stored number has to be a 32-bit word" {
+  decoder = decoder_of("bits", " 3 - 12 ")
+  expect ["0", "2226.0", "4294967295"].filter_map(word => decoder.count(number(word))?.to_int())
+    == [0, 556, 1023]
+  expect decoder.count(number(each("-1", "4294967296", "1002.5", "1002.0000001", "1e30"))) is none
+}
+
+test "it's the count, with its sign, that may be invalid" {
+  decoder = decoder_of("bits,signed,invalid", "2-13,yes, -2048 ; 4095;6")
+  expect ["4096", "8190", "6", "13"].map(word => decoder.count(number(word))?.to_int())
+    == [none, -1, 3, none]
+
+  unpacked = decoder_of("invalid,scale", "6,2")
+  expect ["6.0", "3", "6.0000001"].map(stored => unpacked.count(number(stored)) is none)
+    == [true, false, false]
+}

@@ -91,7 +91,7 @@ fn parse_value(text: Str, channel: Channel, edit codes: Map<Text, Value>) -> Val
 }
 
 fn decode(text: Str, decoder: Decoder, kind: Kind, edit codes: Map<Text, Value>) -> Value? {
-  count = try numbers.parse(text)
+  count = try decoder.count(try numbers.parse(text))
   if kind is not :state { return decoder.value(count) }
   code_of(decoder.state(count), edit codes)
 }
