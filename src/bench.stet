@@ -83,7 +83,15 @@ pub fn compare(
   strips = inspection.inspect(pairs, correction)
   findings = inspection.list_findings(strips)
   warnings.append(unchecked.warnings(strips, span, is_estimated: known is none))
-  Report { span, correction, strips, findings, state_names: states.list(), warnings }
+  Report {
+    span,
+    correction,
+    strips,
+    findings,
+    state_names: states.list(),
+    raw: stored.raw,
+    warnings,
+  }
 }
 
 fn estimate_clock(pairs: [Pair], edit warnings: List<Text>) -> Correction {

@@ -2,7 +2,7 @@
 import csv
 import ./channels { Channel, Kind }
 import ./decoders { Decoder }
-import ./numbers
+import ./numbers { Number }
 import ./sheets { bad, cell }
 import ./units { Value }
 
@@ -31,9 +31,14 @@ pub spec fn Track.is_in_order(self) -> Bool {
     }
 }
 
+// The number that each usable sample of a channel was decoded from, or nothing if it isn't decoded.
+// They're kept apart from the samples, so that other channels don't pay for them.
+pub type RawNumbers = List<Frozen<Number>>
+
 pub data Logbook {
-  tracks: List<Track>,  // one for each listed channel, in the list's order
-  unlisted: Set<Text>,  // the names of the other channels
+  tracks: List<Track>,    // one for each listed channel, in the list's order
+  raw: List<RawNumbers>,  // for each track
+  unlisted: Set<Text>,    // the names of the other channels
 }
 
 pub type Source = bench | recorder
@@ -60,7 +65,12 @@ pub fn parse(text: Str, source: Source, listed: [Channel], edit states: StateNam
     positions.get_or_insert(name, []).push(at)
   }
 
-  var log = Logbook { tracks: listed.map(_ => Track {}), unlisted: Set() }
+  var log = Logbook {
+    tracks: listed.map(_ => Track {}),
+    raw: listed.map(_ => RawNumbers()),
+    unlisted: Set(),
+  }
+
   sheets.each_row(text, ["time", "channel", "value"], row => {
     name = cell(row, "channel")
     readers = positions.get(name) else {
@@ -69,11 +79,14 @@ pub fn parse(text: Str, source: Source, listed: [Channel], edit states: StateNam
     }
 
     logged = cell(row, "value")
+    is_raw = source is :recorder and readers.any(at => listed[at].decoder is not none)
+    stored = if is_raw { parse_shared(logged) } else { none }
     for at in readers {
-      value = if source is :recorder and listed[at].decoder is some(decoder) {
-        decode(logged, decoder, listed[at].kind, edit states.codes[at])
+      edit codes = states.codes[at]
+      value = if is_raw and listed[at].decoder is some(decoder) {
+        decode(stored, decoder, listed[at].kind, edit codes, edit log.raw[at])
       } else {
-        parse_value(logged, listed[at], edit states.codes[at])
+        parse_value(logged, listed[at], edit codes)
       }
 
       if value is none and source is :bench { fail bad(row, "{name} has no usable value") }
@@ -90,10 +103,27 @@ fn parse_value(text: Str, channel: Channel, edit codes: Map<Text, Value>) -> Val
   code_of(text, edit codes)
 }
 
-fn decode(text: Str, decoder: Decoder, kind: Kind, edit codes: Map<Text, Value>) -> Value? {
-  count = try decoder.count(try numbers.parse(text))
-  if kind is not :state { return decoder.value(count) }
-  code_of(decoder.state(count), edit codes)
+// All the channels in a word share one copy of it.
+fn parse_shared(text: Str) -> Frozen<Number>? { Frozen.of(try numbers.parse(text)) }
+
+// Also adds the stored number to `raw`, if it's usable.
+fn decode(
+  stored: Frozen<Number>?,
+  decoder: Decoder,
+  kind: Kind,
+  edit codes: Map<Text, Value>,
+  edit raw: RawNumbers,
+) -> Value? {
+  number = try stored
+  count = try decoder.count(number.value)
+  value = if kind is :state {
+    code_of(decoder.state(count), edit codes)
+  } else {
+    try decoder.value(count)
+  }
+
+  raw.push(number)
+  value
 }
 
 fn code_of(state: Str, edit codes: Map<Text, Value>) -> Value {

@@ -2,7 +2,7 @@ import ./channels { Kind }
 import ./clocks { Correction }
 import ./fixtures { samples_of, signal_of }
 import ./inspection { Pair }
-import ./logs { Track }
+import ./logs { RawNumbers, Track }
 
 fn pair_of(kind: Kind, fed: [Int], stored: [Int]) -> Pair {
   Pair {
@@ -21,6 +21,7 @@ fn report_on(pairs: [Pair]) -> Report {
     strips,
     findings,
     state_names: pairs.map(_ => ["UP", "TRANSIT", "DOWN"]),
+    raw: pairs.map(_ => RawNumbers()),
     warnings: [],
   }
 }

@@ -6,6 +6,7 @@ import ./clocks { Correction }
 import ./compass { full_turn }
 import ./dropouts { Dropout }
 import ./inspection { Fault, Finding, Strip }
+import ./logs { RawNumbers }
 import ./mismatches { Mismatch }
 import ./units { Span, Value, exact, fixed, with_sign }
 
@@ -15,6 +16,7 @@ pub data Report {
   strips: List<Strip>,
   findings: List<Finding>,
   state_names: List<List<Text>>,  // for each strip
+  raw: List<RawNumbers>,          // for each strip
   warnings: List<Text>,
 }
 
@@ -75,9 +77,10 @@ pub fn Report.headline(self, finding: Finding) -> Text {
 pub fn Report.evidence(self, finding: Finding, max_ranges: Size? = none) -> List<Text> {
   claim result.size > 0
   claim if finding.evidence is :wrong(episode) {
-    result.size == 2
+    result.size >= 2
       and result[0].ends_with(" in recorded {cite(episode.numbers(), max_ranges)}.")
       and result[1] == @describe_mismatch(finding.strip, episode.worst())
+      and result[2..] == @describe_storage(finding.strip, episode.worst())
   }
 
   match finding.evidence {
@@ -89,7 +92,12 @@ pub fn Report.evidence(self, finding: Finding, max_ranges: Size? = none) -> List
       cited = cite(episode.numbers(), max_ranges)
       held = @quantity(finding.strip, episode.first().sample.value)
       verdict: Text = if episode.is_stuck { "Stuck at {held}" } else { "Wrong" }
-      ["{verdict} in recorded {cited}.", @describe_mismatch(finding.strip, episode.worst())]
+      worst = episode.worst()
+      lines: List<Text> = [
+        "{verdict} in recorded {cited}.",
+        @describe_mismatch(finding.strip, worst),
+      ]
+      lines + @describe_storage(finding.strip, worst)
     }
   }
 }
@@ -122,6 +130,20 @@ fn Report.describe_mismatch(self, strip: Int, mismatch: Mismatch) -> Text {
   if signal.channel.kind is :state { return "{stored} instead of {fed}." }
 
   "{stored} instead of {fed}, off by {with_sign(@quantity(strip, figures.error))}."
+}
+
+fn Report.describe_storage(self, strip: Int, mismatch: Mismatch) -> List<Text> {
+  claim result.size == if @strips[strip].signal.channel.decoder is none { 0 } else { 1 }
+
+  channel = @strips[strip].signal.channel
+  decoder = channel.decoder else return []
+
+  // This goes by position, since a log's own sample numbers may repeat.
+  stored = @raw[strip][mismatch.position].value
+  line = "Sample {mismatch.sample.number} was stored in {channel.stored_name()} as {stored.text()}"
+  if decoder.field is none { return ["{line}."] }
+  count = decoder.count(stored) else panic("the sample was usable")
+  ["{line} (count {count.text()})."]
 }
 
 // A mismatch's computed values, as they're printed.
