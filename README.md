@@ -51,6 +51,39 @@ tested up to its last row, so log it again when the test ends.
 | `rate` | Optional: the samples a second to expect. By default, it's the channel's usual rate in the test or in the whole recording, whichever is faster. So give it to catch a channel that's slow or loses samples most of the time. |
 | `slack` | Optional: how many seconds early or late a value may be. The default is 0.1. |
 
+## Raw logs
+
+The recorder's log can be read as it was stored, with its own names, counts and codes. After the
+commands above, this packs the same recording into five words, which
+[example/raw-channels.csv](example/raw-channels.csv) describes:
+
+    example/make-raw-log.sh tmp/demo
+    tmp/main tmp/demo/signals.csv tmp/demo/raw.csv -c example/raw-channels.csv -o tmp/demo/charts
+
+These optional columns of the channel list apply to the recorder's log alone, in this order. An empty
+cell is as if absent, and spaces around the items in a cell don't matter.
+
+| Column | |
+|-|-|
+| `source` | The channel's name in that log, by default its own. Channels may share a source, and each gets all of its rows, with the same sample numbers. A name that's no channel's source gets a warning. |
+| `bits` | One bit, or an upward range such as `3-12`, from 1 (least significant) to 32. They give the count, which is otherwise the stored number itself. With `bits`, a stored number that isn't whole and from 0 to 4294967295 is unusable. |
+| `signed` | `yes` or `no`. Yes needs `bits`, and reads them as two's complement. |
+| `invalid` | Whole counts that mean no data, such as `4094;4095`. Such a sample is unusable, for this channel only. The sign comes first, so twelve signed bits that are all set are `-1`, and not `4095`. |
+| `scale`, `bias` | For a number or a heading, by default 1 and 0. The value is count × scale + bias, rounded once to the nearest millionth, halves away from zero. A scale is kept to 12 decimal places, and is within ±1e6 and not 0. A result beyond ±1e12 is unusable. |
+| `codes` | For a state, which needs them if it has `bits` or `invalid`: whole counts and their names, such as `0=UP;1=TRANSIT;2=DOWN`. Each count is listed once, but several may name one state. One that isn't listed, such as 3, is a state called `code 3`. |
+
+A list that breaks these rules is refused, with the line and the column's name.
+
+A channel with `bits`, `invalid`, `scale`, `bias` or `codes` is decoded. For it, a stored value that
+isn't a number is unusable, even for a state. Tolerances, the clock, findings and strips go by the
+channel's own name and its decoded values, and the overview shows a source that has another name.
+A decoded channel's mismatch or stuck value ends with what was stored for its worst sample:
+
+    #3 landing gear: mismatch from 140.041 to 141.041 s
+      Wrong in recorded samples 141-142.
+      Sample 141 has DOWN instead of UP (signal sample 1401).
+      Sample 141 was stored in W2 as 1874 (count 2).
+
 ## What a pass leaves unchecked
 
 These warnings show in the report and on the pages, and don't change the exit code. Deal with them

@@ -39,3 +39,11 @@ expect_text out '2 dropouts, 2 stuck values, 3 mismatches'
 awk 'NR == 1 && (($4 - 1234.5) ^ 2 > 0.005 ^ 2 || ($12 - 180) ^ 2 > 1) { print; exit 1 }' out
 expect_text charts/overview-1.svg '>landing gear<'
 expect_text charts/details-2.svg 'Wrong in recorded samples 537-544.'
+
+# So they are when it's stored as counts and codes.
+"$example/make-raw-log.sh" .
+expect_exit 1 "$PROGRAM" signals.csv raw.csv --channels "$example/raw-channels.csv" --out charts
+expect_text out '2 dropouts, 2 stuck values, 3 mismatches'
+awk 'NR == 1 && (($4 - 1234.5) ^ 2 > 0.005 ^ 2 || ($12 - 180) ^ 2 > 1) { print; exit 1 }' out
+expect_text out 'Sample 805 was stored in W1 as 1660.'
+expect_text charts/overview-1.svg '>from W2<'
