@@ -127,6 +127,15 @@ These hold for every call that returns. They start from the logs as they were re
 files and numbering their rows are only tested. Overflows, indexes and that a test signal's times
 rise are checked at run time.
 
+- **Decoding.** A channel's `bits` are read as a binary number, in two's complement if it's signed.
+  No other bit of the word changes that count, or whether it's usable, and only a bad word or an
+  `invalid` count gives none. A value is count × scale + bias, rounded once as above, and is unusable
+  only if it's then beyond ±1e12. Reading the list's cells and the stored numbers, telling which are
+  whole, naming states and passing each row through these steps are only tested. That's by comparing
+  a raw log's report with that of a plain model's conversion.
+- **Stored numbers.** A decoded channel keeps as many as it has usable samples, and each wrong sample
+  has its true position among those. Only a decoded channel's mismatch or stuck value gets the extra
+  line, and it always does. That the line gives the cited row's number and count is only tested.
 - **The test signal.** Between the bench's samples, a number moves in a straight line and a heading
   turns steadily the shorter way, both to the nearest millionth, and a state holds.
 - **What's wrong.** A heading's error is the shorter way around the compass, so north adds nothing to

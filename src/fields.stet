@@ -6,9 +6,25 @@ pub type Bit = Int where 1 <= it <= 32
 pub data Field { low: Bit, high: Bit, is_signed: Bool } where low <= high
 
 pub fn Field.count(self, word: u32) -> Int {
+  // The bits are read as a binary number. In two's complement, the top one counts negatively.
+  spec binary = (Int(word) % (1 << @high)) >> (@low - 1)
+  spec is_negative = @is_signed and has_bit32(word, @high - 1)
+  claim result == binary - if is_negative { 2 << (@high - @low) } else { 0 }
+
   width = @high - @low + 1
   unsigned = (Int(word) >> (@low - 1)) & ((1 << width) - 1)
   if @is_signed and unsigned >= (1 << (width - 1)) { unsigned - (1 << width) } else { unsigned }
+}
+
+pub spec fn Field.is_same_in(self, word: u32, other: u32) -> Bool {
+  every at in 0..32 {
+    if @low <= at + 1 <= @high { has_bit32(word, at) == has_bit32(other, at) }
+  }
+}
+
+// Each of the field's bits matters to the count, and no other does.
+pub proof fn only_its_bits_count(field: Field, word: u32, other: u32) {
+  claim (field.count(word) == field.count(other)) == field.is_same_in(word, other)
 }
 
 expect Field { low: 3, high: 12, is_signed: false }.count(2226) == 556

@@ -28,6 +28,10 @@ pub type Strip {
   claim every mismatch in @episodes.flat_map(episode => episode.mismatches) {
     mismatch.is_measured_against(@signal)
   }
+  // The report looks up a wrong sample's stored number by this position.
+  claim every mismatch in @episodes.flat_map(episode => episode.mismatches) {
+    @recorded.samples.get(mismatch.position) == mismatch.sample
+  }
 
 // How many wrong samples have this number. A log's own numbers may repeat.
 pub spec fn Strip.count_wrong(self, number: Int) -> Int {

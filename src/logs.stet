@@ -41,6 +41,12 @@ pub data Logbook {
   unlisted: Set<Text>,    // the names of the other channels
 }
 
+spec fn Logbook.is_in_step(self, listed: [Channel]) -> Bool {
+  @tracks.size == listed.size and @raw.size == listed.size and every at, channel in listed {
+    if channel.decoder is not none { @raw[at].size == @tracks[at].samples.size }
+  }
+}
+
 pub type Source = bench | recorder
 
 // Both logs are read with the same StateNames, so that a state has the same code in each.
@@ -58,6 +64,9 @@ pub fn parse(text: Str, source: Source, listed: [Channel], edit states: StateNam
     every track in result.tracks { track.is_in_order() }
   }
 
+  // A decoded channel has as many stored numbers as usable samples.
+  claim if succeeds and source is :recorder { result.is_in_step(listed) }
+
   // In the recorder's log, several channels may share a name.
   var positions = Map<Text, List<Int>>()
   for at, channel in listed {
@@ -72,6 +81,8 @@ pub fn parse(text: Str, source: Source, listed: [Channel], edit states: StateNam
   }
 
   sheets.each_row(text, ["time", "channel", "value"], row => {
+    invariant if source is :recorder { log.is_in_step(listed) }
+
     name = cell(row, "channel")
     readers = positions.get(name) else {
       log.unlisted.add(name)
@@ -82,6 +93,8 @@ pub fn parse(text: Str, source: Source, listed: [Channel], edit states: StateNam
     is_raw = source is :recorder and readers.any(at => listed[at].decoder is not none)
     stored = if is_raw { parse_shared(logged) } else { none }
     for at in readers {
+      invariant if source is :recorder { log.is_in_step(listed) }
+
       edit codes = states.codes[at]
       value = if is_raw and listed[at].decoder is some(decoder) {
         decode(stored, decoder, listed[at].kind, edit codes, edit log.raw[at])

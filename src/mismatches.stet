@@ -36,6 +36,7 @@ pub fn find(signal: Signal, recorded: [Sample]) -> List<Mismatch> {
   claim result.map(mismatch => mismatch.sample)
     == recorded.filter(sample => is_wrong(signal, sample))
   claim every mismatch in result { mismatch.is_measured_against(signal) }
+  claim every mismatch in result { recorded.get(mismatch.position) == mismatch.sample }
 
   var found = List<Mismatch>()
   for position, sample in recorded {

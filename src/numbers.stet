@@ -39,6 +39,8 @@ pub fn Number.to_int(self) -> Int? {
 }
 
 pub fn ten_to(exponent: Size) -> Integer {
+  claim result.value() == big.power(10, exponent)
+
   if 10.checked_pow(exponent) is some(small) { return Integer.from_int(small) }
   Integer.from_int(10).pow(exponent)
 }
