@@ -1,9 +1,10 @@
 # Notes
 
 ## Open questions
-- Should a count in `invalid` or `codes` that the channel's `bits` can't give be refused? The ticket
-  gives counts no range, so it's accepted and never matches. That includes 4095 for twelve signed bits,
-  whose count is -1.
+- In a log with no `sample` column, should `--from` and `--until` renumber the samples? The ticket says
+  that the report is as if the left-out rows had been deleted, which would count from the first kept
+  row. But rule 5 and SPEC.md ask for the original numbers, so left-out rows are still counted. A
+  dropout cites the same numbers as a mismatch, so that a number always means one row.
 
 ## Rules that must always hold
 1. A heading that passes through north never counts as a large error.
@@ -11,7 +12,8 @@
 3. A state is never interpolated: it stays as it was logged until the next sample.
 4. One clock correction applies to all channels.
 5. Each reported mismatch cites the sample numbers of the original logs.
-6. Every sample that disagrees with the test signal is reported once, and none that agrees is.
+6. Every sample that disagrees with the test signal is reported once, unless `--from` or `--until`
+   leaves it out, and none that agrees is.
 7. A recorder that stored every sample on time and within tolerance throughout the test, with a steady
    drift within 1,000 ppm, gets no finding of any kind because of the estimated clock. The one
    exception is a wrong or unusable sample that the other values clearly put inside the test. That's
@@ -24,6 +26,7 @@
     beforehand by the channel list's rules.
 12. Bits of a word outside a channel's `bits` never change that channel's value.
 13. The stored number that a finding gives is the one in the cited row of the recorder's log.
+14. The value in a row that `--from` or `--until` leaves out never changes the clock or any finding.
 
 ## Other rules
 - Times are kept to a microsecond, up to ±1e10 s, and values to a millionth, up to ±1e12.
@@ -36,8 +39,17 @@
 - A scale's digits beyond 12 places are rounded, halves away from zero, before its range is checked.
 - A count in `invalid` or `codes` is a whole number that fits in 64 signed bits. An empty item, as in
   `1;2;`, is malformed. A state's name is all that follows the first `=`.
+- With `bits`, a count in `invalid` or `codes` that they and `signed` can't give is refused.
 - With `codes` and no `bits`, a stored 1.5 is a state called `code 1.5`.
-- A log in which a channel's time repeats or goes back, or with a byte that isn't UTF-8, is refused.
+- A log with a byte that isn't UTF-8 is refused. So is one in which a channel's time repeats or goes
+  back, among the rows that aren't left out.
+- `--from` and `--until` leave out the recorder's rows before and after those times, on its own clock.
+  The report, the pages and the exit code are as if those rows had been deleted, except that they still
+  count toward default sample numbers and an error's line number.
+- Both options are rounded to a microsecond, as a row's time is, before anything is compared. A row's
+  time beyond ±1e10 s can't be read, so that row isn't left out.
+- A range is refused if it ends before it starts, or if no listed channel keeps a row, usable or not. If
+  only some keep none, each of those has a dropout.
 - A heading is taken modulo 360, so a stored 3600 agrees with north.
 - A skipped sample number isn't a dropout, since channels may share one count.
 - Names of channels and states have to match exactly, apart from spaces around them.
