@@ -68,11 +68,13 @@ cell is as if absent, and spaces around the items in a cell don't matter.
 | `source` | The channel's name in that log, by default its own. Channels may share a source, and each gets all of its rows, with the same sample numbers. A name that's no channel's source gets a warning. |
 | `bits` | One bit, or an upward range such as `3-12`, from 1 (least significant) to 32. They give the count, which is otherwise the stored number itself. With `bits`, a stored number that isn't whole and from 0 to 4294967295 is unusable. |
 | `signed` | `yes` or `no`. Yes needs `bits`, and reads them as two's complement. |
-| `invalid` | Whole counts that mean no data, such as `4094;4095`. Such a sample is unusable, for this channel only. The sign comes first, so twelve signed bits that are all set are `-1`, and not `4095`. |
+| `invalid` | Whole counts that mean no data, such as `4094;4095`. Such a sample is unusable, for this channel only. The sign comes first, so twelve signed bits that are all set are `-1`, and `4095` is refused. |
 | `scale`, `bias` | For a number or a heading, by default 1 and 0. The value is count × scale + bias, rounded once to the nearest millionth, halves away from zero. A scale is kept to 12 decimal places, and is within ±1e6 and not 0. A result beyond ±1e12 is unusable. |
 | `codes` | For a state, which needs them if it has `bits` or `invalid`: whole counts and their names, such as `0=UP;1=TRANSIT;2=DOWN`. Each count is listed once, but several may name one state. One that isn't listed, such as 3, is a state called `code 3`. |
 
-A list that breaks these rules is refused, with the line and the column's name.
+With `bits`, each count in `invalid` or `codes` has to be one that they can give, such as 0 to 4095 for
+twelve bits, or -2048 to 2047 if they're signed. A list that breaks these rules is refused, with the
+line and the column's name.
 
 A channel with `bits`, `invalid`, `scale`, `bias` or `codes` is decoded. For it, a stored value that
 isn't a number is unusable, even for a state. Tolerances, the clock, findings and strips go by the

@@ -102,6 +102,11 @@ fn parse_decoder(row: csv.Reader, kind: Kind) -> Decoder? {
   }
 
   check_columns_suit(row, kind)
+  if decoder.field is some(field) {
+    check_counts_fit(row, field, "invalid", decoder.invalid.keys())
+    check_counts_fit(row, field, "codes", decoder.codes.keys())
+  }
+
   columns = ["bits", "invalid", "scale", "bias", "codes"]
   if columns.any(column => is_given(row, column)) { decoder } else { none }
 }
@@ -119,6 +124,16 @@ fn check_columns_suit(row: csv.Reader, kind: Kind) {
   for column in ["bits", "invalid"] {
     if is_given(row, column) and not is_given(row, "codes") {
       fail bad(row, "a state with {column} needs codes")
+    }
+  }
+}
+
+// A count that no word gives would never match, so a word that means no data could pass as a value.
+fn check_counts_fit(row: csv.Reader, field: Field, column: Str, counts: [Int]) {
+  (lowest, highest) = field.limits()
+  for count in counts {
+    if count < lowest or count > highest {
+      fail bad(row, "count {count} in {column} is outside the bits' range of {lowest} to {highest}")
     }
   }
 }

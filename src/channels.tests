@@ -87,4 +87,33 @@ test "bits, signed and invalid have to be well formed, and come with what they n
   expect refusal("state", "invalid", "1") == "a state with invalid needs codes"
 }
 
+test "a count in invalid or codes has to be one that the bits can give" {
+  (field, lowest, highest) = each(
+    ("1-12,yes", -2048, 2047),
+    ("3-12,no", 0, 1023),
+    ("7,", 0, 1),
+    ("32,yes", -1, 0),
+    ("1-32,", 0, 4_294_967_295),
+    ("1-32,yes", -2_147_483_648, 2_147_483_647),
+  )
+  columns = "bits,signed,invalid,codes"
+  expect refusal("state", columns, "{field},{lowest};{highest},{lowest}=A;{highest}=B")
+    == "accepted"
+
+  count = each(lowest - 1, highest + 1, Int.min_value(), Int.max_value())
+  (kind, cells, column) = each(
+    ("number", "0;{count},", "invalid"),
+    ("state", "{count};0,0=A", "invalid"),
+    ("state", "0,0=A;{count}=B", "codes"),
+  )
+  expect refusal(kind, columns, "{field},{cells}")
+    == "count {count} in {column} is outside the bits' range of {lowest} to {highest}"
+}
+
+test "without bits, any count may be listed" {
+  count = each(Int.min_value(), -1, 4_294_967_296, Int.max_value())
+  expect refusal("state", "signed,invalid,codes", "{each("", "no")},{count},{count}=A")
+    == "accepted"
+}
+
 expect parse("channel,kind,source,signed\ngear,state,W5,no\n")[0].decoder is none

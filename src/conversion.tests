@@ -24,6 +24,7 @@ pub data Recipe {
 
 pub const columns = "bits,signed,invalid,scale,bias,codes"
 
+// A count that the bits can't give is left off, since the list would be refused.
 pub fn Recipe.cells(self) -> Text {
   field: Text = if @bits is some((a, b)) {
     "{min(a, b)}-{max(a, b)},{if @is_signed { "yes" } else { "no" }}"
@@ -31,8 +32,18 @@ pub fn Recipe.cells(self) -> Text {
     ","
   }
 
-  if @kind is :state { return "{field},{@invalid},,,0=UP;1=DOWN;-1=DOWN" }
-  "{field},{@invalid},{@scale.cell},{@bias},"
+  invalid: Text = if @can_give(@invalid) { "{@invalid}" } else { "" }
+  if @kind is not :state { return "{field},{invalid},{@scale.cell},{@bias}," }
+
+  downs = [1, -1].filter(count => @can_give(count)).map(count => "{count}=DOWN")
+  "{field},{invalid},,,0=UP;{downs.join(";")}"
+}
+
+// Stores the count in the bits, and sees whether it comes back.
+fn Recipe.can_give(self, count: Int) -> Bool {
+  (a, b) = @bits else return true
+  word = (count * 2.pow(min(a, b) - 1)).floor_mod(2.pow(32))
+  @count(2 * word) == 2 * count
 }
 
 // Writes a number of halves.

@@ -45,7 +45,7 @@ test "with bits, a stored number has to be a 32-bit word" {
 }
 
 test "it's the count, with its sign, that may be invalid" {
-  decoder = decoder_of("bits,signed,invalid", "2-13,yes, -2048 ; 4095;6")
+  decoder = decoder_of("bits,signed,invalid", "2-13,yes, -2048 ; 2047;6")
   expect ["4096", "8190", "6", "13"].map(word => decoder.count(number(word))?.to_int())
     == [none, -1, 3, none]
 

@@ -16,6 +16,12 @@ pub fn Field.count(self, word: u32) -> Int {
   if @is_signed and unsigned >= (1 << (width - 1)) { unsigned - (1 << width) } else { unsigned }
 }
 
+// Returns the lowest and the highest count. Some word gives each one between them.
+pub fn Field.limits(self) -> (Int, Int) {
+  size = 1 << (@high - @low + 1)
+  if @is_signed { (-size / 2, size / 2 - 1) } else { (0, size - 1) }
+}
+
 pub spec fn Field.is_same_in(self, word: u32, other: u32) -> Bool {
   every at in 0..32 {
     if @low <= at + 1 <= @high { has_bit32(word, at) == has_bit32(other, at) }

@@ -408,6 +408,21 @@ test "a signed channel without bits is refused" with scenarios {
   })
 }
 
+test "a no-data word that's listed without its sign is refused" with scenarios {
+  list = """
+    channel,kind,unit,tolerance,rate,source,bits,signed,invalid,scale
+    pitch,number,deg,1,1,W2,1-12,yes,4095,0.087890625
+    """
+  fed = "time,channel,value 0,pitch,0 2,pitch,0"
+  with_raw_log(list, fed, "time,channel,value 0,W2,0 1,W2,4095 2,W2,0", () => {
+    expect run_command(raw_command)
+      == refusal("c.csv: line 2: count 4095 in invalid is outside the bits' range of -2048 to 2047")
+
+    write_file("c.csv", list.replace("4095", "-1"))
+    expect run_command(raw_command).stdout.contains("No value in recorded sample 2.")
+  })
+}
+
 test "the worst sample's own row is given, on its page too, though its number repeats"
     with scenarios {
   list = "channel,kind,tolerance,rate,source,bits,invalid\na,number,1,1,W5,2-8,127\n"
