@@ -4,7 +4,7 @@ import ./channels { Channel, Kind }
 import ./decoders { Decoder }
 import ./numbers { Number }
 import ./sheets { bad, cell }
-import ./units { Value }
+import ./units { Span, Value }
 
 // `number` is the sample's number in the log that it came from.
 pub data Sample { number: Int, time: Int, value: Value }
@@ -20,6 +20,8 @@ pub data Blank { number: Int, time: Int }
 
 // One channel of one log, in order of time.
 pub data Track { samples: List<Sample> = [], blanks: List<Blank> = [] }
+
+pub fn Track.is_empty(self) -> Bool { @samples.is_empty() and @blanks.is_empty() }
 
 // Two times may be equal, as they can be after a clock correction.
 pub spec fn Track.is_in_order(self) -> Bool {
@@ -59,7 +61,14 @@ pub fn StateNames.new(listed: [Channel]) -> StateNames {
 // Returns each channel's states. A state's code is its position among them.
 pub fn StateNames.list(self) -> List<List<Text>> { @codes.map(codes => codes.keys()) }
 
-pub fn parse(text: Str, source: Source, listed: [Channel], edit states: StateNames) -> Logbook {
+// Rows outside the `range` are left out, but still count toward the default sample numbers.
+pub fn parse(
+  text: Str,
+  source: Source,
+  listed: [Channel],
+  edit states: StateNames,
+  range: Span? = none,
+) -> Logbook {
   claim if succeeds {
     every track in result.tracks { track.is_in_order() }
   }
@@ -80,10 +89,19 @@ pub fn parse(text: Str, source: Source, listed: [Channel], edit states: StateNam
     unlisted: Set(),
   }
 
+  var left_out = List.filled(listed.size, 0)  // how many of each channel's rows, so far
   sheets.each_row(text, ["time", "channel", "value"], row => {
     invariant if source is :recorder { log.is_in_step(listed) }
 
     name = cell(row, "channel")
+    if range is some(kept) and is_outside(row, kept) {
+      if positions.get(name) is some(readers) {
+        for at in readers { left_out[at] += 1 }
+      }
+
+      return
+    }
+
     readers = positions.get(name) else {
       log.unlisted.add(name)
       return
@@ -103,11 +121,16 @@ pub fn parse(text: Str, source: Source, listed: [Channel], edit states: StateNam
       }
 
       if value is none and source is :bench { fail bad(row, "{name} has no usable value") }
-      log.tracks[at].add(row, value)
+      log.tracks[at].add(row, value, left_out[at])
     }
   })
 
   log
+}
+
+// A row whose time can't be read isn't outside any range.
+fn is_outside(row: csv.Reader, range: Span) -> Bool {
+  units.parse_time(cell(row, "time")) is some(time) and not range.has(time)
 }
 
 fn parse_value(text: Str, channel: Channel, edit codes: Map<Text, Value>) -> Value? {
@@ -144,7 +167,7 @@ fn code_of(state: Str, edit codes: Map<Text, Value>) -> Value {
   codes.get_or_insert(state, next)
 }
 
-fn Track.add(edit self, row: csv.Reader, reading: Value?) {
+fn Track.add(edit self, row: csv.Reader, reading: Value?, left_out: Int) {
   claim if (old self).is_in_order() { @is_in_order() }
 
   time = units.parse_time(cell(row, "time"))
@@ -156,7 +179,7 @@ fn Track.add(edit self, row: csv.Reader, reading: Value?) {
   number = if row.get("sample") is some(given) {
     given.trim().to_int() else fail bad(row, "the sample number must be a whole number")
   } else {
-    @samples.size + @blanks.size + 1
+    left_out + @samples.size + @blanks.size + 1
   }
 
   if reading is some(value) {

@@ -95,3 +95,38 @@ test "a decoded state has to be stored as a number" {
   )
   expect log.tracks[0].blanks.map(blank => blank.number) == [1, 2]
 }
+
+// Reads the rows from 10 to 20 s. To keep them short here, they're separated by spaces.
+fn read_range(rows: Str, header: Str = "time,channel,value") -> Logbook {
+  listed = channels.parse("channel,kind,tolerance,source\na,number,1,W5\nb,state,,W5\nc,state,,\n")
+  var states = StateNames(listed)
+  range = Span { start: 10 * second, end: 20 * second }
+  parse("{header} {rows}".replace(" ", "\n"), :recorder, listed, edit states, range)
+}
+
+test "a range keeps the rows at its ends, to the microsecond" {
+  log = read_range("9.999999,c,UP 9.9999996,c,UP 20.0000004,c,UP 20.000001,c,UP")
+  expect log.tracks[2].samples.map(sample => sample.time) == [10 * second, 20 * second]
+}
+
+test "left-out rows still count toward the sample numbers of each channel that reads them" {
+  log = read_range("5,W5,1 5,W5, 1,c,UP 7,flaps,1 10,W5,1 10,c,UP 99,W5,1 11,W5, 12,W5,1")
+  expect log.tracks.map(track => track.samples.map(sample => sample.number))
+    == [[3, 6], [3, 6], [2]]
+  expect log.tracks[0].blanks.map(blank => blank.number) == [5]
+}
+
+test "nothing else in a left-out row is looked at" {
+  header = "sample,time,channel,value"
+  row = each("x,30,c,UP", "1,5,c,ODD", "1,30,flaps,1", "1,30,,", "1,30,W5, 1,30,W5, 1,25,W5,")
+  expect read_range("{row} 7,15,c,UP {row} 8,16,c,DOWN {row}", header)
+    == read_range("7,15,c,UP 8,16,c,DOWN", header)
+}
+
+test "a range doesn't leave out a time that can't be read, or excuse bad CSV or a kept row" {
+  time = each("soon", "", "NaN", "1e11", "-1e999999999999")
+  expect read_range("15,c,UP {time},flaps,1").unlisted.keys() == ["flaps"]
+
+  row = each("{time},c,UP", "30,c", "30,c,UP,1", "30,c,\"UP", "15,c,UP", "14,c,UP")
+  expect read_range("15,c,UP 30,c,UP {row}") fails BadLine { line: 4, .. }
+}

@@ -8,7 +8,7 @@ import ./logs { StateNames }
 import ./pages
 import ./report { Report }
 import ./sheets { BadLine }
-import ./units
+import ./units { Span, max_time }
 
 // Compares what a flight recorder stored with the test signals that it was fed.
 data Options {
@@ -19,11 +19,28 @@ data Options {
   page_seconds: PageSeconds?,  // split the overview into pages that show this long
   offset: Seconds?,            // how far the recorder's clock starts ahead, if you know
   drift: Ppm?,                 // how much the recorder's clock gains, in parts per million
-} where drift is none or offset is not none, "--drift needs --offset"
+  from: RecorderTime?,         // leave out the recorder's rows before this time on its clock
+  until: RecorderTime?,        // leave out the recorder's rows after this time on its clock
+}
+  where drift is none or offset is not none, "--drift needs --offset",
+    not (from is some(start) and until is some(end) and end.micros < start.micros),
+    "--until is before --from"
 
 type Seconds = F64 where -2e10 <= it <= 2e10, "must be from -2e10 to 2e10"
 type PageSeconds = Int where 1 <= it <= 20_000_000_000, "must be from 1 to 2e10"
 type Ppm = F64 where -500_000.0 <= it <= 500_000.0, "must be from -500000 to 500000"
+
+// It's read just as a row's time is. A float would miss the microseconds of a large one.
+data RecorderTime { micros: Int }
+
+RecorderTime is Shown {
+  fn text(self) -> Text { units.exact(@micros) }
+}
+
+RecorderTime is FromText {
+  misfit = "must be a number of seconds from -1e10 to 1e10"
+  fn read(text: Str) -> RecorderTime? { RecorderTime { micros: try units.parse_time(text) } }
+}
 
 Options is cli.Cli {
   signals as "SIGNALS",
@@ -32,7 +49,9 @@ Options is cli.Cli {
   out as "-o --out FOLDER",
   page_seconds as "--page-seconds SECONDS",
   offset as "--offset SECONDS",
-  drift as "--drift PPM"
+  drift as "--drift PPM",
+  from as "--from SECONDS",
+  until as "--until SECONDS"
 }
 
 data Stop { message: Text }
@@ -49,6 +68,11 @@ fn Options.known_clock(self) -> KnownClock? {
   }
 }
 
+fn Options.range(self) -> Span? {
+  if @from is none and @until is none { return none }
+  Span { start: @from?.micros else -max_time, end: @until?.micros else max_time }
+}
+
 fn make_report(options: Options) -> Report {
   listed = read_csv(options.channels.path(), options.channels.text(), text => channels.parse(text))
   var states = StateNames(listed)
@@ -56,9 +80,14 @@ fn make_report(options: Options) -> Report {
     logs.parse(text, :bench, listed, edit states)
   })
 
+  range = options.range()
   stored = read_csv(options.recorded.path(), options.recorded.text(), text => {
-    logs.parse(text, :recorder, listed, edit states)
+    logs.parse(text, :recorder, listed, edit states, range)
   })
+
+  if range is not none and stored.tracks.all(track => track.is_empty()) {
+    fail Stop { message: "--from and --until keep no recorded rows of any listed channel" }
+  }
 
   bench.compare(listed, fed, stored, states, options.known_clock()) catch problem {
     fail Stop { message: explain(problem) }

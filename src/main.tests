@@ -433,3 +433,142 @@ test "the worst sample's own row is given, on its page too, though its number re
     expect read_file("out/details-1.svg")?.count(">{line}<") == 1
   })
 }
+
+const retest_list = "channel,kind,unit,tolerance,rate\naltitude,number,ft,25,1\ngear,state,,,1\n"
+
+const retest_signals = """
+  time,channel,value 0,altitude,0 3,altitude,1200 5,altitude,400 9,altitude,3600
+  12,altitude,3000 0,gear,DOWN 4.5,gear,UP 12,gear,UP
+  """
+
+// One channel's rows, a second apart. They have a `sample` column if there's a first number.
+fn rows_from(start: Int, channel: Str, values: Str, first_number: Int?) -> Text {
+  var rows = ""
+  for at, value in values.words().list() {
+    rows.add("{start + at},{channel},{value}{first_number.map(first => ",{first + at}") else ""} ")
+  }
+
+  rows
+}
+
+fn sound_run(start: Int, first_number: Int? = none) -> Text {
+  altitudes = "0 400 800 1200 800 400 1200 2000 2800 3600 3400 3200 3000"
+  rows_from(start, "altitude", altitudes, first_number)
+    + rows_from(start, "gear", "DOWN ".repeat(5) + "UP ".repeat(8), first_number)
+}
+
+// The first run is sound, and the second has a wrong altitude.
+fn two_runs() -> Text {
+  "time,channel,value,sample {sound_run(100, 5001)}{sound_run(200, 7001).replace("2000", "3024")}"
+}
+
+fn run_retest(options: Str) -> CommandResult { run_command("s.csv r.csv -c c.csv {options}") }
+
+fn pass_at(offset: Int) -> CommandResult {
+  stdout = """
+    Recorder clock: offset +{offset}.000 s at bench time 0.000 s, drift +0.0 ppm.
+    Checked 26 samples in 2 channels: 0 dropouts, 0 stuck values, 0 mismatches.
+
+    """
+  CommandResult { stdout }
+}
+
+const second_run_report = """
+  Recorder clock: offset +200.000 s at bench time 0.000 s, drift +0.0 ppm.
+  Checked 26 samples in 2 channels: 0 dropouts, 0 stuck values, 1 mismatch.
+
+  #1 altitude: mismatch at 7.000 s
+    Wrong in recorded sample 7008.
+    Sample 7008 has 3024 ft instead of 2000 ft (signal samples 3-4), off by +1024 ft.
+
+  """
+
+test "a rough --from or --until picks one run, with no warning of the other" with scenarios {
+  with_raw_log(retest_list, retest_signals, two_runs(), () => {
+    expect run_retest("--from 190") == CommandResult { exit_code: 1, stdout: second_run_report }
+    expect run_retest("--until 150") == pass_at(100)
+    expect run_retest("--from -1e10 --until 1e10") == run_retest("")
+  })
+}
+
+test "without a sample column, a picked run cites the numbers of the whole log" with scenarios {
+  stored = "time,channel,value {sound_run(100)}{sound_run(200).replace("2000", "3024")}"
+  with_raw_log(retest_list, retest_signals, stored, () => {
+    stdout = second_run_report.replace("7008", "21")
+    expect run_retest("--from 190") == CommandResult { exit_code: 1, stdout }
+    expect run_retest("--offset 200") == CommandResult { exit_code: 1, stdout }
+  })
+}
+
+test "rows on either side of a run may be faulty, unlisted or out of order" with scenarios {
+  stored = "time,channel,value 50,altitude,7 50,altitude, 20,altitude,9 60,flaps,10 "
+    + sound_run(100).replace("108,gear,UP", "108,gear,DOWN")
+    + sound_run(200)
+    + sound_run(300).replace("302,altitude,800", "302,altitude,")
+  with_raw_log(retest_list, retest_signals, stored, () => {
+    expect run_retest("--from 200 --until 212") == pass_at(200)
+  })
+}
+
+test "a range that cuts into the test gives dropouts" with scenarios {
+  list = retest_list.replace("gear,state,,,1\n", "")
+  fed = retest_signals.cut_text(" 0,gear").0
+  stored = two_runs().cut_text("100,gear").0
+  with_raw_log(list, fed, stored, () => {
+    stdout = """
+      Recorder clock: offset +100.000 s at bench time 0.000 s, drift +0.0 ppm.
+      Checked 8 samples in 1 channel: 2 dropouts, 0 stuck values, 0 mismatches.
+
+      #1 altitude: dropout from 0.000 to 2.000 s
+        Nothing usable before recorded sample 5003.
+
+      #2 altitude: dropout from 9.000 to 12.000 s
+        Nothing usable after recorded sample 5010.
+
+      """
+    expect run_retest("--offset 100 --from 102 --until 109.999999")
+      == CommandResult { exit_code: 1, stdout }
+  })
+}
+
+test "a run that's picked from a raw log gives its own stored number" with scenarios {
+  list = """
+    channel,kind,unit,tolerance,rate,source,bits,invalid,scale,bias,codes
+    altitude,number,ft,25,1,W5,3-12,1023,8,-1000,
+    gear,state,,,1,W5,1-2,,,,0=UP;2=DOWN;3=FAULT
+    """
+  words = "502 702 902 1102 902 700 1100 1500 1900 2300 2200 2100 2000"
+  stored = "time,channel,value,sample "
+    + rows_from(100, "W5", words, 5001)
+    + rows_from(200, "W5", words.replace("1500", "2012"), 7001)
+  with_raw_log(list, retest_signals, stored, () => {
+    stdout = "{second_run_report}  Sample 7008 was stored in W5 as 2012 (count 503).\n"
+    expect run_retest("--from 150.5 --until 250") == CommandResult { exit_code: 1, stdout }
+  })
+}
+
+test "a range has to be two times in order" with scenarios {
+  with_raw_log(retest_list, retest_signals, two_runs(), () => {
+    (options, message) = each(
+      ("--from 200 --until 150", "--until is before --from"),
+      ("--from 9999999999.000002 --until 9999999999.000001", "--until is before --from"),
+      ("--from 10000000000.000001", "--from must be a number of seconds from -1e10 to 1e10"),
+      ("--until -10000000000.000001", "--until must be a number of seconds from -1e10 to 1e10"),
+      ("--until NaN", "--until must be a number of seconds from -1e10 to 1e10"),
+    )
+    expect run_retest(options) == refusal("{message} (see --help)")
+  })
+}
+
+test "a range has to keep a row of some listed channel, usable or not" with scenarios {
+  stored = two_runs() + "250,flaps,1,1 9999999999.000001,gear,,1"
+  with_raw_log(retest_list, retest_signals, stored, () => {
+    no_rows = refusal("--from and --until keep no recorded rows of any listed channel")
+    expect run_retest("--offset 100 --from 0 --until 12") == no_rows
+    expect run_retest("--from 213 --until 9999999999") == no_rows
+    expect run_retest("--from 9999999999.000002") == no_rows
+
+    ran = run_retest("--offset 100 --from 9999999999.000001 --until 9999999999.000001")
+    expect ran.exit_code == 1 and ran.stdout.count("Nothing usable was recorded.") == 2
+  })
+}

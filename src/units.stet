@@ -8,7 +8,7 @@ pub type Value = Int where -max_value <= it <= max_value
 const max_value = 1_000_000_000_000 * one
 
 // This is over 300 years, so a log may count its seconds from 1970.
-const max_time = 10_000_000_000 * second
+pub const max_time = 10_000_000_000 * second
 
 // A float is quicker to read, but beyond this it can't tell one millionth from the next.
 const max_precise_float = 4e9
