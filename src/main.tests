@@ -572,3 +572,76 @@ test "a range has to keep a row of some listed channel, usable or not" with scen
     expect ran.exit_code == 1 and ran.stdout.count("Nothing usable was recorded.") == 2
   })
 }
+
+table Mark | micros: Int {
+  early    | 50_000_000
+  start    | 100_000_000
+  inside   | 106_500_000
+  end      | 112_000_000
+  between  | 150_000_000
+  restart  | 200_000_000
+  almost   | 211_999_999
+  late     | 300_000_000
+}
+
+table Stray | cells: Str {
+  wild      | "altitude,99999"
+  unusable  | "altitude,"
+  new_state | "gear,JAMMED"
+  unlisted  | "flaps,10"
+}
+
+// A plain model, which deletes rows by hand. It writes in each row's number from the whole log
+// first, and leaves an empty line for each that it deletes, so that an error names the same line.
+fn delete_outside(rows: [Text], from: Mark?, until: Mark?) -> Text {
+  var log = "time,channel,value,sample\n", counts = Map<Text, Int>()
+  for row in rows {
+    cells = row.split(',').list()
+    counts.increment(cells[1])
+    time = (cells[0].to_float() else panic("not a time")) * 1e6
+    is_early = from is some(first) and time.round() < F64(first.micros)
+    is_late = until is some(last) and time.round() > F64(last.micros)
+    log.add(if is_early or is_late { "\n" } else { "{row},{counts[cells[1]]}\n" })
+  }
+
+  log
+}
+
+fn saved_pages(folder: Str) -> List<Text?> {
+  ["overview-1", "details-1", "details-2", "details-3"].map(
+    name => read_file("{folder}/{name}.svg")
+  )
+}
+
+test "a range gives the report, pages and exit code of a log with the other rows deleted" (
+  strays: List<(u8, Mark, Stray)>,
+  ends: (Mark?, Mark?),
+  is_estimated: Bool,
+) with scenarios {
+  is_backward = ends is (some(first), some(last)) and last.micros < first.micros
+  (from, until) = if is_backward { (ends.1, ends.0) } else { ends }
+  var range = ""
+  if from is some(mark) { range.add(" --from {mark.micros}e-6") }
+  if until is some(mark) { range.add(" --until {mark.micros}e-6") }
+
+  runs = sound_run(100) + sound_run(200).replace("2000", "3024")
+  var rows: List<Text> = runs.words().map(row => "{row}")
+  for (at, mark, stray) in strays {
+    rows.insert(Int(at) % (rows.size + 1), "{mark.micros}e-6,{stray.cells}")
+  }
+
+  with_raw_log(retest_list, retest_signals, "time,channel,value {rows.join(" ")}", () => {
+    clock = if is_estimated { "" } else { " --offset 200" }
+    picked = run_retest("-o picked{clock}{range}")
+
+    kept = delete_outside(rows, from, until)
+    if not kept.contains("altitude") and not kept.contains("gear") {
+      expect picked == refusal("--from and --until keep no recorded rows of any listed channel")
+      return
+    }
+
+    write_file("r.csv", kept)
+    expect picked == run_retest("-o deleted{clock}")
+    expect saved_pages("picked") == saved_pages("deleted")
+  })
+}
