@@ -25,6 +25,7 @@ enlarge each finding. The exit code is 0 if nothing was found, 1 if something wa
 | `-o`, `--out FOLDER` | Where to save the pages, in place of an earlier run's. Without it, there's only the report. |
 | `--page-seconds SECONDS` | Splits a long overview into pages that each show this long. |
 | `--offset SECONDS`, `--drift PPM` | How far ahead the recorder's clock is when the test starts, and how much it gains. These replace the estimate, which steady or repeating signals can defeat. |
+| `--from SECONDS`, `--until SECONDS` | Leave out the recorder's rows before or after this time on its own clock. Give either or both to [pick one run](#picking-a-run). |
 
 ## The files
 
@@ -50,6 +51,27 @@ tested up to its last row, so log it again when the test ends.
 | `unit` | Optional: a label. |
 | `rate` | Optional: the samples a second to expect. By default, it's the channel's usual rate in the test or in the whole recording, whichever is faster. So give it to catch a channel that's slow or loses samples most of the time. |
 | `slack` | Optional: how many seconds early or late a value may be. The default is 0.1. |
+
+## Picking a run
+
+After a retest the recorder holds both runs, and only the one that fits best is checked. To choose,
+give rough times around the one that you want. If the retest began some time after 5,000 s on the
+recorder's clock, the first command checks the original run, and the second checks the retest:
+
+    tmp/main signals.csv recorded.csv -c channels.csv --until 5000
+    tmp/main signals.csv recorded.csv -c channels.csv --from 5000
+
+The times are from -1e10 to 1e10, kept to a microsecond, and a row at exactly either one stays. The
+bench's log is used whole.
+
+- **It's as if the other rows had been deleted.** The clock is estimated from the rest. A left-out row
+  brings no warning, and its time may repeat or go back. But the whole file has to be valid CSV and
+  UTF-8, and a row whose time can't be read isn't left out.
+- **Samples keep their numbers.** Without a `sample` column, each channel's rows still count from the
+  top of the file, so that a finding leads you to its row.
+- **Leave a margin.** A range that cuts into the test gives the dropouts of a late start or an early
+  stop. A cut that's too short for a dropout just leaves its samples unchecked.
+- **The exit code is 2** if `--until` is before `--from`, or if none of the listed channels keeps a row.
 
 ## Raw logs
 
@@ -93,7 +115,7 @@ before you sign a unit off.
 
 | Warning | What to do |
 |-|-|
-| The recording goes on long after the test | Only the run that fits best was checked. If you ran the test again, give the later run's `--offset`, or erase the recorder and run it once. |
+| The recording goes on long after the test | Only the run that fits best was checked. If you ran the test again, [pick a run](#picking-a-run) with `--from` or `--until`. |
 | No rate is listed | A channel that loses every second sample just looks slow. Give each named channel its `rate` in the channel list. |
 | The test signal stops too soon | A number's or a heading's last bench row is over 5 s before the test's end, or a state changes at the very end. Let the test run on for a few samples after the last change, and then log every channel again. |
 
@@ -103,7 +125,8 @@ The recording may hold other flights before and after the test. Those aren't che
 
 Where channels disagree about timing, the clock goes with the larger number of them, whether they're
 smooth, stepped or states. It's then fitted to those alone, so a late channel is reported and doesn't
-move it. There are things that the logs can't settle, and for those, give `--offset`:
+move it. There are things that the logs can't settle. For the first, give `--from` or `--until`, and
+for the rest, `--offset`:
 
 - **Several runs of one test.** If the recording has more than one, only the run that fits best is
   checked. There's a warning if a later one may follow it, but none for an earlier one.

@@ -30,6 +30,8 @@ expect_text err 'no such file or folder'
 
 expect_exit 0 "$PROGRAM" --help
 expect_text out usage
+expect_text out '--from SECONDS'
+expect_text out '--until SECONDS'
 
 # The example's clock and its seven faults are found in 25 hours, which is a full recorder.
 example=$(dirname "$0")/../example
@@ -47,3 +49,11 @@ expect_text out '2 dropouts, 2 stuck values, 3 mismatches'
 awk 'NR == 1 && (($4 - 1234.5) ^ 2 > 0.005 ^ 2 || ($12 - 180) ^ 2 > 1) { print; exit 1 }' out
 expect_text out 'Sample 805 was stored in W1 as 1660.'
 expect_text charts/overview-1.svg '>from W2<'
+
+# A retest follows 100,000 s later. It's picked by a rough time, and its samples keep their numbers.
+cp recorded.csv retested.csv
+LC_ALL=C awk -F, 'NR > 1 { printf "%.4f,%s,%s\n", $1 + 100000, $2, $3 }' recorded.csv >> retested.csv
+expect_exit 1 "$PROGRAM" signals.csv retested.csv --channels "$example/channels.csv" --from 95000
+expect_text out '2 dropouts, 2 stuck values, 3 mismatches'
+awk 'NR == 1 && (($4 - 101234.5) ^ 2 > 0.005 ^ 2 || ($12 - 180) ^ 2 > 1) { print; exit 1 }' out
+expect_text out 'Wrong in recorded sample 360805.'
