@@ -158,6 +158,12 @@ rise are checked at run time.
   only if it's then beyond ±1e12. Reading the list's cells and the stored numbers, telling which are
   whole, naming states and passing each row through these steps are only tested. That's by comparing
   a raw log's report with that of a plain model's conversion.
+- **Listed counts.** If a channel with `bits` is accepted, some word gives each count in its `invalid`
+  and `codes`. That a list with only such counts is accepted is only tested.
+- **Picking a run.** Reading a log within a range gives no sample, usable or not, from outside it. The
+  rest is only tested, by comparing the report, pages and exit code with those of a log whose rows were
+  deleted by a plain model. That covers reading the options, keeping each row in the range with its
+  number, and that a left-out row's value changes nothing.
 - **Stored numbers.** A decoded channel keeps as many as it has usable samples, and each wrong sample
   has its true position among those. Only a decoded channel's mismatch or stuck value gets the extra
   line, and it always does. That the line gives the cited row's number and count is only tested.

@@ -93,6 +93,12 @@ fn parse_period(row: csv.Reader) -> Int? {
 fn is_given(row: csv.Reader, column: Str) -> Bool { not cell(row, column).is_empty() }
 
 fn parse_decoder(row: csv.Reader, kind: Kind) -> Decoder? {
+  // With bits, no listed count is one that they can't give.
+  claim if succeeds and result is some(given) and given.field is some(field) {
+    (every count in given.invalid { field.limits().0 <= count <= field.limits().1 })
+      and every count, _ in given.codes { field.limits().0 <= count <= field.limits().1 }
+  }
+
   decoder = Decoder {
     field: parse_field(row),
     invalid: parse_invalid(row),
@@ -130,6 +136,8 @@ fn check_columns_suit(row: csv.Reader, kind: Kind) {
 
 // A count that no word gives would never match, so a word that means no data could pass as a value.
 fn check_counts_fit(row: csv.Reader, field: Field, column: Str, counts: [Int]) {
+  claim succeeds == every count in counts { field.limits().0 <= count <= field.limits().1 }
+
   (lowest, highest) = field.limits()
   for count in counts {
     if count < lowest or count > highest {

@@ -22,6 +22,18 @@ pub fn Field.limits(self) -> (Int, Int) {
   if @is_signed { (-size / 2, size / 2 - 1) } else { (0, size - 1) }
 }
 
+// No word gives a count beyond the limits.
+pub proof fn counts_are_within_limits(field: Field, word: u32) {
+  claim field.limits().0 <= field.count(word) <= field.limits().1
+}
+
+// Each count within the limits is given by the word that has it in the field's bits.
+pub proof fn limits_hold_only_counts(field: Field, count: Int) {
+  require field.limits().0 <= count <= field.limits().1
+
+  claim field.count(u32.wrap(count * (1 << (field.low - 1)))) == count
+}
+
 pub spec fn Field.is_same_in(self, word: u32, other: u32) -> Bool {
   every at in 0..32 {
     if @low <= at + 1 <= @high { has_bit32(word, at) == has_bit32(other, at) }

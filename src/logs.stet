@@ -33,6 +33,11 @@ pub spec fn Track.is_in_order(self) -> Bool {
     }
 }
 
+spec fn Track.is_within(self, range: Span) -> Bool {
+  (every sample in @samples { range.start <= sample.time <= range.end })
+    and every blank in @blanks { range.start <= blank.time <= range.end }
+}
+
 // The number that each usable sample of a channel was decoded from, or nothing if it isn't decoded.
 // They're kept apart from the samples, so that other channels don't pay for them.
 pub type RawNumbers = List<Frozen<Number>>
@@ -75,6 +80,11 @@ pub fn parse(
 
   // A decoded channel has as many stored numbers as usable samples.
   claim if succeeds and source is :recorder { result.is_in_step(listed) }
+
+  // No sample, usable or not, is from outside the range.
+  claim if succeeds and range is some(kept) {
+    every track in result.tracks { track.is_within(kept) }
+  }
 
   // In the recorder's log, several channels may share a name.
   var positions = Map<Text, List<Int>>()
