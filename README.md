@@ -148,49 +148,53 @@ for the rest, `--offset`:
 
 ## What's proved
 
-These hold for every call that returns. They start from the logs as they were read, so reading the
-files and numbering their rows are only tested. Overflows, indexes and that a test signal's times
-rise are checked at run time.
+These rules start from the logs as they were read. Reading the files and the options, numbering the
+rows, and handing all of that to the comparison are only tested. Overflows, indexes and that a test
+signal's times rise are checked at run time.
+
+A channel's **tested time** runs from its own first bench row to its last, or for a state, to the end
+of the whole test. Samples within a millisecond of it are checked, and no others are. So a channel
+whose signal starts late is unchecked until then, with no warning.
 
 - **Decoding.** A channel's `bits` are read as a binary number, in two's complement if it's signed.
-  No other bit of the word changes that count, or whether it's usable, and only a bad word or an
-  `invalid` count gives none. A value is count × scale + bias, rounded once as above, and is unusable
-  only if it's then beyond ±1e12. Reading the list's cells and the stored numbers, telling which are
-  whole, naming states and passing each row through these steps are only tested. That's by comparing
-  a raw log's report with that of a plain model's conversion.
-- **Listed counts.** If a channel with `bits` is accepted, some word gives each count in its `invalid`
-  and `codes`. That a list with only such counts is accepted is only tested.
-- **Picking a run.** Reading a log within a range gives no sample, usable or not, from outside it. The
-  rest is only tested, by comparing the report, pages and exit code with those of a log whose rows were
-  deleted by a plain model. That covers reading the options, keeping each row in the range with its
-  number, and that a left-out row's value changes nothing.
-- **Stored numbers.** A decoded channel keeps as many as it has usable samples, and each wrong sample
-  has its true position among those. Only a decoded channel's mismatch or stuck value gets the extra
-  line, and it always does. That the line gives the cited row's number and count is only tested.
+  That count is unusable only if it's listed in `invalid`, or the stored number isn't a 32-bit word.
+  The word's other bits make no difference. A value is count × scale + bias, rounded once as above, and
+  is unusable only if it's then beyond ±1e12. Telling which stored numbers are whole, naming states and
+  passing each row through these steps are only tested.
+- **Listed counts.** A channel with `bits` is accepted only if they can give every count in its
+  `invalid` and `codes`. That a good list isn't refused is only tested.
+- **Picking a run.** No sample, usable or not, is read from before `--from` or after `--until`. That
+  every row between them is kept with its number, and that a left-out row's value changes nothing, are
+  only tested.
 - **The test signal.** Between the bench's samples, a number moves in a straight line and a heading
   turns steadily the shorter way, both to the nearest millionth, and a state holds.
 - **What's wrong.** A heading's error is the shorter way around the compass, so north adds nothing to
-  it. A sample is wrong if and only if it's within a millisecond of the test, and the signal doesn't
-  come within tolerance of it at any time within the slack. So the slack forgives nothing where the
-  signal is steady, and never a state that the bench didn't log.
+  it. A checked sample is wrong if and only if the signal doesn't come within tolerance of it at any
+  time within the slack. So the slack forgives nothing where the signal is steady, and never a state
+  that the bench didn't log.
 - **The findings** cite each wrong sample once, under its own channel and by the number that it was
   read with, and call no other wrong. Grouping the samples into findings, and telling stuck values
   from mismatches, are only tested.
 - **The printed report** has one paragraph for each finding, and only a run with no findings passes.
-  The ranges of a mismatch or a stuck value stand for just its samples. It also names its worst
-  sample, and the bench's samples that this was compared with. The error that it gives is beyond the
-  tolerance, and right to half a hundredth of it. Writing numbers as digits, the other times and values,
-  the exit code, and that replacing control characters leaves the numbers alone are only tested.
+  A mismatch or a stuck value lists all of its wrong samples, and no others. The exit code, the lines
+  that give the clock and the totals, a finding's times, writing numbers as digits, and that replacing
+  control characters leaves the numbers alone are only tested.
+- **The worst sample** of a mismatch or a stuck value gets a line that names it and the bench's
+  samples that it was compared with. The error in that line is beyond the tolerance, and right to half
+  a hundredth of the tolerance. Decoded channels, and no others, also get the "was stored in" line.
+  That these two lines reach the printed report is only tested. So are their other values, including
+  that the stored number and count are the cited row's.
 - **Warnings.** If there's none, each channel has a rate, each number and heading is tested to within
-  5 s of the end, and an estimated clock puts no sample over half the test's length after it. The
-  findings are as above whatever the warnings. Finding the test's start and end, a warning's wording
-  and names, printing it, and the warning of a state's last change are only tested.
+  5 s of the test's end, and an estimated clock puts no sample over half the test's length after that
+  end. The findings are as above whatever the warnings. Finding the test's start and end, a warning's
+  wording and names, printing it, and the warning of a state's last change are only tested.
 - **One clock.** Every recorded sample, usable or not, gets the report's one correction, and keeps its
   order, its number and any value. The bench's samples aren't moved.
-- **Dropouts.** Each unusable sample within a millisecond of the test is found, and so is each gap in
-  the test of over one and a half periods. Nothing else is, unless the channel has no sample in the
-  test. Each dropout becomes a finding, with the numbers of the usable samples on either side. Working
-  out the period, citing no unusable sample twice, and a dropout's wording are only tested.
+- **Dropouts.** Each checked sample that's unusable is in a dropout, and so is each gap of over one
+  and a half periods in the channel's tested time. Nothing else is, unless the channel has no usable
+  sample to check. So a channel that runs steadily at 70% of its `rate` has no dropout. Each dropout
+  becomes a finding, with the numbers of the usable samples on either side. Working out the period,
+  even from `rate`, citing no unusable sample twice, and a dropout's wording are only tested.
 - **A heading's trace.** The strokes from one heading to the next rise or fall just as far as the
   shorter turn. That's at most half of the compass, and less than the height of a scale that's made
   for those headings. That the scale is given all of them is only tested.
@@ -203,4 +207,6 @@ rest of a page, with its sample numbers.
 
 Estimating the clock is only tested too, on simulated recorders with noise, biases, faults, lost
 samples, late or broken channels, steep waves, other flights, various slacks and up to 2% of drift. So
-it isn't proved that the estimate gives a sound channel no finding.
+it isn't proved that the estimate gives a sound channel no finding, and
+[REVIEWS.md](REVIEWS.md) has cases where it does give one. The rules above judge each sample under the
+report's clock, whether or not that's the true one.
