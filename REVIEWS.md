@@ -104,3 +104,103 @@ exit code 0 and no warning.** Should there be a warning, or a finding?
    does a clock that gains 5%. A script that goes by the exit code would sign both off.
 10. **Runs with the same times can't be picked.** If the recorder's clock restarts at 0 for the retest, no
     range separates the runs, and the log is refused because its time goes back.
+
+## 2027-01-08, at 5f79f53
+
+A second look at the same code, where the review above didn't go. It found four more bugs: a wrong
+report, two inputs that take minutes, and a key that can't be read. Each input is run as above.
+
+Tried, with no other bug found:
+- 15,000 drawn recorders, against the report for their true clock. Most had a channel that was swapped,
+  inverted, dead, clipped, noisy, filtered, or wrong in gain or in one bit, or had a power cut. Some got
+  a false dropout at an end of the test, as in bug 2, and one of those was 40 s long. Another 197 passed
+  with no warning of the clock, though their true clock fails them. Most had a lagging channel. The ten
+  that I looked at seem to be README.md's "fault that looks like a sound recorder's log".
+- 9,000 more, sound or with one late channel, where many signals move by just a few tolerances. No sound
+  one got a finding.
+- 40,000 small random logs, many with extreme times, values, rates and slacks. None panicked or hung.
+- 1,500 raw logs with a range and sample numbers that wrap, against exact arithmetic. Each printed value,
+  stored word, count and sample number was right.
+- Logs through pipes and links, swapped, or joined with both headers; repeated and empty columns; and odd
+  folders for `-o`. In a browser: a heading that hovers at north, a chattering state, and 12 states.
+
+### Bug 4. With one faulty channel, every channel is reported as not recorded at all
+
+Altitude is stored 2 s late. The gear is exact, and so is a temperature that rises by 5 degrees against a
+tolerance of 2. No sample is lost.
+
+    printf '%s\n' channel,kind,tolerance,rate alt,number,25,1 temp,number,2,0.25 gear,state,,1 > c.csv
+    printf '%s\n' time,channel,value 0,alt,0 30,alt,900 60,alt,0 0,temp,20 30,temp,25 60,temp,20 \
+      0,gear,DOWN 10,gear,UP 50,gear,DOWN > s.csv
+    awk 'function peak(t) { return t < 0 ? 0 : t < 30 ? t : 60 - t }
+      BEGIN { print "time,channel,value"; for (t = 0; t <= 60; t++) {
+        print 100 + t ",alt," 30 * peak(t - 2)
+        if (t % 4 == 0) printf "%d,temp,%.1f\n", 100 + t, 20 + peak(t) / 6
+        print 100 + t ",gear," (t >= 10 && t < 50 ? "UP" : "DOWN") } }' > r.csv
+
+- **Right:** just one mismatch, on alt, as `--offset 100` gives. README.md says that the clock goes with the
+  larger number of channels, "so a late channel is reported and doesn't move it".
+- **Seen:** an offset of 29.880 s, which puts the whole recording after the test. The report has "Checked 0
+  samples", a dropout from 0 to 60 s on all three channels, and no mismatch. Nothing warns that the clock
+  may be wrong. The only warning is of a later run, and there is none.
+- A dead, inverted, swapped or biased channel can do the same. It happened to 13 of the 15,000 drawn
+  recorders. Nine of those had no warning that the clock may be wrong, and two had no warning at all.
+
+### Bug 5. A short test at the end of a full recorder takes two minutes
+
+Six accelerations hold 25 hours of noise, and then a 30 s sweep that's stored soundly.
+
+    awk 'function wave(t, c) { return 1 + sin(t * (2 + c / 2) + t * t / 100) / 2 }
+      BEGIN { print "channel,kind,tolerance,rate" > "c.csv"
+        print "time,channel,value" > "s.csv"; print "time,channel,value"; x = 1
+        for (c = 0; c < 6; c++) { print "g" c ",number,0.03,8" > "c.csv"
+          for (i = 0; i <= 1500; i++) print i / 50 ",g" c "," wave(i / 50, c) > "s.csv"
+          for (t = -89970; t <= 30; t += 0.125) { x = x * 16807 % 2147483647
+            printf "%.3f,g%d,%.3f\n", 89970 + t, c, (t < 0 ? 0.8 + x % 400 / 1000 : wave(t, c)) } } }' > r.csv
+
+- **Right:** a pass in seconds, as other 25-hour logs get. README.md allows other flights before the test.
+- **Seen:** the pass, after 128 s. With `--from 89900` or `--offset 89970`, it takes 0.5 s.
+
+### Bug 6. A five-minute test of 1,000 channels takes over eight minutes
+
+Each row has the time of its one-second frame, so each channel lags by its own part of a second. The list
+allows for that with a `slack` of 1.
+
+    awk 'function wave(t, c) { return 1000 * sin(t / (5 + c % 17) + c) }
+      BEGIN { print "channel,kind,tolerance,rate,slack" > "c.csv"
+        print "time,channel,value" > "s.csv"; print "time,channel,value" > "r.csv"
+        for (c = 0; c < 1000; c++) { print "p" c ",number,2,1,1" > "c.csv"
+          for (t = 0; t <= 300; t += 0.25) print t ",p" c "," wave(t, c) > "s.csv"
+          for (t = 0; t <= 300; t++) print 100 + t ",p" c "," wave(t - c / 1000, c) > "r.csv" } }'
+
+- **Right:** a report in seconds. There are only 301,000 samples, and with `--offset 100` it takes 0.14 s.
+- **Seen:** no output when it was stopped after 500 s. With 600 channels, it took 31 s.
+- Small logs can be slow too, though not by minutes. An hour of two channels took 28 s, where one stored
+  only noise and missed its signal's one pulse.
+
+### Bug 7. A state's key gives six colors the same name
+
+This is a small one. Run it with `--offset 0 -o out`.
+
+    printf '%s\n' channel,kind,rate flaps,state,0.05 > c.csv
+    awk 'BEGIN { print "time,channel,value"
+      for (i = 0; i <= 30; i++) print 20 * i ",flaps,FLAPS " 5 * (i % 6) }' | tee s.csv > r.csv
+
+- **Right:** the overview says which state each color stands for, as it does with four states. NOTES.md
+  does without a key only above eight.
+- **Seen:** all six entries of the key read `FLAP…`, and no bar is wide enough for its name. So nothing on
+  the page tells the states apart by name.
+
+### For the owner to decide
+
+These follow the rules as they're written, and continue the list above.
+
+11. **A refused run leaves the last run's pages.** Check a sound unit with `-o`, and then a dead one that
+    stores only zeros. That gets exit code 2, since there's no clock to estimate, and the folder still shows
+    the first unit's pass. No page names its logs. Should the old pages go, or should pages name the logs?
+12. **A full turn that's logged by its ends is no turn.** With bench rows of 0 and then 360, a heading
+    that's dead at 0 passes, with no warning. Should two rows that are a whole turn apart get one?
+13. **A `slack` in milliseconds turns the check off.** With 100 in that column and a 60 s test, an altitude
+    that stays at 0 through a climb to 3,000 ft passes, with no warning.
+14. **A dead state passes if its only pulse falls between two samples,** with no warning that the pulse
+    wasn't checked.
