@@ -517,3 +517,62 @@ test "a raw log gets the report of its conversion, and each finding gives its ow
 
   expect printed_or_problem(raw_list, fed, raw, known).trim_end() == expected.join("\n")
 }
+
+// Rows for one channel, `step` hundredths of a second apart, from `start` until `end`.
+fn steady_rows(channel: Str, value: Str, start: Int, step: Int, end: Int) -> Text {
+  List
+    .filled_by((end - start) / step + 1, at => {
+      "{at + 1},{F64(start + at * step) / 100.0},{channel},{value}\n"
+    })
+    .join("")
+}
+
+test "a channel that's steadily slow has a dropout, and doesn't move the clock" {
+  stored = List.filled_by(163, at => {
+    time = 0.37 * F64(at)
+    "{at + 1},{100.0 + time},alt,{30.0 * min(time, 60.0 - time)}\n"
+  })
+
+  list = "channel,kind,tolerance,rate\nalt,number,25,4"
+  fed = "1,0,alt,0\n2,30,alt,900\n3,60,alt,0"
+  expect compare_texts(list, fed, stored.join(""), none).printed() == """
+    Recorder clock: offset +100.000 s at bench time 0.000 s, drift +0.0 ppm.
+    Checked 163 samples in 1 channel: 1 dropout, 0 stuck values, 0 mismatches.
+
+    #1 alt: dropout from 0.000 to 60.000 s
+      Too slow: 163 samples were stored, where 240 were due.
+
+    """
+}
+
+test "too slow is under nine tenths and three too few, with a rate and no other dropout" {
+  list = "channel,kind,tolerance,rate\na,number,1,1\nb,number,1,1\nc,number,1,1\nd,state,,1\n"
+    + "e,number,1,1\nf,number,1,"
+  fed = ["a", "b", "e", "f"].map(name => "1,0,{name},5\n2,100,{name},5\n").join("")
+    + "1,90,c,5\n2,100,c,5\n1,89.5,d,UP"
+  stored = steady_rows("a", "5", 100, 110, 9890)
+    + steady_rows("b", "5", 100, 111, 9868).replace("12.1,b,5", "12.1,b,9")
+    + steady_rows("c", "5", 9050, 125, 9925)
+    + steady_rows("d", "UP", 8910, 140, 10_030)
+    + steady_rows("e", "5", 0, 125, 10_000).replace("41,50,e,5\n", "").replace("42,51", "41,51")
+    + steady_rows("f", "5", 0, 200, 10_000)
+  expect compare_texts(list, fed, stored, same_clock).printed() == """
+    Recorder clock: offset +0.000 s at bench time 0.000 s, drift +0.0 ppm.
+    Warning: no rate is listed, so a steady loss of samples would go unnoticed: f.
+    Checked 325 samples in 6 channels: 3 dropouts, 0 stuck values, 1 mismatch.
+
+    #1 b: dropout from 0.000 to 100.000 s
+      Too slow: 89 samples were stored, where 100 were due.
+
+    #2 b: mismatch at 12.100 s
+      Wrong in recorded sample 11.
+      Sample 11 has 9 instead of 5 (signal samples 1-2), off by +4.
+
+    #3 e: dropout from 48.750 to 51.250 s
+      Nothing usable between recorded samples 40 and 41.
+
+    #4 d: dropout from 89.500 to 100.000 s
+      Too slow: 7 samples were stored, where 10 were due.
+
+    """
+}
