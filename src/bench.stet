@@ -1,6 +1,7 @@
 // One run on the bench, from its two logs to its report.
 import ./channels { Channel }
 import ./clocks { Correction, Drift }
+import ./dropouts
 import ./estimation
 import ./inspection { Pair }
 import ./logs { Logbook, StateNames, Track }
@@ -56,6 +57,11 @@ pub fn compare(
         inspection.times_cited(result.findings, at, number) == strip.count_wrong(number)
       }
     }
+  }
+
+  // A channel that's short of its rate never passes.
+  claim if succeeds and result.findings.is_empty() {
+    every strip in result.strips { not dropouts.is_short_of_rate(strip.signal, strip.recorded) }
   }
 
   claim if succeeds and known is some(clock) {

@@ -576,3 +576,48 @@ test "too slow is under nine tenths and three too few, with a rate and no other 
 
     """
 }
+
+// Few of these have a period that's a whole number of microseconds.
+table Pace | rate: Str            | per_minute: Int {
+  third    | "0.3333333333333333" | 20
+  slow     | "0.7"                | 42
+  steady   | "1"                  | 60
+  sixth    | "6"                  | 360
+  fast     | "17.5"               | 1050
+}
+
+type Percent = Int where 70 <= it <= 105
+
+test "a channel is too slow just when a plain count of its samples says so" (
+  kind: Kind,
+  pace: Pace,
+  percent: Percent,
+  is_long: Bool,
+) {
+  // The samples are spread evenly over the test, and go on for a while on either side.
+  minutes = if is_long { 2 } else { 1 }
+  due = minutes * pace.per_minute
+  count = due * percent / 100
+  stored = List.filled_by(count + 20, at => {
+    "{at},{100.0 + (F64(at) - 9.5) * F64(60 * minutes) / F64(count)},a,0\n"
+  })
+
+  printed = compare_texts(
+    "channel,kind,tolerance,rate\na,{kind.name},0,{pace.rate}",
+    rows_of("a", "0 0", step: 60 * minutes),
+    stored.join(""),
+    KnownClock { offset: 100 * units.second, drift: 0 },
+  ).printed()
+
+  expected: List<Text> = if 10 * count < 9 * due and due - count >= 3 {
+    [
+      "",
+      "#1 a: dropout from 0.000 to {60 * minutes}.000 s",
+      "  Too slow: {count.with_commas()} samples were stored, where {due.with_commas()} were due.",
+    ]
+  } else {
+    []
+  }
+
+  expect printed.lines()[2..].join("\n") == expected.join("\n")
+}

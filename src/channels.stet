@@ -14,12 +14,16 @@ pub data Channel {
   unit: Text = "",
   tolerance: Value = 0,
   slack: Int = default_slack,  // how early or late a recorded value may be
-  period: Int? = none,         // the time that the recorder should leave between samples
+  rate: Rate? = none,          // how often the recorder should store it
   source: Text? = none,        // its name in the recorder's log, if the list gives one
   decoder: Decoder? = none,    // how to read that log's values, unless they're taken as they are
 } where tolerance >= 0 and slack >= 0 and (kind is not :state or tolerance == 0)
 
 const default_slack = second / 10
+
+// The period is rounded to a microsecond, which would miscount a long run of them. So the samples a
+// second are kept too, in trillionths.
+pub data Rate { period: Int, trillionths: Scale }
 
 pub fn Channel.stored_name(self) -> Str {
   if @source is some(source) { source } else { @name }
@@ -56,7 +60,7 @@ fn parse_channel(row: csv.Reader) -> Channel {
     unit: cell(row, "unit"),
     tolerance: parse_tolerance(row, kind),
     slack: parse_slack(row),
-    period: parse_period(row),
+    rate: parse_rate(row),
     source: if source.is_empty() { none } else { source },
     decoder: parse_decoder(row, kind),
   }
@@ -80,14 +84,17 @@ fn parse_slack(row: csv.Reader) -> Int {
   fail bad(row, "the slack must be a number of seconds from 0 to 1e10")
 }
 
-fn parse_period(row: csv.Reader) -> Int? {
+fn parse_rate(row: csv.Reader) -> Rate? {
   text = cell(row, "rate")
   if text.is_empty() { return none }
-  if text.to_float() is some(rate) and 1e-6 <= rate <= 1e6 {
-    return (F64(second) / rate).round().to_int()
-  }
+  read_rate(text)
+    else fail bad(row, "the rate must be a number of samples a second from 1e-6 to 1e6")
+}
 
-  fail bad(row, "the rate must be a number of samples a second from 1e-6 to 1e6")
+pub fn read_rate(text: Str) -> Rate? {
+  rate = try text.to_float()
+  if not (1e-6 <= rate <= 1e6) { return none }
+  Rate { period: units.nearest(F64(second) / rate), trillionths: try read_scale(text) }
 }
 
 fn is_given(row: csv.Reader, column: Str) -> Bool { not cell(row, column).is_empty() }

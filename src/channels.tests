@@ -8,7 +8,7 @@ test "each column is read, and only the name and the kind are needed" {
       unit: "ft",
       tolerance: 12_500_000,
       slack: 500_000,
-      period: 250_000,
+      rate: Rate { period: 250_000, trillionths: 4_000_000_000_000 },
     },
   ]
   expect parse("channel,kind\ngear,state\n") == [Channel { name: "gear", kind: :state }]

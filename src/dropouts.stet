@@ -1,7 +1,7 @@
 // Finds the times at which a signal was fed in, and the recorder stored nothing usable.
-import ./channels { Channel }
+import ./channels { Channel, Rate }
 import ./logs { Blank, Sample, Track }
-import ./signals { edge_margin }
+import ./signals { Signal, edge_margin }
 import ./units { Span }
 
 // `after` and `before` are the numbers of the usable samples on either side, if there are any.
@@ -10,7 +10,7 @@ pub data Dropout { span: Span, after: Int?, before: Int?, blanks: List<Int> }
 // Returns the declared time between samples. Otherwise it's the median one in the test or in the
 // whole log, whichever is shorter, or 0 if there's no telling.
 pub fn period_of(channel: Channel, track: Track, tested: Span) -> Int {
-  if channel.period is some(declared) { return declared }
+  if channel.rate is some(declared) { return declared.period }
   overall = median_gap(track.samples) else return 0
   min(overall, median_gap(track.samples.filter(sample => tested.has(sample.time))) else overall)
 }
@@ -148,4 +148,19 @@ pub fn find(track: Track, period: Int, tested: Span) -> List<Dropout> {
   }
 
   found
+}
+
+// How many whole periods fit in the test, once their total is rounded to a microsecond.
+pub spec fn samples_due(rate: Rate, tested: Span) -> Int {
+  ((2 * (tested.end - tested.start) + 1) * rate.trillionths).floor_div(
+    2_000_000 * 1_000_000_000_000
+  )
+}
+
+// The checked samples are under nine tenths of those that are due, and at least three too few.
+pub spec fn is_short_of_rate(signal: Signal, track: Track) -> Bool {
+  rate = signal.channel.rate else return false
+  checked = track.samples.count(sample => signals.is_checked(signal.span, sample.time))
+  due = samples_due(rate, signal.span)
+  10 * checked < 9 * due and checked + 3 <= due
 }

@@ -55,7 +55,8 @@ test "a dropout that's over just before the test starts is put at its start" {
 test "the period is the usual gap, unless the channel list gives one" {
   track = track_at([0.0, 1.0, 9.0, 10.0])
   expect period_of(Channel { name: "a", kind: :number }, track, seconds(0, 10)) == second
-  expect period_of(Channel { name: "a", kind: :number, period: 5 }, track, seconds(0, 10)) == 5
+  rate = channels.read_rate("200000")
+  expect period_of(Channel { name: "a", kind: :number, rate }, track, seconds(0, 10)) == 5
 }
 
 test "a slow channel with no sample in the test has its samples on either side named" {

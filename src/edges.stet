@@ -86,7 +86,7 @@ fn Edges.is_dropout(self, gap: Gap, region: Region) -> Bool {
 // Unless a rate is listed, the period is measured on the corrected clock. It's a median, which
 // also varies a little with the samples that are in the test, so this keeps a hundredth in hand.
 fn Edges.period_under(self, region: Region) -> Int {
-  if @pair.signal.channel.period is not none { return @period }
+  if @pair.signal.channel.rate is not none { return @period }
   (@period - @period / 100).mul_div(billion, billion + region.center.drift - region.tilt, :floor)
     else panic("twice a log's length fits in an Int")
 }

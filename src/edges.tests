@@ -20,7 +20,12 @@ test "the vote sees a dropout just when the report would" (slots: [Slot; 10], of
     }
   }
 
-  channel = channels.Channel { name: "a", kind: :number, period: each(1, 5) * second }
+  channel = channels.Channel {
+    name: "a",
+    kind: :number,
+    rate: channels.read_rate(each("1", "0.2")),
+  }
+
   pair = Pair {
     signal: Signal(channel, samples_of([(3.0, 0.0), (6.0, 0.0)]), 6 * second),
     recorded,

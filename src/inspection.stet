@@ -22,6 +22,7 @@ pub type Strip {
 }
   claim @recorded.is_in_order()
   claim @dropouts == dropouts.find(@recorded, @period, @signal.span)
+  claim if dropouts.is_short_of_rate(@signal, @recorded) { @dropouts.size > 0 }
   // The episodes hold each wrong sample once, and no others.
   claim @episodes.flat_map(episode => episode.mismatches).map(mismatch => mismatch.sample)
     == @recorded.samples.filter(sample => mismatches.is_wrong(@signal, sample))

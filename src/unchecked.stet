@@ -14,7 +14,7 @@ const max_unchecked_time = 5 * units.second
 // The channel has a rate, a number or a heading is tested to within 5 s of the end, and an
 // estimated clock puts no sample long after that.
 pub spec fn is_well_checked(strip: Strip, tested: Span, is_estimated: Bool) -> Bool {
-  strip.signal.channel.period is not none
+  strip.signal.channel.rate is not none
     and (strip.signal.channel.kind is :state or tested.end - strip.signal.span.end <= 5_000_000)
     and not (is_estimated and has_late_sample(strip.recorded, tested))
 }
@@ -31,7 +31,7 @@ pub fn warnings(strips: [Strip], tested: Span, is_estimated: Bool) -> List<Text>
     found.push(later_run)
   }
 
-  unrated = names_where(strips, signal => signal.channel.period is none)
+  unrated = names_where(strips, signal => signal.channel.rate is none)
   if not unrated.is_empty() { found.push("{no_rate}: {unrated.join(", ")}.") }
 
   stopped = names_where(strips, signal => stops_too_soon(signal, tested.end))
