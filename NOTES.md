@@ -1,10 +1,7 @@
 # Notes
 
 ## Open questions
-- In a log with no `sample` column, should `--from` and `--until` renumber the samples? The ticket says
-  that the report is as if the left-out rows had been deleted, which would count from the first kept
-  row. But rule 5 and SPEC.md ask for the original numbers, so left-out rows are still counted. A
-  dropout cites the same numbers as a mismatch, so that a number always means one row.
+None.
 
 ## Rules that must always hold
 1. A heading that passes through north never counts as a large error.
@@ -27,6 +24,7 @@
 12. Bits of a word outside a channel's `bits` never change that channel's value.
 13. The stored number that a finding gives is the one in the cited row of the recorder's log.
 14. The value in a row that `--from` or `--until` leaves out never changes the clock or any finding.
+15. A channel that's short of its `rate`, by the rule in README.md, never passes.
 
 ## Other rules
 - Times are kept to a microsecond, up to ±1e10 s, and values to a millionth, up to ±1e12.
@@ -45,7 +43,7 @@
   back, among the rows that aren't left out.
 - `--from` and `--until` leave out the recorder's rows before and after those times, on its own clock.
   The report, the pages and the exit code are as if those rows had been deleted, except that they still
-  count toward default sample numbers and an error's line number.
+  count toward default sample numbers, for dropouts too, and toward an error's line number.
 - Both options are rounded to a microsecond, as a row's time is, before anything is compared. A row's
   time beyond ±1e10 s can't be read, so that row isn't left out.
 - A range is refused if it ends before it starts, or if no listed channel keeps a row, usable or not. If
@@ -59,6 +57,9 @@
   last signal sample of any channel. Samples up to a millisecond outside that are checked too, whether
   they're usable or not.
 - A gap of over one and a half sample periods is a dropout, and no trace is drawn across it.
+- The samples that are due go by the `rate` to 12 decimal places, and only their periods' total is
+  rounded to a microsecond. So 360 are due in a minute at 6 a second, and 20 at 0.333333333333.
+- A channel that's too slow doesn't move the estimated clock, and its dropout cites no sample numbers.
 - A recorder that starts late or stops early by that much has a dropout there, with no time allowed
   for starting up. A channel with no sample in the test has one too, however slow it is.
 - A value is stuck if it stays the same while the signal moves by more than the tolerance, and is

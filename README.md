@@ -52,6 +52,13 @@ tested up to its last row, so log it again when the test ends.
 | `rate` | Optional: the samples a second to expect. By default, it's the channel's usual rate in the test or in the whole recording, whichever is faster. So give it to catch a channel that's slow or loses samples most of the time. |
 | `slack` | Optional: how many seconds early or late a value may be. The default is 0.1. |
 
+A channel with a `rate` is due as many samples as whole periods fit in its tested time. If it has no
+other dropout, and its checked samples are under nine tenths of those and at least three too few, it
+gets one dropout over that time. Its samples are still checked and drawn.
+
+    #1 alt: dropout from 0.000 to 60.000 s
+      Too slow: 163 samples were stored, where 240 were due.
+
 ## Picking a run
 
 After a retest the recorder holds both runs, and only the one that fits best is checked. To choose,
@@ -191,10 +198,11 @@ whose signal starts late is unchecked until then, with no warning.
 - **One clock.** Every recorded sample, usable or not, gets the report's one correction, and keeps its
   order, its number and any value. The bench's samples aren't moved.
 - **Dropouts.** Each checked sample that's unusable is in a dropout, and so is each gap of over one
-  and a half periods in the channel's tested time. Nothing else is, unless the channel has no usable
-  sample to check. So a channel that runs steadily at 70% of its `rate` has no dropout. Each dropout
-  becomes a finding, with the numbers of the usable samples on either side. Working out the period,
-  even from `rate`, citing no unusable sample twice, and a dropout's wording are only tested.
+  and a half periods in the channel's tested time. A channel with neither has a dropout if it's short
+  of its `rate`, with the counts as above, so such a channel never passes. Nothing else is a dropout,
+  unless the channel has no usable sample to check. Each dropout becomes a finding, and a gap has the
+  numbers of the usable samples on either side. Reading the `rate`, working out the period, citing no
+  unusable sample twice, and a dropout's wording are only tested.
 - **A heading's trace.** The strokes from one heading to the next rise or fall just as far as the
   shorter turn. That's at most half of the compass, and less than the height of a scale that's made
   for those headings. That the scale is given all of them is only tested.

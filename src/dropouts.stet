@@ -1,11 +1,21 @@
-// Finds the times at which a signal was fed in, and the recorder stored nothing usable.
+// Finds the times at which a signal was fed in, and the recorder stored nothing usable, or too
+// little.
 import ./channels { Channel, Rate }
+import ./decoders { unit_scale }
 import ./logs { Blank, Sample, Track }
 import ./signals { Signal, edge_margin }
-import ./units { Span }
+import ./units { Span, second }
 
 // `after` and `before` are the numbers of the usable samples on either side, if there are any.
-pub data Dropout { span: Span, after: Int?, before: Int?, blanks: List<Int> }
+pub data Dropout {
+  span: Span,
+  after: Int?,
+  before: Int?,
+  blanks: List<Int>,
+  shortfall: Shortfall? = none,  // if it's no gap, but a channel that's too slow throughout
+}
+
+pub data Shortfall { stored: Int, due: Int }
 
 // Returns the declared time between samples. Otherwise it's the median one in the test or in the
 // whole log, whichever is shorter, or 0 if there's no telling.
@@ -106,6 +116,7 @@ pub fn find(track: Track, period: Int, tested: Span) -> List<Dropout> {
   }
 
   claim every dropout in result { dropout.names_neighbors(track, tested) }
+  claim every dropout in result { dropout.shortfall is none }
 
   covered = Span { start: tested.start - edge_margin, end: tested.end + edge_margin }
   var found = List<Dropout>()
@@ -163,4 +174,37 @@ pub spec fn is_short_of_rate(signal: Signal, track: Track) -> Bool {
   checked = track.samples.count(sample => signals.is_checked(signal.span, sample.time))
   due = samples_due(rate, signal.span)
   10 * checked < 9 * due and checked + 3 <= due
+}
+
+// A channel can fall short of its rate with no gap that's too long. That's a dropout if it has no
+// other.
+pub fn find_all(signal: Signal, track: Track, period: Int) -> List<Dropout> {
+  require period >= 0
+  proved require track.is_in_order()
+
+  spec gaps = find(track, period, signal.span)
+  claim if gaps.is_empty() and is_short_of_rate(signal, track) {
+    result.size == 1
+      and result[0].span == signal.span
+      and signal.channel.rate is some(rate)
+      and result[0].shortfall == Shortfall {
+        stored: track.samples.count(sample => signals.is_checked(signal.span, sample.time)),
+        due: samples_due(rate, signal.span),
+      }
+  } else {
+    result == gaps
+  }
+
+  found = find(track, period, signal.span)
+  if not found.is_empty() { return found }
+  shortfall = find_shortfall(signal, track) else return found
+  [Dropout { span: signal.span, after: none, before: none, blanks: [], shortfall }]
+}
+
+fn find_shortfall(signal: Signal, track: Track) -> Shortfall? {
+  rate = try signal.channel.rate
+  due = (2 * signal.span.length() + 1).mul_div(rate.trillionths, 2 * second * unit_scale, :floor)
+    else panic("at most one sample is due each microsecond")
+  stored = track.samples.count(sample => signal.covers(sample.time))
+  if 10 * stored < 9 * due and due - stored >= 3 { Shortfall { stored, due } } else { none }
 }

@@ -3,6 +3,7 @@ import ./clocks { Correction }
 import ./fixtures { samples_of, signal_of }
 import ./inspection { Pair }
 import ./logs { RawNumbers, Track }
+import ./signals
 
 fn pair_of(kind: Kind, fed: [Int], stored: [Int]) -> Pair {
   Pair {
@@ -154,6 +155,22 @@ test "no trace is drawn across a dropout" {
   })
 
   expect joined.size == 2 and joined[0] == dots[..2] and joined[1] == dots[2..]
+}
+
+test "a channel that's too slow is shaded and enlarged, and its samples are still drawn" {
+  channel = channels.Channel { name: "a", kind: :number, rate: channels.read_rate("1.4") }
+  steady = samples_of(fixtures.each_second(List.filled(21, 0)))
+  pair = Pair {
+    signal: signals.Signal(channel, steady, 20 * units.second),
+    recorded: Track { samples: steady },
+  }
+
+  expect shapes(overview_of(report_on([pair]), none)[0], "rect", "shade dropout").size == 1
+  page = first_enlargement(pair)
+  expect page.contains(">Too slow: 21 samples were stored, where 28 were due.<")
+  expect shapes(page, "rect", "shade dropout").size == 1
+  expect shapes(page, "circle", "sample").size == 21
+  expect shapes(page, "path", "recorded")[0].count("M") == 1
 }
 
 test "a split overview marks a finding only on its own page" {

@@ -4,7 +4,7 @@ import ./channels { Channel }
 import ./citations { cite }
 import ./clocks { Correction }
 import ./compass { full_turn }
-import ./dropouts { Dropout }
+import ./dropouts { Dropout, Shortfall }
 import ./inspection { Fault, Finding, Strip }
 import ./logs { RawNumbers }
 import ./mismatches { Mismatch }
@@ -85,6 +85,7 @@ pub fn Report.evidence(self, finding: Finding, max_ranges: Size? = none) -> List
 
   match finding.evidence {
     :lost(dropout) => {
+      if dropout.shortfall is some(shortfall) { return [describe_shortfall(shortfall)] }
       if dropout.blanks.is_empty() { return [describe_gap(dropout)] }
       [describe_gap(dropout), "No value in recorded {cite(dropout.blanks, max_ranges)}."]
     }
@@ -100,6 +101,11 @@ pub fn Report.evidence(self, finding: Finding, max_ranges: Size? = none) -> List
       lines + @describe_storage(finding.strip, worst)
     }
   }
+}
+
+fn describe_shortfall(shortfall: Shortfall) -> Text {
+  stored = shortfall.stored.with_noun("sample was", "samples were")
+  "Too slow: {stored} stored, where {shortfall.due.with_commas()} were due."
 }
 
 fn describe_gap(dropout: Dropout) -> Text {
