@@ -423,6 +423,32 @@ test "a no-data word that's listed without its sign is refused" with scenarios {
   })
 }
 
+test "a misspelt column is refused, but notes and the logs' extra columns are ignored"
+    with scenarios {
+  list = "channel,kind,tolerance,rate,bits,signed,invaild,scale\npitch,number,1,1,1-12,yes,-1,0.1"
+  fed = "time,channel,value 0,pitch,0 10,pitch,0"
+  rows = List.filled_by(11, at => " {at},pitch,4095,{at / 4}").join("")
+  with_raw_log(list, fed, "time,channel,value,frame{rows}", () => {
+    expect run_command(raw_command)
+      == refusal("c.csv: line 1: the header has an unknown column called invaild")
+
+    write_file(
+      "c.csv",
+      list.replace("invaild,scale", " Invalid ,scale,Notes on wiring,") + ",pin 7,",
+    )
+    stdout = """
+      Recorder clock: offset +0.000 s at bench time 0.000 s, drift +0.0 ppm.
+      Checked 0 samples in 1 channel: 1 dropout, 0 stuck values, 0 mismatches.
+
+      #1 pitch: dropout from 0.000 to 10.000 s
+        Nothing usable was recorded.
+        No value in recorded samples 1-11.
+
+      """
+    expect run_command(raw_command) == CommandResult { exit_code: 1, stdout }
+  })
+}
+
 test "the worst sample's own row is given, on its page too, though its number repeats"
     with scenarios {
   list = "channel,kind,tolerance,rate,source,bits,invalid\na,number,1,1,W5,2-8,127\n"
