@@ -117,3 +117,68 @@ test "without bits, any count may be listed" {
 }
 
 expect parse("channel,kind,source,signed\ngear,state,W5,no\n")[0].decoder is none
+
+// README.md's columns, each with a cell that isn't its default. Only a state can have codes.
+const number_cells: List<(Text, Text)> = [
+  ("channel", "a"),
+  ("kind", "number"),
+  ("tolerance", "1"),
+  ("unit", "ft"),
+  ("rate", "4"),
+  ("slack", "2"),
+  ("source", "W1"),
+  ("bits", "1-12"),
+  ("signed", "yes"),
+  ("invalid", "-1"),
+  ("scale", "0.5"),
+  ("bias", "3"),
+]
+
+const state_cells: List<(Text, Text)> = [("channel", "a"), ("kind", "state"), ("codes", "0=UP")]
+
+fn list_of(cells: [(Text, Text)]) -> Text {
+  "\n{cells.map(((name, _)) => name).join(",")}\n{cells.map(((_, value)) => value).join(",")}\n"
+}
+
+type Slip = swapped | dropped | doubled | plural | capitals | padded
+
+fn Slip.apply(self, name: Str, at: Int) -> Text {
+  match self {
+    :swapped => "{name[..at]}{name[at + 1..at + 2]}{name[at..at + 1]}{name[at + 2..]}"
+    :dropped => "{name[..at]}{name[at + 1..]}"
+    :doubled => "{name[..=at]}{name[at..]}"
+    :plural => "{name}s"
+    :capitals => name.upper_ascii()
+    :padded => " {name} "
+  }
+}
+
+test "however a column's name is mistyped, its cells are read or the list is refused" (
+  slip: Slip,
+  place: u8,
+) {
+  var cells = each(number_cells, state_cells)
+  meant = parse(list_of(cells))
+  column = each(0..cells.size)
+  name = cells[column].0
+  typed = slip.apply(name, Int(place) % (name.size - 1))
+  cells[column].0 = typed
+  if typed.trim().lower_ascii() == name {
+    expect parse(list_of(cells)) == meant
+  } else {
+    _ = parse(list_of(cells)) catch e {
+      expect e == BadLine { line: 2, reason: "the header has an unknown column called {typed}" }
+      return
+    }
+
+    panic("{typed} was ignored")
+  }
+}
+
+test "the first unknown column is named, and one that's a note or has no name is ignored" {
+  ignored = each("", " ", "note", " NOTES ", "Note 2,notebook,,")
+  expect refusal("number", ignored, "x" + ",x".repeat(ignored.count(","))) == "accepted"
+  expect parse(
+    "channel,kind,{ignored},{each("my note,time", " my note ,my note")}\n"
+  ) fails BadLine { line: 1, reason: "the header has an unknown column called my note" }
+}
