@@ -39,6 +39,7 @@ None.
   `1;2;`, is malformed. A state's name is all that follows the first `=`.
 - With `bits`, a count in `invalid` or `codes` that they and `signed` can't give is refused.
 - With `codes` and no `bits`, a stored 1.5 is a state called `code 1.5`.
+- An unknown column is named as it's written, and is refused before a missing or a repeated one is.
 - A log with a byte that isn't UTF-8 is refused. So is one in which a channel's time repeats or goes
   back, among the rows that aren't left out.
 - `--from` and `--until` leave out the recorder's rows before and after those times, on its own clock.

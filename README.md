@@ -52,6 +52,10 @@ tested up to its last row, so log it again when the test ends.
 | `rate` | Optional: the samples a second to expect. By default, it's the channel's usual rate in the test or in the whole recording, whichever is faster. So give it to catch a channel that's slow or loses samples most of the time. |
 | `slack` | Optional: how many seconds early or late a value may be. The default is 0.1. |
 
+The list may also have the columns for [raw logs](#raw-logs). Any other is refused with its line and
+name, unless it has no name or one that begins with `note`. Case and surrounding spaces don't matter.
+Extra columns in the two logs are ignored.
+
 A channel with a `rate` is due as many samples as whole periods fit in its tested time. If it has no
 other dropout, and its checked samples are under nine tenths of those and at least three too few, it
 gets one dropout over that time. Its samples are still checked and drawn.

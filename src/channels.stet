@@ -29,7 +29,15 @@ pub fn Channel.stored_name(self) -> Str {
   if @source is some(source) { source } else { @name }
 }
 
+const known_columns: List<Text> = ["channel", "kind", "tolerance", "unit", "rate", "slack"]
+  + ["source", "bits", "signed", "invalid", "scale", "bias", "codes"]
+
 pub fn parse(text: Str) -> List<Channel> {
+  // A misspelt column would read as empty, and so turn its check off.
+  sheets.refuse_unknown_columns(text, name => {
+    known_columns.has(name) or name.is_empty() or name.starts_with("note")
+  })
+
   var channels = List<Channel>()
   sheets.each_row(text, ["channel", "kind"], row => {
     channel = parse_channel(row)

@@ -7,7 +7,7 @@ pub data BadLine { line: Int, reason: Text }
 pub fn each_row(text: Str, required: [Str], handle: fn(csv.Reader) fails BadLine) {
   {
     var reader = csv.named_reader(text, ',')
-    reader.rename_columns(name => name.trim().lower_ascii())
+    reader.rename_columns(name => column_name(name))
     for column in required {
       if not reader.names.any(name => name == column) {
         fail bad(reader, "the header has no column called {column}")
@@ -16,8 +16,22 @@ pub fn each_row(text: Str, required: [Str], handle: fn(csv.Reader) fails BadLine
 
     while reader.next() { handle(reader) }
   } catch csv.ParseError(e) {
-    fail BadLine { line: e.line, reason: "{e.kind.message()}" }
+    fail malformed(e)
   }
+}
+
+// `is_known` gets each name in the header as `each_row` would look it up.
+pub fn refuse_unknown_columns(text: Str, is_known: fn(Str) -> Bool) {
+  var header = csv.reader(text, ',')
+  _ = header.next() catch e { fail malformed(e) }
+  unknown = header.row.first_where(name => not is_known(column_name(name))) else return
+  fail bad(header, "the header has an unknown column called {unknown.trim()}")
+}
+
+fn column_name(written: Str) -> Text { written.trim().lower_ascii() }
+
+fn malformed(problem: csv.ParseError) -> BadLine {
+  BadLine { line: problem.line, reason: "{problem.kind.message()}" }
 }
 
 // Returns an empty text for an optional column that the file doesn't have.
