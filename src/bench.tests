@@ -621,3 +621,35 @@ test "a channel is too slow just when a plain count of its samples says so" (
 
   expect printed.lines()[2..].join("\n") == expected.join("\n")
 }
+
+fn headlines(outcome: Report) -> List<Text> {
+  outcome.findings.map(finding => outcome.headline(finding))
+}
+
+test "a late channel isn't cleared by a clock that puts the whole recording outside the test" {
+  list = "channel,kind,tolerance,rate\nalt,number,25,1\ntemp,number,2,0.25\ngear,state,,1"
+  fed = rows_of("alt", "0 900 0", step: 30)
+    + rows_of("temp", "20 25 20", step: 30)
+    + "1,0,gear,DOWN\n2,10,gear,UP\n3,50,gear,DOWN"
+  var stored = ""
+  for at in 0..=60 {
+    stored.add("{at + 1},{100 + at},alt,{30 * max(min(at - 2, 62 - at), 0)}\n")
+    stored.add("{at + 1},{100 + at},gear,{if 10 <= at < 50 { "UP" } else { "DOWN" }}\n")
+    temp = 20.0 + F64(min(at, 60 - at)) / 6.0
+    if at % 4 == 0 {
+      stored.add("{at / 4 + 1},{100 + at},temp,{temp.to_fixed(1)}\n")
+    }
+  }
+
+  expect headlines(compare_texts(list, fed, stored, none))
+    == ["#1 alt: mismatch from 1.000 to 60.000 s"]
+}
+
+test "an estimated clock that checks no sample is refused, though a given one isn't" {
+  list = "channel,kind,rate\ngear,state,1"
+  fed = "1,0,gear,UP\n2,5,gear,DOWN\n3,10,gear,DOWN"
+  stored = rows_of("gear", "UP DOWN", step: 100)
+  expect compare_texts(list, fed, stored, none) fails Problem.no_landmarks
+  expect headlines(compare_texts(list, fed, stored, KnownClock { offset: units.second, drift: 0 }))
+    == ["#1 gear: dropout from 0.000 to 10.000 s"]
+}
