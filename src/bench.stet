@@ -64,6 +64,13 @@ pub fn compare(
     every strip in result.strips { not dropouts.is_short_of_rate(strip.signal, strip.recorded) }
   }
 
+  // An estimated clock always leaves something to check.
+  claim if succeeds and known is none {
+    any strip in result.strips {
+      any sample in strip.recorded.samples { signals.is_checked(strip.signal.span, sample.time) }
+    }
+  }
+
   claim if succeeds and known is some(clock) {
     result.correction.offset == clock.offset and result.correction.drift == clock.drift
   }

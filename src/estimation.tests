@@ -507,6 +507,41 @@ test "however one channel is broken, sound ones are only blamed in a tie" (seed:
   }
 }
 
+// It rises and falls by just a few tolerances, so it only gives the time very roughly.
+fn draw_gentle(edit rng: random.Rng, rig: Rig) -> Profile {
+  peak = (rig.length * (0.3 + 0.4 * rng.float()), 25.0 + 2.0 * rng.float())
+  corners: List<(F64, F64)> = [(0.0, 20.0), peak, (rig.length, 20.0)]
+  Profile { name: "sound", kind: :number, corners, tolerance: 2.0, rate: 0.25 }
+}
+
+fn count_checked(pairs: [Pair], clock: Correction) -> Int {
+  pairs.sum(pair => {
+    pair.recorded.samples.count(sample => pair.signal.covers(clock.bench_time(sample.time)))
+  })
+}
+
+test "however rough a channel's timing, a fault isn't put outside the test to clear it" (
+  seed: u32,
+) {
+  set_time_limit(120s)
+  var rng = random.new(seed)
+  for breakage in [none, some(Breakage.dead), some(Breakage.frozen)] {
+    rig = draw_rig(edit rng, 60)
+    var pairs: List<Pair> = [draw_gentle(edit rng, rig).record(rig)]
+    for name in ["faulty", "sound", "sound"] {
+      var profile = Shape.all[rng.below(4)].draw(edit rng, name, rig.length, 5.0, 15.0)
+      if name == "faulty" and breakage is none { profile.lag = 3.0 }
+      pairs.push(profile.record(rig))
+    }
+
+    if breakage is some(broken) { broken.apply(edit rng, edit pairs[1]) }
+    found = estimate_for(pairs)
+    stored = pairs.sum(pair => pair.recorded.samples.size)
+    expect 10 * count_checked(pairs, found.correction) > 9 * stored
+    expect not channels_with_wrong_values(pairs, found).has("sound")
+  }
+}
+
 // A minute of a sine wave that takes `period` seconds, for a channel that's sampled once a second.
 fn steep_wave(period: F64, phase: F64) -> Profile {
   corners = List.filled_by(601, at => {
