@@ -25,6 +25,7 @@ None.
 13. The stored number that a finding gives is the one in the cited row of the recorder's log.
 14. The value in a row that `--from` or `--until` leaves out never changes the clock or any finding.
 15. A channel that's short of its `rate`, by the rule in README.md, never passes.
+16. There's never a report on an estimated clock under which no sample is checked.
 
 ## Other rules
 - Times are kept to a microsecond, up to ±1e10 s, and values to a millionth, up to ±1e12.
@@ -81,7 +82,8 @@ None.
 - If as many channels back one clock as another, it goes to the side whose changes clearly line up
   or fit better, then to the one under which the recording covers the test, and then to the one that
   makes the rest late and not early.
-- A channel with no changes that line up under any clock has no vote.
+- A channel votes against a clock that puts half of its lined-up changes outside the test. One with no
+  changes that line up under any clock has no vote, except against moving the test by half its length.
 - A recorder passes if one clock puts every sample on time and within tolerance, and makes no
   dropout, except as above. If most channels fit another clock better, it still passes, with a warning.
 - Warnings don't change the exit code. They come in this order, and the last two name channels in the

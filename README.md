@@ -136,7 +136,10 @@ The recording may hold other flights before and after the test. Those aren't che
 
 Where channels disagree about timing, the clock goes with the larger number of them, whether they're
 smooth, stepped or states. It's then fitted to those alone, so a late channel is reported and doesn't
-move it. There are things that the logs can't settle. For the first, give `--from` or `--until`, and
+move it. If no change shows in both logs, or the estimate would check no sample, the exit code is 2,
+and a message asks for `--offset`.
+
+There are things that the logs can't settle. For the first, give `--from` or `--until`, and
 for the rest, `--offset`:
 
 - **Several runs of one test.** If the recording has more than one, only the run that fits best is
@@ -200,7 +203,8 @@ whose signal starts late is unchecked until then, with no warning.
   end. The findings are as above whatever the warnings. Finding the test's start and end, a warning's
   wording and names, printing it, and the warning of a state's last change are only tested.
 - **One clock.** Every recorded sample, usable or not, gets the report's one correction, and keeps its
-  order, its number and any value. The bench's samples aren't moved.
+  order, its number and any value. The bench's samples aren't moved. That an estimated clock leaves a
+  usable sample to check is checked on every run.
 - **Dropouts.** Each checked sample that's unusable is in a dropout, and so is each gap of over one
   and a half periods in the channel's tested time. A channel with neither has a dropout if it's short
   of its `rate`, with the counts as above, so such a channel never passes. Nothing else is a dropout,

@@ -3,7 +3,7 @@ import ./channels { Channel }
 import ./clocks { Correction, Drift }
 import ./dropouts
 import ./estimation
-import ./inspection { Pair }
+import ./inspection { Pair, Strip }
 import ./logs { Logbook, StateNames, Track }
 import ./report { Report }
 import ./signals { Signal }
@@ -94,6 +94,10 @@ pub fn compare(
   }
 
   strips = inspection.inspect(pairs, correction)
+  if known is none and not strips.any(strip => has_checked_sample(strip)) {
+    fail Problem.no_landmarks
+  }
+
   findings = inspection.list_findings(strips)
   warnings.append(unchecked.warnings(strips, span, is_estimated: known is none))
   Report {
@@ -105,6 +109,10 @@ pub fn compare(
     raw: stored.raw,
     warnings,
   }
+}
+
+fn has_checked_sample(strip: Strip) -> Bool {
+  strip.recorded.samples.any(sample => strip.signal.covers(sample.time))
 }
 
 fn estimate_clock(pairs: [Pair], edit warnings: List<Text>) -> Correction {

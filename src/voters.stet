@@ -16,6 +16,7 @@ pub type Voter {
   changes: List<Change>,
   samples: List<Sample>,        // those that clocks are judged by
   doubtful: List<Sample> = [],  // those that are either faults, or from just outside the test
+  middle: Change? = none,       // the middle change that lines up, which has to stay in the test
   flaw: Flaw = :timing,         // what its best clock leaves wrong
   allowance: Int = 0,           // how many may be wrong under a clock that it accepts
   is_elsewhere: Bool = false,   // its best clock is in quite another region
@@ -96,7 +97,10 @@ fn Voter.find_best_clock(edit self, around: Region, tested: Span) {
   if plausible.cost.1 == 0 and best.cost.1 > 0 { best = plausible }
 
   own = Region { center: best.clock }
-  @share = @share_under(own)
+  inside = @changes.filter(change => change.all(sample => @is_tested(sample, own)))
+  lined_up = inside.filter(change => not change.any(sample => @is_mistimed(sample, own)))
+  @share = if inside.is_empty() { 0.0 } else { F64(lined_up.size) / F64(inside.size) }
+  @middle = lined_up.get(lined_up.size / 2) else middle_step(@pair, around.center)
   for sample in replace(edit @samples, []) {
     is_doubtful = @is_unfed(sample, own) and not @starts_or_ends_unfed(sample, around.center)
     if is_doubtful { @doubtful.push(sample) } else { @samples.push(sample) }
@@ -123,11 +127,12 @@ fn Voter.own_cost(self, region: Region) -> (Int, Int) {
   (mistimed.size + luck, inside)
 }
 
-fn Voter.share_under(self, own: Region) -> F64 {
-  inside = @changes.filter(change => change.all(sample => @is_tested(sample, own)))
-  if inside.is_empty() { return 0.0 }
-  lined_up = inside.count(change => not change.any(sample => @is_mistimed(sample, own)))
-  F64(lined_up) / F64(inside.size)
+// A channel with no change that lines up goes by its samples on either side of the test's middle.
+fn middle_step(pair: Pair, rough: Correction) -> Change? {
+  (samples, span) = (pair.recorded.samples, pair.signal.span)
+  middle = span.start + span.length() / 2
+  next = samples.partition_point(sample => rough.bench_time(sample.time) < middle)
+  [try samples.get(next - 1), try samples.get(next)]
 }
 
 fn Voter.is_unfed(self, sample: Sample, own: Region) -> Bool {
@@ -187,9 +192,17 @@ fn Voter.count_edge_findings(self, region: Region) -> Int {
   @edges.count_dropouts(region) + @doubtful.count(sample => @is_mismatch(sample, region))
 }
 
+// Nothing is wrong outside the test, so a clock could suit every channel by putting their changes
+// there. This returns true if every clock in the region does that to half of this one's.
+fn Voter.is_evaded(self, region: Region) -> Bool {
+  [before, after] = @middle else return false
+  span = @pair.signal.span
+  region.latest(after.time) < span.start or region.earliest(before.time) > span.end
+}
+
 // Adds what the channel holds against every clock in the region.
 pub fn Voter.vote(self, region: Region, edit tally: Tally) {
-  if @is_elsewhere {
+  if @is_elsewhere or @is_evaded(region) {
     tally.dissenters += 1
     tally.blamed += 1
     return
