@@ -82,8 +82,9 @@ None.
 - If as many channels back one clock as another, it goes to the side whose changes clearly line up
   or fit better, then to the one under which the recording covers the test, and then to the one that
   makes the rest late and not early.
-- A channel votes against a clock that puts half of its lined-up changes outside the test. One with no
-  changes that line up under any clock has no vote, except against moving the test by half its length.
+- A channel votes against a clock that gives it a dropout at an end of the test, and puts half of its
+  lined-up changes outside. One with no changes that line up under any clock has no vote, except
+  against a clock that gives it such a dropout by moving the test half its length.
 - A recorder passes if one clock puts every sample on time and within tolerance, and makes no
   dropout, except as above. If most channels fit another clock better, it still passes, with a warning.
 - Warnings don't change the exit code. They come in this order, and the last two name channels in the

@@ -776,3 +776,17 @@ test "whatever level it jumps to with no signal, a recorder within tolerance has
 test "a recorder passes though it idled just beyond the tolerance of the first value" {
   check_idle_levels(seed: 20, before: 26, after: 0)
 }
+
+// A state that's on for each of these stretches.
+fn presses(stretches: [(F64, F64)], end: F64) -> Profile {
+  times = stretches.flat_map(((on, off)) => [on, off])
+  Profile { name: "ptt", kind: :state, corners: toggled(times, end) }
+}
+
+test "a channel that only changed outside the test doesn't vote against the true clock" {
+  stairs = stepped([(0.0, 0.0), (30.0, 1000.0), (49.0, 2000.0), (60.0, 2000.0)])
+  ptt = presses(List.filled_by(11, at => (2.4 + 5.0 * F64(at), 2.7 + 5.0 * F64(at))), 60.0)
+  var pairs = [ptt, altitude(stairs, 4.0, 0.0)].map(it => it.record(minute_rig, overrun: 15))
+  for at in [4, 7, 8, 13] { pairs[0].recorded.samples[at].value = one }
+  expect findings(pairs, estimate_for(pairs)) == []
+}

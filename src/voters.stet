@@ -193,11 +193,13 @@ fn Voter.count_edge_findings(self, region: Region) -> Int {
 }
 
 // Nothing is wrong outside the test, so a clock could suit every channel by putting their changes
-// there. This returns true if every clock in the region does that to half of this one's.
+// there. This returns true if every clock in the region does that to half of this one's, and leaves
+// an end of the test unrecorded. Without that, they may be from another flight.
 fn Voter.is_evaded(self, region: Region) -> Bool {
   [before, after] = @middle else return false
   span = @pair.signal.span
-  region.latest(after.time) < span.start or region.earliest(before.time) > span.end
+  (region.latest(after.time) < span.start or region.earliest(before.time) > span.end)
+    and @edges.count_dropouts(region) > 0
 }
 
 // Adds what the channel holds against every clock in the region.
