@@ -790,3 +790,26 @@ test "a channel that only changed outside the test doesn't vote against the true
   for at in [4, 7, 8, 13] { pairs[0].recorded.samples[at].value = one }
   expect findings(pairs, estimate_for(pairs)) == []
 }
+
+test "a press that falls between samples doesn't move a repeating gear by a cycle" {
+  cycles = gear(toggled(List.filled_by(23, at => 5.0 * F64(at + 1)), 120.0), 1.0, 0.0)
+  pairs = [cycles, presses([(36.2, 36.7), (45.6, 46.1)], 120.0)].map(
+    profile => profile.record(Rig { offset: 100.0, length: 120.0 }, overrun: 12)
+  )
+  expect findings(pairs, estimate_for(pairs)) == []
+}
+
+test "the one press that was stored isn't taken for one that fell between samples" {
+  ptt = presses([(20.5, 21.5), (78.3, 78.6)], 300.0)
+  pairs = [ptt.record(Rig { offset: 100.0, length: 300.0 })]
+  expect findings(pairs, estimate_for(pairs)) == []
+}
+
+test "a press just before the test isn't pulled in to stand for one that fell between samples" {
+  stairs = stepped([(0.0, 0.0), (20.1, 1000.0), (40.1, 2000.0), (60.0, 2000.0)])
+  var pairs = [presses([(0.3, 0.6)], 60.0), altitude(stairs, 4.0, 0.0)].map(
+    profile => profile.record(minute_rig, overrun: 5)
+  )
+  pairs[0].recorded.samples[3].value = one
+  expect findings(pairs, estimate_for(pairs)) == []
+}
