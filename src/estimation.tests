@@ -813,3 +813,68 @@ test "a press just before the test isn't pulled in to stand for one that fell be
   pairs[0].recorded.samples[3].value = one
   expect findings(pairs, estimate_for(pairs)) == []
 }
+
+// What may fall between two samples: a state that's on, a spike in a number, or a state on the way
+// from one to another.
+type Flicker = press | spike | transit
+
+// Draws up to eight of them, each shorter than the second between samples. The first spans a
+// sample, unless it's a transit, whose change shows anyway.
+fn Flicker.draw(self, edit rng: random.Rng, length: F64) -> Profile {
+  phase = rng.float()
+  seconds = Set.of(List.filled_by(rng.between(2, 8), _ => 3 * rng.between(1, 18))).keys()
+  var levels: List<(F64, F64)> = [(0.0, 0.0)], resting = 0.0
+  for whole in seconds.sorted() {
+    width = 0.1 + 0.8 * rng.float()
+    is_stored = whole == seconds[0] and self is not :transit
+    start = F64(whole) + if is_stored { phase - width / 2.0 } else { rng.float() }
+    if self is :transit { resting = 1.0 - resting }
+    levels.extend([(start, 1000.0), (start + width, resting)])
+  }
+
+  levels.push((length, resting))
+  if self is :spike { altitude(stepped(levels), 1.0, phase) } else { gear(levels, 1.0, phase) }
+}
+
+// What else is on the bench. None of these tells the flickers apart by its own changes.
+type Company = alone | steady | repeating | more_presses
+
+test "whatever falls between its samples, a sound recorder has no finding" (
+  seed: u32,
+  company: Company,
+) {
+  set_time_limit(120s)
+  var rng = random.new(seed)
+  for flicker in Flicker.all {
+    rig = draw_rig(edit rng, 60)
+    var played: List<Profile> = [flicker.draw(edit rng, rig.length)]
+    match company {
+      :alone => {}
+      :steady => played.push(altitude([(0.0, 0.0), (60.0, 0.0)], 1.0, rng.float()))
+      :repeating => {
+        played.push(gear(toggled(List.filled_by(19, at => 3.0 * F64(at + 1)), 60.0), 1.0, 0.5))
+      }
+      :more_presses => played.push(Flicker.press.draw(edit rng, rig.length))
+    }
+
+    overrun = [0, 2, 12, 100][rng.below(4)]
+    pairs = played.map(profile => profile.record(rig, overrun))
+    found = estimate(pairs) else panic("no estimate")
+    expect findings(pairs, found) == []
+  }
+}
+
+test "a fault is still found where presses fall between samples" {
+  rig = Rig { offset: 100.0, length: 300.0 }
+  var pairs = [presses([(20.5, 21.5), (78.3, 78.6), (200.5, 201.5)], 300.0).record(rig)]
+  fault = each("mismatch", "dropout")
+  edit samples = pairs[0].recorded.samples
+  if fault == "mismatch" { samples[150].value = one } else { samples.remove(150) }
+  expect findings(pairs, estimate_for(pairs)) == ["ptt {fault}"]
+}
+
+test "if every press of the test may have been missed, one from before it gives no clock" {
+  var pairs = [presses([(20.2, 20.7), (41.3, 41.6)], 60.0).record(minute_rig, overrun: 12)]
+  pairs[0].recorded.samples[4].value = one
+  expect estimate(pairs) is none
+}
