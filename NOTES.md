@@ -1,7 +1,10 @@
 # Notes
 
 ## Open questions
-None.
+- Should a recorder pass if only a few brief states give the clock, and the log goes on outside the
+  test? A faulty one's log can then be just like a sound one's under another clock, which has the fault
+  outside the test. Rule 17 can't tell them apart, so both pass, with the warning that another offset
+  fits about as well. The other choice is to ask for `--offset`, for sound recorders too.
 
 ## Rules that must always hold
 1. A heading that passes through north never counts as a large error.
@@ -26,6 +29,8 @@ None.
 14. The value in a row that `--from` or `--until` leaves out never changes the clock or any finding.
 15. A channel that's short of its `rate`, by the rule in README.md, never passes.
 16. There's never a report on an estimated clock under which no sample is checked.
+17. A recorder that stored every sample on time and within tolerance gets no finding because a state
+    was too brief to be sampled.
 
 ## Other rules
 - Times are kept to a microsecond, up to ±1e10 s, and values to a millionth, up to ±1e12.
@@ -87,6 +92,10 @@ None.
   against a clock that gives it such a dropout by moving the test half its length.
 - A recorder passes if one clock puts every sample on time and within tolerance, and makes no
   dropout, except as above. If most channels fit another clock better, it still passes, with a warning.
+- A state is brief if it lasts at most one and a half periods. So is a number's or a heading's spike.
+  If a signal has one, and the clock that fits best fails the recorder, one within 1,000 ppm that lines
+  up some change and passes it with no slack is taken, with the warning that another offset fits about
+  as well. If only a clock that lines up no change would pass it, the run asks for `--offset`.
 - Warnings don't change the exit code. They come in this order, and the last two name channels in the
   list's order. For them, the test runs from the first bench row of any listed channel to the last.
   - The estimated clock fits poorly, fits as well elsewhere, or drifts by over 1,000 ppm.

@@ -146,6 +146,10 @@ for the rest, `--offset`:
   checked. There's a warning if a later one may follow it, but none for an earlier one.
 - **Signals that repeat, or have very few changes,** may line up in the wrong place, especially if the
   recording is much longer or shorter than the test.
+- **States that are briefer than a sample period** may fall between samples, so the ones that were
+  stored can fit in several places. A place where the recorder passes is preferred, with a warning if
+  it isn't the first choice. If they're all that changes, a fault can then be taken to be outside the
+  test. Very rarely, a flight full of them right beside the test still fails a sound recorder.
 - **Equal numbers.** With as many channels on one side as on the other, the report takes one side, and
   warns that another offset fits about as well. The channels that it blames may be the sound ones.
   A steady ramp that reads high or low counts here as early or late, since it looks just the same.
@@ -222,7 +226,7 @@ Turning strokes and bars into pixels is only tested, by reading them back from t
 rest of a page, with its sample numbers.
 
 Estimating the clock is only tested too, on simulated recorders with noise, biases, faults, lost
-samples, late or broken channels, steep waves, other flights, various slacks and up to 2% of drift. So
+samples, late or broken channels, steep waves, brief states, other flights, various slacks and up to 2% of drift. So
 it isn't proved that the estimate gives a sound channel no finding, and
 [REVIEWS.md](REVIEWS.md) has cases where it does give one. The rules above judge each sample under the
 report's clock, whether or not that's the true one.

@@ -2,6 +2,7 @@
 import ./clocks { billion }
 import ./dropouts
 import ./inspection { Pair }
+import ./logs { Sample }
 import ./regions { Region }
 import ./signals { edge_margin }
 import ./units { Span }
@@ -29,7 +30,7 @@ pub fn Edges.new(pair: Pair, around: Region) -> Edges {
       and dropouts.follows_on(aligned, period, at)
       and samples[at].time - samples[at - 1].time < span.length() / 2
     if is_harmless { continue }
-    all.push(Gap { after: samples.get(at - 1)?.time, before: samples.get(at)?.time })
+    all.push(gap_before(samples, at))
   }
 
   searched = around.plausible() + [around]
@@ -38,6 +39,10 @@ pub fn Edges.new(pair: Pair, around: Region) -> Edges {
   })
 
   Edges { pair, period, gaps }
+}
+
+fn gap_before(samples: [Sample], position: Int) -> Gap {
+  Gap { after: samples.get(position - 1)?.time, before: samples.get(position)?.time }
 }
 
 // Under every clock in the region, the gap lasts at least from this start to this end.
@@ -65,6 +70,11 @@ pub fn Edges.count_dropouts(self, region: Region) -> Int {
     first = nearby.partition_point(gap => gap.end(region) < start)
     nearby[first..].first_items(enough_gaps).any(gap => @is_dropout(gap, region))
   })
+}
+
+// This gap may be anywhere in the log.
+pub fn Edges.has_dropout_before(self, position: Int, region: Region) -> Bool {
+  @is_dropout(gap_before(@pair.recorded.samples, position), region)
 }
 
 // As in `dropouts.find`, it leaves no sample in the test, or is too long, or has an unusable one.

@@ -4,10 +4,11 @@ import ./clocks { Correction, Drift, billion }
 import ./fitting { Witness, misfit, thin_out }
 import ./inspection { Pair }
 import ./matching { Line, Match }
+import ./passes
 import ./polls { Poll }
 import ./regions { Region }
 import ./units { Span, in_seconds, nearest, second }
-import ./verdicts
+import ./verdicts { Choice }
 
 pub data Estimate {
   correction: Correction,
@@ -31,13 +32,38 @@ pub fn estimate(pairs: [Pair]) -> Estimate? {
   }
 
   reached.append(verdicts.reach(edit poll, everyone))
-  choice = verdicts.choose(reached, everyone, around.pivot)
+  var choice = verdicts.choose(reached, everyone, around.pivot)
+
+  // A recorder that may have missed a brief state isn't failed until the other lines are tried.
+  if found.long_shots is some(shots) and not is_pass(pairs, choice.clock) {
+    if find_pass(pairs, shots.lines, shots.doubt) is some(passing) {
+      var again = Poll(pairs, passing)
+      clock = verdicts.choose(verdicts.reach(edit again, everyone), everyone, passing.pivot).clock
+      if is_pass(pairs, clock) { choice = Choice { clock, is_in_doubt: true } }
+    } else if find_pass(pairs, shots.lulls, shots.doubt) is not none {
+      return none  // It may be sound and have missed every change, which leaves no clock to go by.
+    }
+  }
+
   is_weak = found.share < 0.5
   Estimate {
     correction: choice.clock,
     is_weak,
     is_ambiguous: choice.is_in_doubt or (contenders.size > 1 and not is_weak),
   }
+}
+
+fn find_pass(pairs: [Pair], lines: [Line], doubt: F64) -> Region? {
+  span = inspection.tested_span(pairs)
+  passes.find(pairs, lines.filter_map(line => surroundings(line, doubt, span)))
+}
+
+// A channel that's too slow doesn't move the clock, unless a large drift may have made it so.
+fn is_pass(pairs: [Pair], clock: Correction) -> Bool {
+  inspection.inspect(pairs, clock).all(strip => {
+    strip.episodes.is_empty()
+      and strip.dropouts.all(dropout => dropout.shortfall is not none and clock.is_plausible())
+  })
 }
 
 // Channels that line up nowhere in a poll's region may have a clock of their own, far from it.

@@ -878,3 +878,13 @@ test "if every press of the test may have been missed, one from before it gives 
   pairs[0].recorded.samples[4].value = one
   expect estimate(pairs) is none
 }
+
+test "a test's one stored press is found between busy stretches of other presses" {
+  var pairs = [presses([(20.2, 20.7), (40.8, 41.3)], 60.0).record(minute_rig, overrun: 100)]
+  spacing = each(3, 4, 5)
+  for at, edit sample in pairs[0].recorded.samples {
+    if not (100 <= at <= 160) and at % spacing == 0 { sample.value = one }
+  }
+
+  expect findings(pairs, estimate_for(pairs)) == []
+}

@@ -33,6 +33,49 @@ pub fn find(signal: Signal, samples: [Sample]) -> List<Landmark> {
   found
 }
 
+// Samples may be one and a half periods apart with no dropout.
+fn is_brief(length: F64, period: F64) -> Bool { length <= 1.5 * period }
+
+// Returns true if the signal leaves a state, or comes back across a level, so soon that a recorder
+// with this period may store nothing of it. `fed` is what `find` gave for the signal.
+pub fn has_brief_value(signal: Signal, fed: [Landmark], period: F64) -> Bool {
+  if signal.channel.kind is :state {
+    times =
+      [in_seconds(signal.span.start)] + fed.map(mark => mark.time) + [in_seconds(signal.span.end)]
+    for at in 1..times.size {
+      if is_brief(times[at] - times[at - 1], period) { return true }
+    }
+  }
+
+  for at in 1..fed.size {
+    is_back = match (fed[at - 1].event, fed[at].event) {
+      (:rises(one), :falls(other)) | (:falls(one), :rises(other)) => one == other
+      else => false
+    }
+
+    if is_back and is_brief(fed[at].time - fed[at - 1].time, period) { return true }
+  }
+
+  false
+}
+
+const max_skipped_states = 3
+
+// Returns the switches that a recorder sees if it misses brief states, as from UP straight to DOWN.
+pub fn shortcuts(fed: [Landmark], period: F64) -> List<Landmark> {
+  var found = List<Landmark>()
+  for at, end in fed {
+    for start in fed[..at].last_items(max_skipped_states) {
+      (:switches(before, _), :switches(_, after)) = (start.event, end.event) else continue
+      if before != after and is_brief(end.time - start.time, period) {
+        found.push(Landmark { ..end, event: :switches(before, after) })
+      }
+    }
+  }
+
+  found
+}
+
 fn switches(samples: [Sample]) -> List<Landmark> {
   var found = List<Landmark>()
   for at in 1..samples.size {

@@ -4,6 +4,7 @@
 // The clocks may be any distance apart, so the search doesn't scan offsets. It takes a recorded
 // landmark as an anchor, supposes that it's each signal landmark of the same event in turn, and
 // tries those guesses on more and more of the log, keeping only the best as it goes.
+import ./dropouts
 import ./inspection { Pair }
 import ./landmarks { Event, Landmark }
 import ./units { Span, in_seconds }
@@ -18,6 +19,15 @@ pub data Match {
   lines: List<Line>,  // the best, and then any different ones that are about as good
   share: F64,         // of all landmarks, how many line up, from 0 to 1
   doubt: F64,         // that of a typical landmark, on the channel where it's largest
+  long_shots: LongShots?,
+}
+
+// If a state can fall between two samples, the true line may line up fewer landmarks than a wrong
+// one does, or none. These are the other lines to try then.
+pub data LongShots {
+  lines: List<Line>,  // every guess, best first, and then some that no anchor gives
+  lulls: List<Line>,  // these put the test where the recorder stored none of its events
+  doubt: F64,
 }
 
 // A recorded landmark. `source` is where `Clues` keeps its channel, and `targets` is where it keeps
@@ -28,7 +38,13 @@ data Clue { time: F64, doubt: F64, weight: F64, source: Int, targets: Int }
 // A channel whose signal has landmarks. The recorded ones are in order of time.
 data Source { fed_count: Int, fed_events: Set<Event>, stored: List<Landmark> }
 
-data Clues { all: List<Clue>, targets: List<List<F64>>, sources: List<Source>, tested: Span }
+data Clues {
+  all: List<Clue>,
+  targets: List<List<F64>>,
+  sources: List<Source>,
+  tested: Span,
+  blind_spot: F64? = none,  // the longest period of a channel that may miss a state
+}
 
 // The variances say how far off the line may be, at its `recorder_time` and in its slope.
 data Guess { line: Line, time_variance: F64, slope_variance: F64, score: F64 = 0.0 }
@@ -36,6 +52,7 @@ data Guess { line: Line, time_variance: F64, slope_variance: F64, score: F64 = 0
 const plausible_drift = 0.01
 const parts_per_stretch = 4
 const max_lines = 32
+const long_silences = 16.0  // how many fit in the test
 
 // How many clues each round may try, over all of its guesses.
 const round_budget = 40_000
@@ -58,7 +75,13 @@ pub fn find(pairs: [Pair]) -> Match? {
     if is_new { lines.push(guess.line) }
   }
 
-  Match { lines, share: clues.share(best.line), doubt: clues.doubt(best.line) }
+  long_shots = clues.blind_spot.map(doubt => LongShots {
+    lines: guesses.map(guess => guess.line) + clues.lines_after_silence(),
+    lulls: clues.lulls(pairs, resolution),
+    doubt,
+  })
+
+  Match { lines, share: clues.share(best.line), doubt: clues.doubt(best.line), long_shots }
 }
 
 fn median(numbers: [F64]) -> F64 { numbers.sorted()[numbers.size / 2] }
@@ -83,8 +106,13 @@ fn Clues.add_channel(edit self, pair: Pair) {
   fed = landmarks.find(pair.signal, pair.signal.samples)
   if fed.is_empty() { return }
 
+  period = in_seconds(dropouts.period_of(pair.signal.channel, pair.recorded, pair.signal.span))
+  if landmarks.has_brief_value(pair.signal, fed, period) {
+    @blind_spot = max(period, @blind_spot else 0.0)
+  }
+
   var positions = Map<Event, Int>()
-  for landmark in fed {
+  for landmark in (fed + landmarks.shortcuts(fed, period)).sorted_by(landmark => landmark.time) {
     position = positions.get_or_insert(landmark.event, @targets.size)
     if position == @targets.size { @targets.push([]) }
     @targets[position].push(landmark.time)
@@ -102,6 +130,35 @@ fn Clues.add_channel(edit self, pair: Pair) {
   }
 
   @sources.push(Source { fed_count: fed.size, fed_events: Set.of(positions.keys()), stored })
+}
+
+// A busy flight right beside a quiet test may get all of the anchors. So these go by the clue that
+// ends each long silence.
+fn Clues.lines_after_silence(self) -> List<Line> {
+  var lines = List<Line>()
+  for at in 1..@all.size {
+    clue = @all[at]
+    if clue.time - @all[at - 1].time < in_seconds(@tested.length()) / long_silences { continue }
+    for bench_time in @targets[clue.targets] {
+      lines.push(Line { recorder_time: clue.time, bench_time, slope: 1.0 })
+    }
+  }
+
+  lines
+}
+
+fn Clues.lulls(self, pairs: [Pair], resolution: F64) -> List<Line> {
+  first = pairs.filter_map(pair => pair.recorded.samples.first()?.time).min() else return []
+  last = pairs.filter_map(pair => pair.recorded.samples.last()?.time).max() else return []
+  times = [in_seconds(first)] + @all.map(clue => clue.time) + [in_seconds(last)]
+  bench_time = in_seconds(@tested.start + @tested.length() / 2)
+  var lines = List<Line>()
+  for at in 1..times.size {
+    if times[at] - times[at - 1] + resolution < in_seconds(@tested.length()) { continue }
+    lines.push(Line { recorder_time: (times[at - 1] + times[at]) / 2.0, bench_time, slope: 1.0 })
+  }
+
+  lines
 }
 
 // Returns the recorded landmarks that the line puts inside the test.

@@ -46,7 +46,7 @@ Tally is Ordered
 
 // A sound recorder needs no slack under its true clock, and if the vote allowed any, a clock
 // halfway to a late channel could clear it. This much is left for times that a log has rounded.
-const rounding = units.second / 1000
+pub const rounding = units.second / 1000
 
 const nearly_all = 0.9
 
