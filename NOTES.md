@@ -90,6 +90,8 @@
 - A channel votes against a clock that gives it a dropout at an end of the test, and puts half of its
   lined-up changes outside. One with no changes that line up under any clock has no vote, except
   against a clock that gives it such a dropout by moving the test half its length.
+- With over 16 channels, the search for other clocks that as many of them back is shorter, and with over
+  32, so is the search for the best. Both then settle for the best that they've found.
 - A recorder passes if one clock puts every sample on time and within tolerance, and makes no
   dropout, except as above. If most channels fit another clock better, it still passes, with a warning.
 - A state is brief if it lasts at most one and a half periods. So is a number's or a heading's spike.

@@ -336,6 +336,17 @@ test "whatever their shapes, equal numbers of channels are ambiguous" (seed: u32
   }
 }
 
+test "among many channels, the larger number still wins, and equal numbers are ambiguous" {
+  set_time_limit(120s)
+  var rng = random.new(each(0..2))
+  late = each(19, 20)
+  pairs = draw_late(edit rng, 20, late, 3.0)
+  found = estimate_for(pairs)
+  blamed = channels_with_wrong_values(pairs, found)
+  expect found.is_ambiguous == (late == 20)
+  expect blamed.size == late and blamed.all(name => name == blamed[0])
+}
+
 // Draws up to three channels, mostly steps and states, over a test of up to `longest` seconds.
 fn draw_sound(edit rng: random.Rng, longest: Int) -> List<Pair> {
   length = rng.between(180, longest)

@@ -14,6 +14,15 @@ pub data Party { clock: Correction, members: List<Int> }
 const change_budget = 1000
 const min_changes = 32
 
+// Every region that's searched costs a vote of each channel. So with more channels, there are fewer
+// searches for rivals, and each may split fewer regions. Both budgets are divided by their number.
+const rival_budget = 256
+const split_budget = 32_000
+const min_splits = 64
+
+// With no more dissenters than this, it doesn't pay to count them first.
+const crowd = 16
+
 pub fn Poll.new(pairs: [Pair], around: Region) -> Poll {
   tested = inspection.tested_span(pairs)
   var voters = List<Voter>()
@@ -40,15 +49,18 @@ pub fn Poll.tally(self, region: Region) -> Tally {
 
 pub fn Poll.passes(self, clock: Correction) -> Bool { @voters.all(voter => voter.passes(clock)) }
 
-// Returns the largest party, and one for each other channel that can gather as many.
+// Returns the largest party, and one for each other channel that can gather as many. If there are
+// many channels, it's one for each group of them.
 pub fn Poll.largest_parties(self) -> List<Party> {
   rough = @tally(Region { center: @around.center })
-  winner = @search(Tally { dissenters: rough.dissenters + 1 }, region => @tally(region))
+  winner = @search(Tally { dissenters: rough.dissenters + 1 }, _ => true)
   var parties: List<Party> = [@party_of(winner.clock)]
   lost = Tally { dissenters: winner.cost.dissenters + 1 }
-  for at, voter in @voters {
-    if parties.any(party => party.members.has(at)) { continue }
-    rival = @search(lost, region => if voter.accepts(region) { @tally(region) } else { lost })
+  all = List.filled_by(@voters.size, at => at)
+  for group in all.chunks(all.size.ceil_div(max(rival_budget / all.size, 1))) {
+    outsiders = group.filter(at => not parties.any(party => party.members.has(at)))
+    if outsiders.is_empty() { continue }
+    rival = @search(lost, region => outsiders.any(at => @voters[at].accepts(region)))
     if rival.cost < lost { parties.push(@party_of(rival.clock)) }
   }
 
@@ -57,11 +69,33 @@ pub fn Poll.largest_parties(self) -> List<Party> {
 
 // A large drift could reconcile a late channel with sound ones, so it's only tried if some channel
 // needs one by itself.
-fn Poll.search(self, to_beat: Tally, tally: fn(Region) -> Tally) -> Best<Tally> {
-  var best = Best { clock: @around.center, cost: to_beat }
-  for region in @around.plausible() { region.search(@tested, edit best, tally) }
-  if @voters.any(voter => voter.needs_large_drift) { @around.search(@tested, edit best, tally) }
+fn Poll.search(self, to_beat: Tally, is_wanted: fn(Region) -> Bool) -> Best<Tally> {
+  var searched = @around.plausible()
+  if @voters.any(voter => voter.needs_large_drift) { searched.push(@around) }
+
+  var best = Best { clock: @around.center, cost: to_beat }, least = to_beat
+  splits = (split_budget / @voters.size).clamp(min_splits, regions.max_splits)
+  for whole in searched {
+    whole.search(@tested, edit best, region => {
+      if not is_wanted(region) { return to_beat }
+      tally = @tally_to_beat(least, region)
+      if region.is_one_clock() { least = min(least, tally) }
+      tally
+    }, splits)
+  }
+
   best
+}
+
+// A whole tally goes through every sample of each dissenter, where a count of them stops at the
+// first few. So if there's a crowd of them, this gives just that count, as long as it settles the
+// matter.
+fn Poll.tally_to_beat(self, least: Tally, region: Region) -> Tally {
+  if least.dissenters <= crowd { return @tally(region) }
+
+  counted = Tally { dissenters: @voters.count(voter => not voter.accepts(region)) }
+  may_be_split = counted.dissenters < least.dissenters and not region.is_one_clock()
+  if counted >= least or may_be_split { counted } else { @tally(region) }
 }
 
 fn Poll.party_of(self, clock: Correction) -> Party {

@@ -8,8 +8,10 @@ import ./units { Span }
 pub data Region { center: Correction, pivot: Int = 0, shift: Int = 0, tilt: Int = 0 }
 
 // A channel that's wrong all over has countless clocks that are about as good as each other, so a
-// search settles for the best so far once it has split this many regions.
-const max_splits = 1000
+// search settles for the best so far once it has split this many regions, or as many as it's told.
+pub const max_splits = 1000
+
+pub fn Region.is_one_clock(self) -> Bool { @shift == 0 and @tilt == 0 }
 
 // If the center puts a sample at `time`, the other clocks put it at most this far from there.
 pub fn Region.leeway(self, time: Int) -> Int {
@@ -65,9 +67,10 @@ pub fn Region.search<Cost: Ordered + Plain>(
   tested: Span,
   edit best: Best<Cost>,
   least_cost: fn(Region) -> Cost,
+  splits: Int = max_splits,
 ) {
   var waiting = Heap<((Cost, Cost), Region)>(), parts: List<Region> = [self]
-  for _ in 0..=max_splits {
+  for _ in 0..=splits {
     for part in parts {
       bound = least_cost(part)
       if bound >= best.cost { continue }

@@ -123,7 +123,7 @@ fn Voter.own_cost(self, region: Region) -> (Int, Int) {
 
   // On a noisy channel, it would take long to rule out that some clock gains a little by luck. So
   // a region is passed over unless it could gain more than that.
-  luck = if region.shift > 0 or region.tilt > 0 { inside / 4 } else { 0 }
+  luck = if region.is_one_clock() { 0 } else { inside / 4 }
   (mistimed.size + luck, inside)
 }
 
@@ -238,7 +238,17 @@ fn Voter.tally(self, region: Region) -> Tally {
 }
 
 // Returns false only if the channel accepts no clock in the region.
-pub fn Voter.accepts(self, region: Region) -> Bool { @tally(region).dissenters == 0 }
+pub fn Voter.accepts(self, region: Region) -> Bool {
+  if @is_elsewhere or @is_evaded(region) { return false }
+
+  var mistimed = 0
+  for sample in @samples {
+    if @is_mistimed(sample, region) and @is_tested(sample, region) { mistimed += 1 }
+    if mistimed > @allowance { return false }
+  }
+
+  true
+}
 
 pub fn Voter.is_blamed(self, clock: Correction) -> Bool {
   @tally(Region { center: clock }).blamed > 0

@@ -35,6 +35,18 @@ test "a fault that no clock mends isn't held against one" {
   expect voter.tally(offset_by(1.0)).dissenters == 1
 }
 
+test "a channel accepts a region just when its vote there isn't a dissent" (
+  offset: i8,
+  shift: u8,
+  wrong: List<u8>,
+) {
+  var pair = gear([10.2, 25.5, 40.7])
+  for at in wrong { pair.recorded.samples[at % 61].value = one }
+  voter = Voter(pair, 100, around, tested)
+  region = Region { ..offset_by(F64(offset) / each(3.0, 100.0)), shift: Int(shift) * 1000 }
+  expect voter.accepts(region) == (voter.tally(region).dissenters == 0)
+}
+
 test "a channel knows if only a large drift suits it" {
   pair = gear([5.1, 15.9, 25.1, 35.9, 45.1, 55.9], ppm: 20_000.0)
   expect Voter(pair, 100, around, tested).needs_large_drift
