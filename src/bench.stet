@@ -116,6 +116,8 @@ fn has_checked_sample(strip: Strip) -> Bool {
 }
 
 fn estimate_clock(pairs: [Pair], edit warnings: List<Text>) -> Correction {
+  proved require every pair in pairs { pair.recorded.is_in_order() }
+
   estimate = estimation.estimate(pairs) else fail Problem.no_landmarks
   if estimate.is_weak {
     warnings.push("Warning: the clock may be wrong, as most changes in the logs don't line up.")

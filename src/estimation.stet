@@ -16,8 +16,10 @@ pub data Estimate {
   is_ambiguous: Bool,  // quite another offset fits about as well
 }
 
-// Returns none if no signal changes in a way that can be found in the recording.
+// Returns none if no signal changes in a way that can be found in the recording of the test.
 pub fn estimate(pairs: [Pair]) -> Estimate? {
+  proved require every pair in pairs { pair.recorded.is_in_order() }
+
   span = inspection.tested_span(pairs)
   found = try matching.find(pairs)
   everyone = pairs.map(pair => fitting.to_witness(pair))
@@ -60,6 +62,8 @@ fn find_pass(pairs: [Pair], lines: [Line], doubt: F64) -> Region? {
 
 // A channel that's too slow doesn't move the clock, unless a large drift may have made it so.
 fn is_pass(pairs: [Pair], clock: Correction) -> Bool {
+  proved require every pair in pairs { pair.recorded.is_in_order() }
+
   inspection.inspect(pairs, clock).all(strip => {
     strip.episodes.is_empty()
       and strip.dropouts.all(dropout => dropout.shortfall is not none and clock.is_plausible())
