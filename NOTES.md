@@ -66,7 +66,8 @@
 - A gap of over one and a half sample periods is a dropout, and no trace is drawn across it.
 - The samples that are due go by the `rate` to 12 decimal places, and only their periods' total is
   rounded to a microsecond. So 360 are due in a minute at 6 a second, and 20 at 0.333333333333.
-- A channel that's too slow doesn't move the estimated clock, and its dropout cites no sample numbers.
+- A channel that's too slow doesn't move the estimated clock, unless a signal has brief states and the
+  clock drifts by over 1,000 ppm, which may be the cause. Its dropout cites no sample numbers.
 - A recorder that starts late or stops early by that much has a dropout there, with no time allowed
   for starting up. A channel with no sample in the test has one too, however slow it is.
 - A value is stuck if it stays the same while the signal moves by more than the tolerance, and is

@@ -1,5 +1,7 @@
 # Reviews
 
+Bugs 3, 4 and 6 have since been fixed, and so have the owner's cases 1 and 3. The rest are open.
+
 ## 2027-01-08, at 1b60248
 
 Three bugs, all with an estimated clock. Each gives a finding for a fault that isn't there, with no
