@@ -226,7 +226,7 @@ Turning strokes and bars into pixels is only tested, by reading them back from t
 rest of a page, with its sample numbers.
 
 Estimating the clock is only tested too, on simulated recorders with noise, biases, faults, lost
-samples, late or broken channels, steep waves, brief states, 1,000 channels, other flights, various slacks and up to 2% of drift. So
-it isn't proved that the estimate gives a sound channel no finding, and
-[REVIEWS.md](REVIEWS.md) has cases where it does give one. The rules above judge each sample under the
-report's clock, whether or not that's the true one.
+samples, late or broken channels, steep waves, brief states, 1,000 channels, other flights, various
+slacks and up to 2% of drift. So it isn't proved that the estimate gives a sound channel no finding,
+and [REVIEWS.md](REVIEWS.md) has cases where it does give one. The rules above judge each sample under
+the report's clock, whether or not that's the true one.
