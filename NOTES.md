@@ -1,36 +1,29 @@
 # Notes
 
-## Open questions
-- Should a recorder pass if only a few brief states give the clock, and the log goes on outside the
-  test? A faulty one's log can then be just like a sound one's under another clock, which has the fault
-  outside the test. Rule 17 can't tell them apart, so both pass, with the warning that another offset
-  fits about as well. The other choice is to ask for `--offset`, for sound recorders too.
-
 ## Rules that must always hold
 1. A heading that passes through north never counts as a large error.
 2. A heading that passes through north never draws a line across the whole strip.
 3. A state is never interpolated: it stays as it was logged until the next sample.
 4. One clock correction applies to all channels.
-5. Each reported mismatch cites the sample numbers of the original logs.
+5. Each reported mismatch cites the sample numbers of the original logs, and any stored number that a
+   finding gives is the one in the cited row of the recorder's log.
 6. Every sample that disagrees with the test signal is reported once, unless `--from` or `--until`
    leaves it out, and none that agrees is.
-7. A recorder that stored every sample on time and within tolerance throughout the test, with a steady
-   drift within 1,000 ppm, gets no finding of any kind because of the estimated clock. The one
-   exception is a wrong or unusable sample that the other values clearly put inside the test. That's
-   reported, even if it was really stored just outside.
+7. A recorder that stored every sample on time and within tolerance gets no finding because a state
+   was too brief to be sampled. If it did so throughout the test, with a steady drift within 1,000 ppm,
+   it gets none of any kind because of the estimated clock. The one exception is a wrong or unusable
+   sample that the other values clearly put inside the test. That's reported, even if it was really
+   stored just outside.
 8. When most of the changing channels are sound and one is late, the sound ones get no mismatch or
    stuck value.
 9. A mismatch's or stuck value's printed error is always beyond the channel's tolerance.
 10. A warning never adds, removes or changes a finding.
 11. A raw log gets the same clock and findings, with the same sample numbers, as that log converted
-    beforehand by the channel list's rules.
-12. Bits of a word outside a channel's `bits` never change that channel's value.
-13. The stored number that a finding gives is the one in the cited row of the recorder's log.
-14. The value in a row that `--from` or `--until` leaves out never changes the clock or any finding.
-15. A channel that's short of its `rate`, by the rule in README.md, never passes.
-16. There's never a report on an estimated clock under which no sample is checked.
-17. A recorder that stored every sample on time and within tolerance gets no finding because a state
-    was too brief to be sampled.
+    beforehand by the channel list's rules. So the bits of a word outside a channel's `bits` never
+    change that channel's value.
+12. The value in a row that `--from` or `--until` leaves out never changes the clock or any finding.
+13. A channel that's short of its `rate`, by the rule in README.md, never passes.
+14. There's never a report on an estimated clock under which no sample is checked.
 
 ## Other rules
 - Times are kept to a microsecond, up to ±1e10 s, and values to a millionth, up to ±1e12.
@@ -43,33 +36,27 @@
 - A scale's digits beyond 12 places are rounded, halves away from zero, before its range is checked.
 - A count in `invalid` or `codes` is a whole number that fits in 64 signed bits. An empty item, as in
   `1;2;`, is malformed. A state's name is all that follows the first `=`.
-- With `bits`, a count in `invalid` or `codes` that they and `signed` can't give is refused.
 - With `codes` and no `bits`, a stored 1.5 is a state called `code 1.5`.
 - An unknown column is named as it's written, and is refused before a missing or a repeated one is.
 - A log with a byte that isn't UTF-8 is refused. So is one in which a channel's time repeats or goes
   back, among the rows that aren't left out.
-- `--from` and `--until` leave out the recorder's rows before and after those times, on its own clock.
-  The report, the pages and the exit code are as if those rows had been deleted, except that they still
-  count toward default sample numbers, for dropouts too, and toward an error's line number.
+- A row that `--from` or `--until` leaves out still counts toward an error's line number.
 - Both options are rounded to a microsecond, as a row's time is, before anything is compared. A row's
   time beyond ±1e10 s can't be read, so that row isn't left out.
-- A range is refused if it ends before it starts, or if no listed channel keeps a row, usable or not. If
-  only some keep none, each of those has a dropout.
+- A range isn't refused as empty if a listed channel keeps any row, usable or not. Each channel that
+  keeps none then has a dropout.
 - A heading is taken modulo 360, so a stored 3600 agrees with north.
 - A skipped sample number isn't a dropout, since channels may share one count.
 - Names of channels and states have to match exactly, apart from spaces around them.
 - A name gets the warning that it isn't listed if it's no channel's name in the bench's log, or no
   channel's source in the recorder's. A listed channel with no test signal is an error.
-- A number or a heading is tested from its first signal sample to its last, and a state until the
-  last signal sample of any channel. Samples up to a millisecond outside that are checked too, whether
-  they're usable or not.
-- A gap of over one and a half sample periods is a dropout, and no trace is drawn across it.
+- No trace is drawn across a gap of over one and a half sample periods.
 - The samples that are due go by the `rate` to 12 decimal places, and only their periods' total is
   rounded to a microsecond. So 360 are due in a minute at 6 a second, and 20 at 0.333333333333.
 - A channel that's too slow doesn't move the estimated clock, unless a signal has brief states and the
   clock drifts by over 1,000 ppm, which may be the cause. Its dropout cites no sample numbers.
-- A recorder that starts late or stops early by that much has a dropout there, with no time allowed
-  for starting up. A channel with no sample in the test has one too, however slow it is.
+- A recorder that starts late or stops early by over one and a half periods has a dropout there, with
+  no time allowed for starting up. A channel with no sample in the test has one too, however slow it is.
 - A value is stuck if it stays the same while the signal moves by more than the tolerance, and is
   wrong in three samples or more. Only its wrong samples are cited. If the recorder changed to it
   during the test, and the signal only moved to catch up, it's a mismatch instead.
@@ -99,16 +86,15 @@
   If a signal has one, and the clock that fits best fails the recorder, one within 1,000 ppm that lines
   up some change and passes it with no slack is taken, with the warning that another offset fits about
   as well. If only a clock that lines up no change would pass it, the run asks for `--offset`.
-- Warnings don't change the exit code. They come in this order, and the last two name channels in the
-  list's order. For them, the test runs from the first bench row of any listed channel to the last.
+- Warnings come in this order, and the last two name channels in the list's order. For them, the test
+  runs from the first bench row of any listed channel to the last.
   - The estimated clock fits poorly, fits as well elsewhere, or drifts by over 1,000 ppm.
   - A channel isn't listed.
   - The estimated clock puts a listed channel's sample, usable or not, over half the test's length
     after its end.
   - A channel has no `rate`.
-  - A number's or a heading's last bench row is over 5 s before the test's end, or a state's is a
-    change at the very end. A state's only row isn't a change.
-- Every page shows the warnings, each cut to 180 characters. The report has them whole.
+  - A test signal stops too soon. A state's only row isn't a change, so it doesn't count.
+- A page cuts each warning to 180 characters. The report has them whole.
 - A page has up to eight strips or four findings. A strip's name and source are cut to 22 characters.
 - In the overview, a number's scale fits its test signal, and a wild value runs along the edge. An
   enlargement's scale fits both.

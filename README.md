@@ -148,8 +148,9 @@ for the rest, `--offset`:
   recording is much longer or shorter than the test.
 - **States that are briefer than a sample period** may fall between samples, so the ones that were
   stored can fit in several places. A place where the recorder passes is preferred, with a warning if
-  it isn't the first choice. If they're all that changes, a fault can then be taken to be outside the
-  test. Very rarely, a flight full of them right beside the test still fails a sound recorder.
+  it isn't the first choice. If they're all that changes, and the log goes on outside the test, a faulty
+  recorder's log can be just like a sound one's. Both then pass, with the warning that another offset
+  fits about as well. Very rarely, a flight full of them right beside the test still fails a sound recorder.
 - **Equal numbers.** With as many channels on one side as on the other, the report takes one side, and
   warns that another offset fits about as well. The channels that it blames may be the sound ones.
   A steady ramp that reads high or low counts here as early or late, since it looks just the same.
