@@ -148,6 +148,36 @@ test "a run that's picked from a raw log gives its own stored number" with scena
   })
 }
 
+test "a range leaves each channel of a shared word its own numbers and findings" with scenarios {
+  list = """
+    channel,kind,tolerance,rate,source,bits,invalid,scale,codes
+    alt,number,5,1,W1,2-8,127,10,
+    gear,state,,1,W1,1,,,0=UP;1=DOWN
+    """
+  fed = "time,channel,value 0,alt,0 4,alt,40 0,gear,DOWN"
+  stored = """
+    time,channel,value 0,W1,1 1,W1,3 2,W1, 100,W1,1 101,W1,255 102,W1,5 103,W1,6 104,W1,9
+    """
+  stdout = """
+    Recorder clock: offset +100.000 s at bench time 0.000 s, drift +0.0 ppm.
+    Checked 9 samples in 2 channels: 1 dropout, 0 stuck values, 1 mismatch.
+
+    #1 alt: dropout from 0.000 to 2.000 s
+      Nothing usable between recorded samples 4 and 6.
+      No value in recorded sample 5.
+
+    #2 gear: mismatch at 3.000 s
+      Wrong in recorded sample 7.
+      Sample 7 has UP instead of DOWN (signal sample 1).
+      Sample 7 was stored in W1 as 6 (count 0).
+
+    """
+  with_logs(list, fed, stored, () => {
+    expect run_command("s.csv r.csv -c c.csv --offset 100 --from 50")
+      == CommandResult { exit_code: 1, stdout }
+  })
+}
+
 test "a range has to be two times in order" with scenarios {
   with_logs(retest_list, retest_signals, two_runs(), () => {
     (options, message) = each(

@@ -259,6 +259,16 @@ test "a misspelt column is refused, but notes and the logs' extra columns are ig
   })
 }
 
+test "an unknown column is named as it's written, before a missing one is" with scenarios {
+  list = "channel,Knid,rate\nptt,state,1"
+  fed = "time,channel,value 0,ptt,OFF 1,ptt,OFF"
+  stored = "time,channel,value 0,ptt,OFF 1,ptt,OFF"
+  with_logs(list, fed, stored, () => {
+    expect run_command(raw_command)
+      == refusal("c.csv: line 1: the header has an unknown column called Knid")
+  })
+}
+
 test "the worst sample's own row is given, on its page too, though its number repeats"
     with scenarios {
   list = "channel,kind,tolerance,rate,source,bits,invalid\na,number,1,1,W5,2-8,127\n"
