@@ -3,7 +3,7 @@ import ./channels { Channel }
 import ./clocks { Correction, Drift }
 import ./dropouts
 import ./estimation
-import ./inspection { Pair, Strip }
+import ./inspection { Pair }
 import ./logs { Logbook, StateNames, Track }
 import ./report { Report }
 import ./signals { Signal }
@@ -94,9 +94,7 @@ pub fn compare(
   }
 
   strips = inspection.inspect(pairs, correction)
-  if known is none and not strips.any(strip => has_checked_sample(strip)) {
-    fail Problem.no_landmarks
-  }
+  if known is none and strips.all(strip => strip.count_checked() == 0) { fail Problem.no_landmarks }
 
   findings = inspection.list_findings(strips)
   warnings.append(unchecked.warnings(strips, span, is_estimated: known is none))
@@ -109,10 +107,6 @@ pub fn compare(
     raw: stored.raw,
     warnings,
   }
-}
-
-fn has_checked_sample(strip: Strip) -> Bool {
-  strip.recorded.samples.any(sample => strip.signal.covers(sample.time))
 }
 
 fn estimate_clock(pairs: [Pair], edit warnings: List<Text>) -> Correction {

@@ -3,7 +3,7 @@
 import ./channels { Channel, Rate }
 import ./decoders { unit_scale }
 import ./logs { Blank, Sample, Track }
-import ./signals { Signal, edge_margin }
+import ./signals { Signal, checked_span }
 import ./units { Span, second }
 
 // `after` and `before` are the numbers of the usable samples on either side, if there are any.
@@ -118,7 +118,7 @@ pub fn find(track: Track, period: Int, tested: Span) -> List<Dropout> {
   claim every dropout in result { dropout.names_neighbors(track, tested) }
   claim every dropout in result { dropout.shortfall is none }
 
-  covered = Span { start: tested.start - edge_margin, end: tested.end + edge_margin }
+  covered = checked_span(tested)
   var found = List<Dropout>()
   for at in 0..track.samples.size + 1 {
     invariant every blank in track.blanks {
@@ -205,6 +205,6 @@ fn find_shortfall(signal: Signal, track: Track) -> Shortfall? {
   rate = try signal.channel.rate
   due = (2 * signal.span.length() + 1).mul_div(rate.trillionths, 2 * second * unit_scale, :floor)
     else panic("at most one sample is due each microsecond")
-  stored = track.samples.count(sample => signal.covers(sample.time))
+  stored = signal.count_checked(track.samples)
   if 10 * stored < 9 * due and due - stored >= 3 { Shortfall { stored, due } } else { none }
 }

@@ -4,7 +4,7 @@ import ./dropouts
 import ./inspection { Pair }
 import ./logs { Sample }
 import ./regions { Region }
-import ./signals { edge_margin }
+import ./signals { checked_span }
 import ./units { Span }
 
 pub type Edges {
@@ -65,7 +65,7 @@ const enough_gaps = 4
 
 // Returns how many of the two ends have a dropout under every clock in the region.
 pub fn Edges.count_dropouts(self, region: Region) -> Int {
-  start = @pair.signal.span.start - edge_margin
+  start = checked_span(@pair.signal.span).start
   @gaps.count(nearby => {
     first = nearby.partition_point(gap => gap.end(region) < start)
     nearby[first..].first_items(enough_gaps).any(gap => @is_dropout(gap, region))
@@ -80,7 +80,7 @@ pub fn Edges.has_dropout_before(self, position: Int, region: Region) -> Bool {
 // As in `dropouts.find`, it leaves no sample in the test, or is too long, or has an unusable one.
 fn Edges.is_dropout(self, gap: Gap, region: Region) -> Bool {
   tested = @pair.signal.span
-  covered = Span { start: tested.start - edge_margin, end: tested.end + edge_margin }
+  covered = checked_span(tested)
   (start, end) = (gap.start(region), gap.end(region))
   if start < covered.start and end > covered.end { return true }
   if dropouts.is_too_long(tested.clamp(end) - tested.clamp(start), @period_under(region)) {

@@ -34,6 +34,8 @@ pub type Strip {
     @recorded.samples.get(mismatch.position) == mismatch.sample
   }
 
+pub fn Strip.count_checked(self) -> Int { @signal.count_checked(@recorded.samples) }
+
 // How many wrong samples have this number. A log's own numbers may repeat.
 pub spec fn Strip.count_wrong(self, number: Int) -> Int {
   @recorded.samples.count(

@@ -7,7 +7,7 @@ import ./clocks { Correction }
 import ./edges { Edges }
 import ./inspection { Pair }
 import ./regions { Best, Region }
-import ./signals { edge_margin }
+import ./signals { checked_span }
 import ./units { Span }
 import ./voters
 
@@ -71,7 +71,7 @@ fn Search.rules_out(self, snag: Snag, region: Region) -> Bool {
 
 // A wrong clock usually shows in many samples, so this skims them before it tries every one.
 fn Search.find_snag(self, clock: Correction) -> Snag? {
-  (start, end) = (@tested.start - edge_margin, @tested.end + edge_margin)
+  Span { start, end } = checked_span(@tested)
   for step in [4096, 64, 1] {
     for channel, pair in @pairs {
       first = pair.recorded.samples.partition_point(sample => clock.bench_time(sample.time) < start)

@@ -58,8 +58,7 @@ pub fn Report.clock_line(self) -> Text {
 }
 
 pub fn Report.summary(self) -> Text {
-  checked =
-    @strips.sum(strip => strip.recorded.samples.count(sample => strip.signal.covers(sample.time)))
+  checked = @strips.sum(strip => strip.count_checked())
   counts = Fault.all.map(fault => {
     @findings.count(finding => finding.fault() == fault).with_noun(fault.noun, fault.plural)
   })

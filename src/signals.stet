@@ -26,17 +26,29 @@ pub fn Signal.new(take channel: Channel, take samples: List<Sample>, log_end: In
 
 // An estimated clock is never exact, so a sample taken just as the test starts or ends may seem to
 // be outside it.
-pub const edge_margin = units.second / 1000
+const edge_margin = units.second / 1000
 
 // The time is within a millisecond of the test.
 pub spec fn is_checked(tested: Span, time: Int) -> Bool {
   tested.start - 1000 <= time <= tested.end + 1000
 }
 
+// The time in which samples are checked.
+pub fn checked_span(tested: Span) -> Span {
+  Span { start: tested.start - edge_margin, end: tested.end + edge_margin }
+}
+
 pub fn Signal.covers(self, time: Int) -> Bool {
   claim result == is_checked(@span, time)
 
-  @span.start - edge_margin <= time <= @span.end + edge_margin
+  checked_span(@span).has(time)
+}
+
+// The samples' times are on the bench's clock.
+pub fn Signal.count_checked(self, recorded: [Sample]) -> Int {
+  claim result == recorded.count(sample => is_checked(@span, sample.time))
+
+  recorded.count(sample => @covers(sample.time))
 }
 
 // Returns how far `end` is above `start`. Two states are only the same, which is 0, or not, which
