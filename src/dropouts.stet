@@ -6,16 +6,20 @@ import ./logs { Blank, Sample, Track }
 import ./signals { Signal, checked_span }
 import ./units { Span, second }
 
-// `after` and `before` are the numbers of the usable samples on either side, if there are any.
-pub data Dropout {
-  span: Span,
-  after: Int?,
-  before: Int?,
-  blanks: List<Int>,
-  shortfall: Shortfall? = none,  // if it's no gap, but a channel that's too slow throughout
-}
+pub type Dropout = gap(Gap) | too_slow(Shortfall)
 
-pub data Shortfall { stored: Int, due: Int }
+// `after` and `before` are the numbers of the usable samples on either side, if there are any.
+pub data Gap { span: Span, after: Int?, before: Int?, blanks: List<Int> }
+
+// How many samples a channel stored in its whole tested time, and how many its rate calls for.
+pub data Shortfall { span: Span, stored: Int, due: Int }
+
+pub fn Dropout.span(self) -> Span {
+  match self {
+    :gap(gap) => gap.span
+    :too_slow(shortfall) => shortfall.span
+  }
+}
 
 // Returns the declared time between samples. Otherwise it's the median one in the test or in the
 // whole log, whichever is shorter, or 0 if there's no telling.
@@ -64,18 +68,18 @@ pub fn follows_on(track: Track, period: Int, position: Int) -> Bool {
   not is_too_long(gap.length(), period) and blanks_in(track, gap).is_empty()
 }
 
-// The gap is inside the test, lasts over one and a half periods, and has no usable sample.
-pub spec fn is_unrecorded(track: Track, period: Int, tested: Span, gap: Span) -> Bool {
-  tested.start <= gap.start < gap.end <= tested.end
-    and 2 * (gap.end - gap.start) > 3 * period
-    and every sample in track.samples { sample.time <= gap.start or gap.end <= sample.time }
+// The stretch is inside the test, lasts over one and a half periods, and has no usable sample.
+pub spec fn is_unrecorded(track: Track, period: Int, tested: Span, stretch: Span) -> Bool {
+  tested.start <= stretch.start < stretch.end <= tested.end
+    and 2 * (stretch.end - stretch.start) > 3 * period
+    and every sample in track.samples { sample.time <= stretch.start or stretch.end <= sample.time }
 }
 
-pub spec fn Dropout.covers(self, gap: Span) -> Bool {
-  @span.start <= gap.start and gap.end <= @span.end
+pub spec fn Gap.covers(self, stretch: Span) -> Bool {
+  @span.start <= stretch.start and stretch.end <= @span.end
 }
 
-pub spec fn Dropout.is_real(self, track: Track, period: Int, tested: Span) -> Bool {
+pub spec fn Gap.is_real(self, track: Track, period: Int, tested: Span) -> Bool {
   (@blanks.size > 0 or is_unrecorded(track, period, tested, @span)) and every number in @blanks {
     any blank in track.blanks {
       blank.number == number and signals.is_checked(tested, blank.time)
@@ -85,7 +89,7 @@ pub spec fn Dropout.is_real(self, track: Track, period: Int, tested: Span) -> Bo
 
 // It lies between the usable samples that it names, which follow one another. One that's outside
 // the test counts as at its edge.
-pub spec fn Dropout.names_neighbors(self, track: Track, tested: Span) -> Bool {
+pub spec fn Gap.names_neighbors(self, track: Track, tested: Span) -> Bool {
   any at in 0..=track.samples.size {
     @after == track.samples.get(at - 1)?.number
       and @before == track.samples.get(at)?.number
@@ -94,44 +98,41 @@ pub spec fn Dropout.names_neighbors(self, track: Track, tested: Span) -> Bool {
   }
 }
 
-pub fn find(track: Track, period: Int, tested: Span) -> List<Dropout> {
+pub fn find_gaps(track: Track, period: Int, tested: Span) -> List<Gap> {
   require tested.start <= tested.end and period >= 0
   proved require track.is_in_order()
 
   // Each unusable sample within a millisecond of the test is cited.
   claim every blank in track.blanks {
-    if signals.is_checked(tested, blank.time) {
-      result.any(dropout => dropout.blanks.has(blank.number))
-    }
+    if signals.is_checked(tested, blank.time) { result.any(gap => gap.blanks.has(blank.number)) }
   }
 
-  // No stretch of the test goes unrecorded for over one and a half periods without a dropout.
-  claim every gap: Span {
-    if is_unrecorded(track, period, tested, gap) { result.any(dropout => dropout.covers(gap)) }
+  // No stretch of the test goes unrecorded for over one and a half periods without a gap.
+  claim every stretch: Span {
+    if is_unrecorded(track, period, tested, stretch) { result.any(gap => gap.covers(stretch)) }
   }
 
-  // A channel with a sample that's checked has no dropout but those.
+  // A channel with a sample that's checked has no gap but those.
   claim if track.samples.any(sample => signals.is_checked(tested, sample.time)) {
-    every dropout in result { dropout.is_real(track, period, tested) }
+    every gap in result { gap.is_real(track, period, tested) }
   }
 
-  claim every dropout in result { dropout.names_neighbors(track, tested) }
-  claim every dropout in result { dropout.shortfall is none }
+  claim every gap in result { gap.names_neighbors(track, tested) }
 
   covered = checked_span(tested)
-  var found = List<Dropout>()
+  var found = List<Gap>()
   for at in 0..track.samples.size + 1 {
     invariant every blank in track.blanks {
       is_passed = at > track.samples.size or (at > 0 and blank.time < track.samples[at - 1].time)
       if is_passed and signals.is_checked(tested, blank.time) {
-        found.any(dropout => dropout.blanks.has(blank.number))
+        found.any(gap => gap.blanks.has(blank.number))
       }
     }
 
-    invariant every gap: Span {
-      is_passed = at > track.samples.size or (at > 0 and gap.start < track.samples[at - 1].time)
-      if is_passed and is_unrecorded(track, period, tested, gap) {
-        found.any(dropout => dropout.covers(gap))
+    invariant every stretch: Span {
+      is_passed = at > track.samples.size or (at > 0 and stretch.start < track.samples[at - 1].time)
+      if is_passed and is_unrecorded(track, period, tested, stretch) {
+        found.any(gap => gap.covers(stretch))
       }
     }
 
@@ -147,7 +148,7 @@ pub fn find(track: Track, period: Int, tested: Span) -> List<Dropout> {
     // An unusable sample at the very time of the next usable one belongs to the next gap.
     blanks = blanks_in(track, Span { ..checked, end: checked.end - 1 }).map(blank => blank.number)
     if is_too_long(span.length(), period) or not blanks.is_empty() {
-      found.push(Dropout { span, after: previous?.number, before: next?.number, blanks })
+      found.push(Gap { span, after: previous?.number, before: next?.number, blanks })
     }
   }
 
@@ -155,7 +156,7 @@ pub fn find(track: Track, period: Int, tested: Span) -> List<Dropout> {
   if found.is_empty() and not track.samples.any(sample => covered.has(sample.time)) {
     at = track.samples.partition_point(sample => sample.time < tested.start)
     (after, before) = (track.samples.get(at - 1)?.number, track.samples.get(at)?.number)
-    found.push(Dropout { span: tested, after, before, blanks: [] })
+    found.push(Gap { span: tested, after, before, blanks: [] })
   }
 
   found
@@ -176,29 +177,31 @@ pub spec fn is_short_of_rate(signal: Signal, track: Track) -> Bool {
   10 * checked < 9 * due and checked + 3 <= due
 }
 
-// A channel can fall short of its rate with no gap that's too long. That's a dropout if it has no
-// other.
-pub fn find_all(signal: Signal, track: Track, period: Int) -> List<Dropout> {
+// Returns a channel's gaps. It can also fall short of its rate with no gap that's too long, and
+// that's a dropout if it has no other.
+pub fn find(signal: Signal, track: Track, period: Int) -> List<Dropout> {
   require period >= 0
   proved require track.is_in_order()
 
-  spec gaps = find(track, period, signal.span)
+  spec gaps = find_gaps(track, period, signal.span)
   claim if gaps.is_empty() and is_short_of_rate(signal, track) {
     result.size == 1
-      and result[0].span == signal.span
       and signal.channel.rate is some(rate)
-      and result[0].shortfall == Shortfall {
+      and result[0] == :too_slow(Shortfall {
+        span: signal.span,
         stored: track.samples.count(sample => signals.is_checked(signal.span, sample.time)),
         due: samples_due(rate, signal.span),
-      }
+      })
   } else {
-    result == gaps
+    result == gaps.map(gap => Dropout.gap(gap))
   }
 
-  found = find(track, period, signal.span)
-  if not found.is_empty() { return found }
-  shortfall = find_shortfall(signal, track) else return found
-  [Dropout { span: signal.span, after: none, before: none, blanks: [], shortfall }]
+  found = find_gaps(track, period, signal.span)
+  if found.is_empty() and find_shortfall(signal, track) is some(shortfall) {
+    return [:too_slow(shortfall)]
+  }
+
+  found.map(gap => Dropout.gap(gap))
 }
 
 fn find_shortfall(signal: Signal, track: Track) -> Shortfall? {
@@ -206,5 +209,6 @@ fn find_shortfall(signal: Signal, track: Track) -> Shortfall? {
   due = (2 * signal.span.length() + 1).mul_div(rate.trillionths, 2 * second * unit_scale, :floor)
     else panic("at most one sample is due each microsecond")
   stored = signal.count_checked(track.samples)
-  if 10 * stored < 9 * due and due - stored >= 3 { Shortfall { stored, due } } else { none }
+  is_short = 10 * stored < 9 * due and due - stored >= 3
+  if is_short { Shortfall { span: signal.span, stored, due } } else { none }
 }

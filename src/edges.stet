@@ -9,12 +9,12 @@ import ./units { Span }
 
 pub type Edges {
   pair: read Pair,
-  period: Int,            // under a clock with no drift
-  gaps: List<List<Gap>>,  // those near the start, and those near the end
+  period: Int,                  // under a clock with no drift
+  gaps: List<List<LoggedGap>>,  // those near the start, and those near the end
 }
 
 // The recorder's times for the usable samples on either side, unless the log ends there.
-data Gap { after: Int?, before: Int? }
+data LoggedGap { after: Int?, before: Int? }
 
 // Keeps the gaps that a clock in the region, or a plausible one near it, may put at an end.
 pub fn Edges.new(pair: Pair, around: Region) -> Edges {
@@ -23,7 +23,7 @@ pub fn Edges.new(pair: Pair, around: Region) -> Edges {
   period = dropouts.period_of(pair.signal.channel, aligned, span)
 
   samples = pair.recorded.samples
-  var all = List<Gap>()
+  var all = List<LoggedGap>()
   for at in 0..=samples.size {
     // Even with nothing lost, a slow channel's gap may hold the whole test.
     is_harmless = at < samples.size
@@ -41,20 +41,20 @@ pub fn Edges.new(pair: Pair, around: Region) -> Edges {
   Edges { pair, period, gaps }
 }
 
-fn gap_before(samples: [Sample], position: Int) -> Gap {
-  Gap { after: samples.get(position - 1)?.time, before: samples.get(position)?.time }
+fn gap_before(samples: [Sample], position: Int) -> LoggedGap {
+  LoggedGap { after: samples.get(position - 1)?.time, before: samples.get(position)?.time }
 }
 
 // Under every clock in the region, the gap lasts at least from this start to this end.
-fn Gap.start(self, region: Region) -> Int {
+fn LoggedGap.start(self, region: Region) -> Int {
   @after.map(time => region.latest(time)) else Int.min_value()
 }
 
-fn Gap.end(self, region: Region) -> Int {
+fn LoggedGap.end(self, region: Region) -> Int {
   @before.map(time => region.earliest(time)) else Int.max_value()
 }
 
-fn Gap.may_hold(self, time: Int, region: Region) -> Bool {
+fn LoggedGap.may_hold(self, time: Int, region: Region) -> Bool {
   start = @after.map(after => region.earliest(after)) else Int.min_value()
   end = @before.map(before => region.latest(before)) else Int.max_value()
   start <= time <= end
@@ -77,8 +77,9 @@ pub fn Edges.has_dropout_before(self, position: Int, region: Region) -> Bool {
   @is_dropout(gap_before(@pair.recorded.samples, position), region)
 }
 
-// As in `dropouts.find`, it leaves no sample in the test, or is too long, or has an unusable one.
-fn Edges.is_dropout(self, gap: Gap, region: Region) -> Bool {
+// As in `dropouts.find_gaps`, it leaves no sample in the test, or is too long, or has an unusable
+// one.
+fn Edges.is_dropout(self, gap: LoggedGap, region: Region) -> Bool {
   tested = @pair.signal.span
   covered = checked_span(tested)
   (start, end) = (gap.start(region), gap.end(region))

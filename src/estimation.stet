@@ -66,7 +66,7 @@ fn is_pass(pairs: [Pair], clock: Correction) -> Bool {
 
   inspection.inspect(pairs, clock).all(strip => {
     strip.episodes.is_empty()
-      and strip.dropouts.all(dropout => dropout.shortfall is not none and clock.is_plausible())
+      and strip.dropouts.all(dropout => dropout is :too_slow(_) and clock.is_plausible())
   })
 }
 

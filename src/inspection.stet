@@ -21,7 +21,7 @@ pub type Strip {
   pub readonly episodes: List<Episode>,
 }
   claim @recorded.is_in_order()
-  claim @dropouts == dropouts.find_all(@signal, @recorded, @period)
+  claim @dropouts == dropouts.find(@signal, @recorded, @period)
   claim if dropouts.is_short_of_rate(@signal, @recorded) { @dropouts.size > 0 }
   // The episodes hold each wrong sample once, and no others.
   claim @episodes.flat_map(episode => episode.mismatches).map(mismatch => mismatch.sample)
@@ -64,7 +64,7 @@ fn inspect_channel(pair: Pair, correction: Correction) -> Strip {
   signal = pair.signal
   recorded = correction.apply(pair.recorded)
   period = dropouts.period_of(signal.channel, recorded, signal.span)
-  lost = dropouts.find_all(signal, recorded, period)
+  lost = dropouts.find(signal, recorded, period)
   wrong = episodes.gather(mismatches.find(signal, recorded.samples), signal, recorded, period)
   Strip { signal, recorded, period, dropouts: lost, episodes: wrong }
 }
@@ -168,7 +168,7 @@ fn Strip.findings(self, at: Int) -> List<Finding> {
   claim every number: Int { times_cited(result, at, number) == @count_wrong(number) }
 
   lost =
-    @dropouts.map(dropout => Finding { strip: at, span: dropout.span, evidence: :lost(dropout) })
+    @dropouts.map(dropout => Finding { strip: at, span: dropout.span(), evidence: :lost(dropout) })
   wrong =
     @episodes.map(episode => Finding { strip: at, span: episode.span(), evidence: :wrong(episode) })
 

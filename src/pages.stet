@@ -149,7 +149,8 @@ fn surroundings(span: Span, period: Int) -> Span {
 // Writes the number of the recorded sample at each end of a finding's shade.
 fn number_ends(edit canvas: Canvas, shaded: Rect, finding: Finding) {
   (first, last) = match finding.evidence {
-    :lost(dropout) => (dropout.after, dropout.before)
+    :lost(:gap(gap)) => (gap.after, gap.before)
+    :lost(:too_slow(_)) => return
     :wrong(episode) => (some(episode.first().sample.number), some(episode.last().sample.number))
   }
 

@@ -4,7 +4,7 @@ import ./channels { Channel }
 import ./citations { cite }
 import ./clocks { Correction }
 import ./compass { full_turn }
-import ./dropouts { Dropout, Shortfall }
+import ./dropouts { Gap, Shortfall }
 import ./inspection { Fault, Finding, Strip }
 import ./logs { RawNumbers }
 import ./mismatches { Mismatch }
@@ -83,11 +83,11 @@ pub fn Report.evidence(self, finding: Finding, max_ranges: Size? = none) -> List
   }
 
   match finding.evidence {
-    :lost(dropout) => {
-      if dropout.shortfall is some(shortfall) { return [describe_shortfall(shortfall)] }
-      if dropout.blanks.is_empty() { return [describe_gap(dropout)] }
-      [describe_gap(dropout), "No value in recorded {cite(dropout.blanks, max_ranges)}."]
+    :lost(:gap(gap)) => {
+      if gap.blanks.is_empty() { return [describe_gap(gap)] }
+      [describe_gap(gap), "No value in recorded {cite(gap.blanks, max_ranges)}."]
     }
+    :lost(:too_slow(shortfall)) => [describe_shortfall(shortfall)]
     :wrong(episode) => {
       cited = cite(episode.numbers(), max_ranges)
       held = @quantity(finding.strip, episode.first().sample.value)
@@ -107,8 +107,8 @@ fn describe_shortfall(shortfall: Shortfall) -> Text {
   "Too slow: {stored} stored, where {shortfall.due.with_commas()} were due."
 }
 
-fn describe_gap(dropout: Dropout) -> Text {
-  match (dropout.after, dropout.before) {
+fn describe_gap(gap: Gap) -> Text {
+  match (gap.after, gap.before) {
     (some(after), some(before)) => "Nothing usable between recorded samples {after} and {before}."
     (some(after), none) => "Nothing usable after recorded sample {after}."
     (none, some(before)) => "Nothing usable before recorded sample {before}."
