@@ -9,7 +9,10 @@ import ./report { Report }
 import ./signals { Signal }
 import ./unchecked
 
-pub type Problem = no_signal(channel: Text) | no_landmarks
+pub type Problem =
+  | no_signal(channel: Text)
+  | no_landmarks     // nothing in the logs gives a clock
+  | nothing_checked  // the estimated clock puts every usable sample outside the test
 
 pub data KnownClock { offset: Int, drift: Drift }
 
@@ -94,7 +97,9 @@ pub fn compare(
   }
 
   strips = inspection.inspect(pairs, correction)
-  if known is none and strips.all(strip => strip.count_checked() == 0) { fail Problem.no_landmarks }
+  if known is none and strips.all(strip => strip.count_checked() == 0) {
+    fail Problem.nothing_checked
+  }
 
   findings = inspection.list_findings(strips)
   warnings.append(unchecked.warnings(strips, span, is_estimated: known is none))

@@ -111,7 +111,7 @@ test "an estimated clock that checks no sample is refused, though a given one is
   list = "channel,kind,rate\ngear,state,1"
   fed = "1,0,gear,UP\n2,5,gear,DOWN\n3,10,gear,DOWN"
   stored = rows_of("gear", "UP DOWN", step: 100.0)
-  expect compare_texts(list, fed, stored, none) fails Problem.no_landmarks
+  expect compare_texts(list, fed, stored, none) fails Problem.nothing_checked
   expect headlines(compare_texts(list, fed, stored, KnownClock { offset: units.second, drift: 0 }))
     == ["#1 gear: dropout from 0.000 to 10.000 s"]
 }

@@ -97,7 +97,9 @@ fn make_report(options: Options) -> Report {
 fn explain(problem: bench.Problem) -> Text {
   match problem {
     :no_signal(channel) => "the bench's log has no test signal for {channel}"
-    :no_landmarks => "no change shows in both logs, so the clock can't be estimated: give --offset"
+    :no_landmarks | :nothing_checked => {
+      "no change shows in both logs, so the clock can't be estimated: give --offset"
+    }
   }
 }
 
