@@ -3,6 +3,7 @@ import csv
 import ./decoders { Decoder, Scale, unit_scale }
 import ./fields { Bit, Field }
 import ./numbers
+import ./rates { Rate }
 import ./sheets { bad, cell }
 import ./units { Value, second }
 
@@ -20,10 +21,6 @@ pub data Channel {
 } where tolerance >= 0 and slack >= 0 and (kind is not :state or tolerance == 0)
 
 const default_slack = second / 10
-
-// The period is rounded to a microsecond, which would miscount a long run of them. So the samples a
-// second are kept too, in trillionths.
-pub data Rate { period: Int, trillionths: Scale }
 
 pub fn Channel.stored_name(self) -> Str {
   if @source is some(source) { source } else { @name }
@@ -95,14 +92,8 @@ fn parse_slack(row: csv.Reader) -> Int {
 fn parse_rate(row: csv.Reader) -> Rate? {
   text = cell(row, "rate")
   if text.is_empty() { return none }
-  read_rate(text)
+  rates.parse(text)
     else fail bad(row, "the rate must be a number of samples a second from 1e-6 to 1e6")
-}
-
-pub fn read_rate(text: Str) -> Rate? {
-  rate = try text.to_float()
-  if not (1e-6 <= rate <= 1e6) { return none }
-  Rate { period: units.nearest(F64(second) / rate), trillionths: try read_scale(text) }
 }
 
 fn is_given(row: csv.Reader, column: Str) -> Bool { not cell(row, column).is_empty() }
@@ -198,11 +189,7 @@ fn parse_scale(row: csv.Reader) -> Scale {
   fail bad(row, "the scale must be a number from -1e6 to 1e6 that isn't 0 to 12 decimal places")
 }
 
-fn read_scale(text: Str) -> Scale? {
-  number = try numbers.parse(text)
-  rounded = number.digits.mul_int(unit_scale).div_rounded(numbers.ten_to(number.places), :half_up)
-  Scale.of(try rounded?.to_int())
-}
+fn read_scale(text: Str) -> Scale? { Scale.of(try numbers.parse_trillionths(text)) }
 
 fn parse_bias(row: csv.Reader) -> Value {
   text = cell(row, "bias")

@@ -6,7 +6,7 @@ import ./units { Value }
 
 // A scale counts trillionths, up to ±1e6.
 pub type Scale = Int where -max_scale <= it <= max_scale
-pub const unit_scale = 1_000_000_000_000
+pub const unit_scale = numbers.trillion
 const max_scale = 1_000_000 * unit_scale
 
 pub data Decoder {

@@ -1,8 +1,9 @@
 // Finds the times at which a signal was fed in, and the recorder stored nothing usable, or too
 // little.
-import ./channels { Channel, Rate }
-import ./decoders { unit_scale }
+import ./channels { Channel }
 import ./logs { Blank, Sample, Track }
+import ./numbers { trillion }
+import ./rates { Rate }
 import ./signals { Signal, checked_span }
 import ./units { Span, second }
 
@@ -206,7 +207,7 @@ pub fn find(signal: Signal, track: Track, period: Int) -> List<Dropout> {
 
 fn find_shortfall(signal: Signal, track: Track) -> Shortfall? {
   rate = try signal.channel.rate
-  due = (2 * signal.span.length() + 1).mul_div(rate.trillionths, 2 * second * unit_scale, :floor)
+  due = (2 * signal.span.length() + 1).mul_div(rate.trillionths, 2 * second * trillion, :floor)
     else panic("at most one sample is due each microsecond")
   stored = signal.count_checked(track.samples)
   is_short = 10 * stored < 9 * due and due - stored >= 3

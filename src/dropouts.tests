@@ -55,7 +55,7 @@ test "a dropout that's over just before the test starts is put at its start" {
 test "the period is the usual gap, unless the channel list gives one" {
   track = track_at([0.0, 1.0, 9.0, 10.0])
   expect period_of(Channel { name: "a", kind: :number }, track, seconds(0, 10)) == second
-  rate = channels.read_rate("200000")
+  rate = rates.parse("200000")
   expect period_of(Channel { name: "a", kind: :number, rate }, track, seconds(0, 10)) == 5
 }
 

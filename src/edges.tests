@@ -1,9 +1,10 @@
+import ./channels { Channel }
 import ./clocks { Correction }
 import ./fixtures { samples_of }
 import ./logs { Blank, Track }
+import ./rates
 import ./signals { Signal }
 import ./units { second }
-import ./channels
 
 type Slot = usable | unusable | lost
 type Shift = Int where -second <= it <= second
@@ -20,11 +21,7 @@ test "the vote sees a dropout just when the report would" (slots: [Slot; 10], of
     }
   }
 
-  channel = channels.Channel {
-    name: "a",
-    kind: :number,
-    rate: channels.read_rate(each("1", "0.2")),
-  }
+  channel = Channel { name: "a", kind: :number, rate: rates.parse(each("1", "0.2")) }
 
   pair = Pair {
     signal: Signal(channel, samples_of([(3.0, 0.0), (6.0, 0.0)]), 6 * second),

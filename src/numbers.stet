@@ -33,6 +33,14 @@ pub fn parse(text: Str) -> Number? {
   }
 }
 
+pub const trillion = 1_000_000_000_000
+
+// Rounds to 12 decimal places, with halves away from zero. Returns none if the result doesn't fit.
+pub fn parse_trillionths(text: Str) -> Int? {
+  number = try parse(text)
+  number.digits.mul_int(trillion).div_rounded(ten_to(number.places), :half_up)?.to_int()
+}
+
 // Returns none unless the number is whole and fits.
 pub fn Number.to_int(self) -> Int? {
   if @places == 0 { @digits.to_int() } else { none }

@@ -3,6 +3,7 @@ import ./clocks { Correction }
 import ./fixtures { samples_of, signal_of }
 import ./inspection { Pair }
 import ./logs { RawNumbers, Track }
+import ./rates
 import ./signals
 
 fn pair_of(kind: Kind, fed: [Int], stored: [Int]) -> Pair {
@@ -158,7 +159,7 @@ test "no trace is drawn across a dropout" {
 }
 
 test "a channel that's too slow is shaded and enlarged, and its samples are still drawn" {
-  channel = channels.Channel { name: "a", kind: :number, rate: channels.read_rate("1.4") }
+  channel = channels.Channel { name: "a", kind: :number, rate: rates.parse("1.4") }
   steady = samples_of(fixtures.each_second(List.filled(21, 0)))
   pair = Pair {
     signal: signals.Signal(channel, steady, 20 * units.second),
