@@ -54,7 +54,8 @@ spec fn Logbook.is_in_step(self, listed: [Channel]) -> Bool {
   }
 }
 
-pub type Source = bench | recorder
+// Whose log it is.
+pub type Writer = bench | recorder
 
 // Both logs are read with the same StateNames, so that a state has the same code in each.
 pub type StateNames { codes: List<Map<Text, Value>> }
@@ -69,7 +70,7 @@ pub fn StateNames.list(self) -> List<List<Text>> { @codes.map(codes => codes.key
 // Rows outside the `range` are left out, but still count toward the default sample numbers.
 pub fn parse(
   text: Str,
-  source: Source,
+  writer: Writer,
   listed: [Channel],
   edit states: StateNames,
   range: Span? = none,
@@ -79,7 +80,7 @@ pub fn parse(
   }
 
   // A decoded channel has as many stored numbers as usable samples.
-  claim if succeeds and source is :recorder { result.is_in_step(listed) }
+  claim if succeeds and writer is :recorder { result.is_in_step(listed) }
 
   // No sample, usable or not, is from outside the range.
   claim if succeeds and range is some(kept) {
@@ -89,7 +90,7 @@ pub fn parse(
   // In the recorder's log, several channels may share a name.
   var positions = Map<Text, List<Int>>()
   for at, channel in listed {
-    name: Str = if source is :recorder { channel.stored_name() } else { channel.name }
+    name: Str = if writer is :recorder { channel.stored_name() } else { channel.name }
     positions.get_or_insert(name, []).push(at)
   }
 
@@ -101,7 +102,7 @@ pub fn parse(
 
   var left_out = List.filled(listed.size, 0)  // how many of each channel's rows, so far
   sheets.each_row(text, ["time", "channel", "value"], row => {
-    invariant if source is :recorder { log.is_in_step(listed) }
+    invariant if writer is :recorder { log.is_in_step(listed) }
 
     name = cell(row, "channel")
     if range is some(kept) and is_outside(row, kept) {
@@ -118,10 +119,10 @@ pub fn parse(
     }
 
     logged = cell(row, "value")
-    is_raw = source is :recorder and readers.any(at => listed[at].decoder is not none)
+    is_raw = writer is :recorder and readers.any(at => listed[at].decoder is not none)
     stored = if is_raw { parse_shared(logged) } else { none }
     for at in readers {
-      invariant if source is :recorder { log.is_in_step(listed) }
+      invariant if writer is :recorder { log.is_in_step(listed) }
 
       edit codes = states.codes[at]
       value = if is_raw and listed[at].decoder is some(decoder) {
@@ -130,7 +131,7 @@ pub fn parse(
         parse_value(logged, listed[at], edit codes)
       }
 
-      if value is none and source is :bench { fail bad(row, "{name} has no usable value") }
+      if value is none and writer is :bench { fail bad(row, "{name} has no usable value") }
       log.tracks[at].add(row, value, left_out[at])
     }
   })

@@ -1,10 +1,10 @@
 import ./sheets { BadLine }
 import ./units { one, second }
 
-fn read(text: Str, source: Source = :recorder) -> Logbook {
+fn read(text: Str, writer: Writer = :recorder) -> Logbook {
   listed = [Channel { name: "altitude", kind: :number }, Channel { name: "gear", kind: :state }]
   var states = StateNames(listed)
-  parse(text, source, listed, edit states)
+  parse(text, writer, listed, edit states)
 }
 
 test "each channel's samples are numbered from 1, counting those with no value" {
@@ -58,20 +58,20 @@ test "a test signal has to be known" {
   }
 }
 
-fn read_by(list: Str, text: Str, source: Source) -> Logbook {
+fn read_by(list: Str, text: Str, writer: Writer) -> Logbook {
   listed = channels.parse(list)
   var states = StateNames(listed)
-  parse(text, source, listed, edit states)
+  parse(text, writer, listed, edit states)
 }
 
 test "each channel gets all the rows of its source, but only in the recorder's log" {
   list = "channel,kind,tolerance,source\na,number,1,b\nb,state,,W5\nc,number,1, W5 \nd,state,,\n"
   text = "time,channel,value\n0,W5,X\n1,W5,7\n2,a,7\n3,b,7\n4,d,7\n"
-  (source, rows, unlisted) = each(
-    (Source.recorder, "1 at 3; 1 at 0, 2 at 1; 2 at 1; 1 at 4", "a"),
-    (Source.bench, "1 at 2; 1 at 3; ; 1 at 4", "W5"),
+  (writer, rows, unlisted) = each(
+    (Writer.recorder, "1 at 3; 1 at 0, 2 at 1; 2 at 1; 1 at 4", "a"),
+    (Writer.bench, "1 at 2; 1 at 3; ; 1 at 4", "W5"),
   )
-  log = read_by(list, text, source)
+  log = read_by(list, text, writer)
   found = log.tracks.map(track => {
     track.samples.map(sample => "{sample.number} at {sample.time / second}").join(", ")
   })
@@ -82,8 +82,8 @@ test "each channel gets all the rows of its source, but only in the recorder's l
 
 test "only the recorder's values are scaled" {
   list = "channel,kind,tolerance,scale,bias\na,{each("number", "heading")},1,4,-10\n"
-  (source, value) = each((Source.recorder, 18), (Source.bench, 7))
-  expect read_by(list, "time,channel,value\n0,a,7\n", source).tracks[0].samples[0].value
+  (writer, value) = each((Writer.recorder, 18), (Writer.bench, 7))
+  expect read_by(list, "time,channel,value\n0,a,7\n", writer).tracks[0].samples[0].value
     == value * one
 }
 

@@ -30,18 +30,18 @@ pub data LongShots {
   doubt: F64,
 }
 
-// A recorded landmark. `source` is where `Clues` keeps its channel, and `targets` is where it keeps
-// the signal's times for the same event. Each channel's weights add up to at most 1, so that a busy
-// channel can't outvote the others.
-data Clue { time: F64, doubt: F64, weight: F64, source: Int, targets: Int }
+// A recorded landmark. `channel` is where `Clues` keeps its channel, and `targets` is where it
+// keeps the signal's times for the same event. Each channel's weights add up to at most 1, so that
+// a busy channel can't outvote the others.
+data Clue { time: F64, doubt: F64, weight: F64, channel: Int, targets: Int }
 
 // A channel whose signal has landmarks. The recorded ones are in order of time.
-data Source { fed_count: Int, fed_events: Set<Event>, stored: List<Landmark> }
+data ChannelMarks { fed_count: Int, fed_events: Set<Event>, stored: List<Landmark> }
 
 data Clues {
   all: List<Clue>,
   targets: List<List<F64>>,
-  sources: List<Source>,
+  channels: List<ChannelMarks>,
   tested: Span,
   blind_spot: F64? = none,  // the longest period of a channel that may miss a state
 }
@@ -96,7 +96,7 @@ fn Clues.rank(self, guess: Guess) -> (F64, Int, F64) {
 }
 
 fn gather_clues(pairs: [Pair]) -> Clues {
-  var clues = Clues { all: [], targets: [], sources: [], tested: inspection.tested_span(pairs) }
+  var clues = Clues { all: [], targets: [], channels: [], tested: inspection.tested_span(pairs) }
   for pair in pairs { clues.add_channel(pair) }
   clues.all.sort_by(clue => clue.time)
   clues
@@ -119,17 +119,17 @@ fn Clues.add_channel(edit self, pair: Pair) {
   }
 
   stored = landmarks.find(pair.signal, pair.recorded.samples).sorted_by(landmark => landmark.time)
-  source = @sources.size
+  channel = @channels.size
   weight = 1.0 / F64(max(fed.size, stored.size))
   for landmark in stored {
     targets = positions.get(landmark.event) else continue
 
     // The recorder only sees a new state at its next sample, which is half a step late on average.
     delay = if landmark.event is :switches(_, _) { landmark.doubt / 2.0 } else { 0.0 }
-    @all.push(Clue { time: landmark.time - delay, doubt: landmark.doubt, weight, source, targets })
+    @all.push(Clue { time: landmark.time - delay, doubt: landmark.doubt, weight, channel, targets })
   }
 
-  @sources.push(Source { fed_count: fed.size, fed_events: Set.of(positions.keys()), stored })
+  @channels.push(ChannelMarks { fed_count: fed.size, fed_events: Set.of(positions.keys()), stored })
 }
 
 // A busy flight right beside a quiet test may get all of the anchors. So these go by the clue that
@@ -162,26 +162,27 @@ fn Clues.lulls(self, pairs: [Pair], resolution: F64) -> List<Line> {
 }
 
 // Returns the recorded landmarks that the line puts inside the test.
-fn Source.inside(self, line: Line, tested: Span) -> [Landmark] {
+fn ChannelMarks.inside(self, line: Line, tested: Span) -> [Landmark] {
   later = @stored[@stored.partition_point(mark => line.at(mark.time) < in_seconds(tested.start))..]
   later[..later.partition_point(mark => line.at(mark.time) <= in_seconds(tested.end))]
 }
 
 fn Clues.share(self, line: Line) -> F64 {
-  counts = @sources.map(source => max(source.fed_count, source.inside(line, @tested).size))
-  total = @all.sum(clue => if @lines_up(line, clue) { 1.0 / F64(counts[clue.source]) } else { 0.0 })
-  total / F64(@sources.size)
+  counts = @channels.map(channel => max(channel.fed_count, channel.inside(line, @tested).size))
+  total =
+    @all.sum(clue => if @lines_up(line, clue) { 1.0 / F64(counts[clue.channel]) } else { 0.0 })
+  total / F64(@channels.size)
 }
 
 fn Clues.doubt(self, line: Line) -> F64 {
   var largest = 0.0
-  for source in @sources {
-    if source.stored.is_empty() { continue }
-    inside = source.inside(line, @tested)
-    seen = if inside.is_empty() { source.stored[..] } else { inside }
+  for channel in @channels {
+    if channel.stored.is_empty() { continue }
+    inside = channel.inside(line, @tested)
+    seen = if inside.is_empty() { channel.stored[..] } else { inside }
 
     // A jump that the signal never made, as when it's unplugged, doesn't make the line more exact.
-    fed = seen.filter(landmark => source.fed_events.has(landmark.event))
+    fed = seen.filter(landmark => channel.fed_events.has(landmark.event))
     typical = if fed.is_empty() { seen } else { fed[..] }
     largest = max(largest, median(typical.map(landmark => landmark.doubt)))
   }
@@ -210,11 +211,11 @@ fn Clues.anchors(self) -> List<Clue> {
 // Rare events make the best anchors. But a faulty channel may have all of those, and nearly all of
 // the other clues too, so the channels also take turns.
 fn Clues.anchors_among(self, stretch: [Clue]) -> List<Clue> {
-  channels = stretch.group_by(clue => clue.source).values()
+  groups = stretch.group_by(clue => clue.channel).values()
   var anchors = List<Clue>()
   for part in 0..parts_per_stretch {
     anchors.push_unique(@rarest_in_part(stretch, part))
-    anchors.push_unique(@rarest_in_part(channels[channels.size * part / parts_per_stretch], part))
+    anchors.push_unique(@rarest_in_part(groups[groups.size * part / parts_per_stretch], part))
   }
 
   anchors

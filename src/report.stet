@@ -119,7 +119,9 @@ fn describe_gap(gap: Gap) -> Text {
 fn Report.describe_mismatch(self, strip: Int, mismatch: Mismatch) -> Text {
   // It cites both logs.
   claim result.starts_with("Sample {mismatch.sample.number} has ")
-  claim result.contains("(signal {cite(@strips[strip].signal.sources(mismatch.sample.time))})")
+  claim result.contains(
+    "(signal {cite(@strips[strip].signal.numbers_used_at(mismatch.sample.time))})"
+  )
 
   // The error that it gives is the one that `to_figures` vouches for.
   spec channel = @strips[strip].signal.channel
@@ -131,7 +133,7 @@ fn Report.describe_mismatch(self, strip: Int, mismatch: Mismatch) -> Text {
   sample = mismatch.sample
   figures = to_figures(mismatch, signal.channel)
   stored = "Sample {sample.number} has {@quantity(strip, sample.value)}"
-  fed = "{@quantity(strip, figures.expected)} (signal {cite(signal.sources(sample.time))})"
+  fed = "{@quantity(strip, figures.expected)} (signal {cite(signal.numbers_used_at(sample.time))})"
   if signal.channel.kind is :state { return "{stored} instead of {fed}." }
 
   "{stored} instead of {fed}, off by {with_sign(@quantity(strip, figures.error))}."

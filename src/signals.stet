@@ -156,7 +156,7 @@ pub fn Signal.is_sloping(self, time: Int) -> Bool {
 }
 
 // Returns the numbers of the samples that `value_at` takes its answer from.
-pub fn Signal.sources(self, time: Int) -> List<Int> {
+pub fn Signal.numbers_used_at(self, time: Int) -> List<Int> {
   spec latest = @latest(time)
   claim if @channel.kind is :state or time <= @samples[latest].time or latest == @samples.size - 1 {
     result == [@samples[latest].number]
