@@ -87,6 +87,34 @@ pub fn parse(
     every track in result.tracks { track.is_within(kept) }
   }
 
+  var reader = LogReader(writer, listed)
+  sheets.each_row(text, ["time", "channel", "value"], row => {
+    invariant if writer is :recorder { reader.log.is_in_step(listed) }
+
+    if range is some(kept) and is_outside(row, kept) {
+      reader.leave_out(row)
+    } else {
+      reader.keep(row, edit states)
+    }
+  })
+
+  take reader.log
+}
+
+// A row whose time can't be read isn't outside any range.
+fn is_outside(row: csv.Reader, range: Span) -> Bool {
+  units.parse_time(cell(row, "time")) is some(time) and not range.has(time)
+}
+
+type LogReader {
+  writer: Writer,
+  listed: [Channel],
+  positions: Map<Text, List<Int>>,  // the channels that read each name's rows
+  left_out: List<Int>,              // how many of each channel's rows, so far
+  log: Logbook,
+}
+
+fn LogReader.new(writer: Writer, listed: [Channel]) -> LogReader {
   // In the recorder's log, several channels may share a name.
   var positions = Map<Text, List<Int>>()
   for at, channel in listed {
@@ -94,54 +122,66 @@ pub fn parse(
     positions.get_or_insert(name, []).push(at)
   }
 
-  var log = Logbook {
+  log = Logbook {
     tracks: listed.map(_ => Track {}),
     raw: listed.map(_ => RawNumbers()),
     unlisted: Set(),
   }
 
-  var left_out = List.filled(listed.size, 0)  // how many of each channel's rows, so far
-  sheets.each_row(text, ["time", "channel", "value"], row => {
-    invariant if writer is :recorder { log.is_in_step(listed) }
-
-    name = cell(row, "channel")
-    if range is some(kept) and is_outside(row, kept) {
-      if positions.get(name) is some(readers) {
-        for at in readers { left_out[at] += 1 }
-      }
-
-      return
-    }
-
-    readers = positions.get(name) else {
-      log.unlisted.add(name)
-      return
-    }
-
-    logged = cell(row, "value")
-    is_raw = writer is :recorder and readers.any(at => listed[at].decoder is not none)
-    stored = if is_raw { parse_shared(logged) } else { none }
-    for at in readers {
-      invariant if writer is :recorder { log.is_in_step(listed) }
-
-      edit codes = states.codes[at]
-      value = if is_raw and listed[at].decoder is some(decoder) {
-        decode(stored, decoder, listed[at].kind, edit codes, edit log.raw[at])
-      } else {
-        parse_value(logged, listed[at], edit codes)
-      }
-
-      if value is none and writer is :bench { fail bad(row, "{name} has no usable value") }
-      log.tracks[at].add(row, value, left_out[at])
-    }
-  })
-
-  log
+  LogReader { writer, listed, positions, left_out: List.filled(listed.size, 0), log }
 }
 
-// A row whose time can't be read isn't outside any range.
-fn is_outside(row: csv.Reader, range: Span) -> Bool {
-  units.parse_time(cell(row, "time")) is some(time) and not range.has(time)
+fn LogReader.leave_out(edit self, row: csv.Reader) {
+  positions = @positions.get(cell(row, "channel")) else return
+  for at in positions { @left_out[at] += 1 }
+}
+
+// Adds the row to each channel that reads it.
+fn LogReader.keep(edit self, row: csv.Reader, edit states: StateNames) {
+  claim if succeeds and @writer is :recorder and (old @log).is_in_step(@listed) {
+    @log.is_in_step(@listed)
+  }
+
+  name = cell(row, "channel")
+  positions = @positions.get(name) else {
+    @log.unlisted.add(name)
+    return
+  }
+
+  logged = @value_cell(row, positions)
+  for at in positions {
+    invariant if @writer is :recorder and (old @log).is_in_step(@listed) {
+      @log.is_in_step(@listed)
+    }
+
+    value = logged.value_for(@listed[at], edit states.codes[at], edit @log.raw[at])
+    if value is none and @writer is :bench { fail bad(row, "{name} has no usable value") }
+    @log.tracks[at].add(row, value, @left_out[at])
+  }
+}
+
+// If the cell is raw, some channel decodes it, and all that do share one copy of its number.
+data ValueCell { text: Str, is_raw: Bool, stored: Frozen<Number>? }
+
+fn LogReader.value_cell(self, row: csv.Reader, positions: [Int]) -> ValueCell {
+  from row
+
+  text = cell(row, "value")
+  is_raw = @writer is :recorder and positions.any(at => @listed[at].decoder is not none)
+  ValueCell { text, is_raw, stored: if is_raw { parse_shared(text) } else { none } }
+}
+
+fn ValueCell.value_for(
+  self,
+  channel: Channel,
+  edit codes: Map<Text, Value>,
+  edit raw: RawNumbers,
+) -> Value? {
+  if @is_raw and channel.decoder is some(decoder) {
+    return decode(@stored, decoder, channel.kind, edit codes, edit raw)
+  }
+
+  parse_value(@text, channel, edit codes)
 }
 
 fn parse_value(text: Str, channel: Channel, edit codes: Map<Text, Value>) -> Value? {
@@ -150,7 +190,6 @@ fn parse_value(text: Str, channel: Channel, edit codes: Map<Text, Value>) -> Val
   code_of(text, edit codes)
 }
 
-// All the channels in a word share one copy of it.
 fn parse_shared(text: Str) -> Frozen<Number>? { Frozen.of(try numbers.parse(text)) }
 
 // Also adds the stored number to `raw`, if it's usable.
