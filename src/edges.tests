@@ -10,7 +10,10 @@ type Slot = usable | unusable | lost
 type Shift = Int where -second <= it <= second
 
 // The test lasts from 3 to 6 s, so some clock in the region puts any gap in it at an end.
-const around = Region { center: Correction { origin: 0, offset: 0, drift: 0 }, shift: 2 * second }
+const around = Region {
+  ..Region.only(Correction { origin: 0, offset: 0, drift: 0 }),
+  shift: 2 * second,
+}
 
 test "the vote sees a dropout just when the report would" (slots: [Slot; 10], offset: Shift) {
   var recorded = Track {}
@@ -30,7 +33,7 @@ test "the vote sees a dropout just when the report would" (slots: [Slot; 10], of
 
   clock = Correction { ..around.center, offset }
   edges = Edges(pair, around)
-  count = edges.count_dropouts(Region { center: clock })
+  count = edges.count_dropouts(Region.only(clock))
   expect (count == 0) == inspection.inspect([pair], clock)[0].dropouts.is_empty()
 
   // A search relies on a region's count being no more than any of its clocks'.

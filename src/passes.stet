@@ -78,7 +78,7 @@ fn Search.find_snag(self, clock: Correction) -> Snag? {
       last = pair.recorded.samples.partition_point(sample => clock.bench_time(sample.time) <= end)
       for back in 0..=last - first by step {
         snag = Snag { channel, position: last - back }
-        if @rules_out(snag, Region { center: clock }) { return snag }
+        if @rules_out(snag, Region.only(clock)) { return snag }
       }
     }
   }

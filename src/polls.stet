@@ -41,7 +41,10 @@ pub fn Poll.divide_voters(edit self, edit other: Poll) {
   }
 }
 
-pub fn Poll.tally(self, region: Region) -> Tally {
+pub fn Poll.tally(self, clock: Correction) -> Tally { @tally_over(Region.only(clock)) }
+
+// Returns what the channels hold against every clock in the region.
+fn Poll.tally_over(self, region: Region) -> Tally {
   var tally = Tally {}
   for voter in @voters { voter.vote(region, edit tally) }
   tally
@@ -52,7 +55,7 @@ pub fn Poll.passes(self, clock: Correction) -> Bool { @voters.all(voter => voter
 // Returns the largest party, and one for each other channel that can gather as many. If there are
 // many channels, it's one for each group of them.
 pub fn Poll.largest_parties(self) -> List<Party> {
-  rough = @tally(Region { center: @around.center })
+  rough = @tally(@around.center)
   winner = @search(Tally { dissenters: rough.dissenters + 1 }, _ => true)
   var parties: List<Party> = [@party_of(winner.clock)]
   lost = Tally { dissenters: winner.cost.dissenters + 1 }
@@ -91,17 +94,17 @@ fn Poll.search(self, to_beat: Tally, is_wanted: fn(Region) -> Bool) -> Best<Tall
 // first few. So if there's a crowd of them, this gives just that count, as long as it settles the
 // matter.
 fn Poll.tally_to_beat(self, least: Tally, region: Region) -> Tally {
-  if least.dissenters <= crowd { return @tally(region) }
+  if least.dissenters <= crowd { return @tally_over(region) }
 
   counted = Tally { dissenters: @voters.count(voter => not voter.accepts(region)) }
   may_be_split = counted.dissenters < least.dissenters and not region.is_one_clock()
-  if counted >= least or may_be_split { counted } else { @tally(region) }
+  if counted >= least or may_be_split { counted } else { @tally_over(region) }
 }
 
 fn Poll.party_of(self, clock: Correction) -> Party {
   var members = List<Int>()
   for at, voter in @voters {
-    if voter.accepts(Region { center: clock }) { members.push(at) }
+    if voter.accepts(Region.only(clock)) { members.push(at) }
   }
 
   Party { clock, members }

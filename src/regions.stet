@@ -5,11 +5,15 @@ import ./units { Span }
 
 // The clocks whose reading at bench time `pivot` is within `shift` of the center's, and whose drift
 // is within `tilt` of the center's.
-pub data Region { center: Correction, pivot: Int = 0, shift: Int = 0, tilt: Int = 0 }
+pub data Region { center: Correction, pivot: Int, shift: Int, tilt: Int }
 
 // A channel that's wrong all over has countless clocks that are about as good as each other, so a
 // search settles for the best so far once it has split this many regions, or as many as it's told.
 pub const max_splits = 1000
+
+pub fn Region.only(clock: Correction) -> Region {
+  Region { center: clock, pivot: 0, shift: 0, tilt: 0 }
+}
 
 pub fn Region.is_one_clock(self) -> Bool { @shift == 0 and @tilt == 0 }
 
@@ -74,7 +78,7 @@ pub fn Region.search<Cost: Ordered + Plain>(
     for part in parts {
       bound = least_cost(part)
       if bound >= best.cost { continue }
-      cost = least_cost(Region { center: part.center })
+      cost = least_cost(Region.only(part.center))
       if cost < best.cost { best = Best { clock: part.center, cost } }
       waiting.push(((bound, cost), part), (a, b) => a.0 < b.0)
     }

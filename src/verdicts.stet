@@ -70,17 +70,17 @@ fn acquit(poll: Poll, party: Party, fitted: Correction, witnesses: [Witness]) ->
 
 // Only tries clocks that do as well in the vote as the party's.
 fn fit_harmlessly(poll: Poll, party: Party, witnesses: [Witness]) -> Correction {
-  voted = poll.tally(Region { center: party.clock })
+  voted = poll.tally(party.clock)
   around = Region { ..poll.around, center: party.clock }
   fitting.fit(around, witnesses, poll.tested, clock => {
     (clock.is_plausible() or not party.clock.is_plausible())
-      and poll.tally(Region { center: clock }) <= voted
-      and party.members.all(at => poll.voters[at].accepts(Region { center: clock }))
+      and poll.tally(clock) <= voted
+      and party.members.all(at => poll.voters[at].accepts(Region.only(clock)))
   })
 }
 
 fn harm(poll: Poll, clock: Correction) -> (Int, Int, Int, Bool) {
-  tally = poll.tally(Region { center: clock })
+  tally = poll.tally(clock)
   (tally.blamed, tally.mismatches, tally.edge_findings, not clock.is_plausible())
 }
 
@@ -96,7 +96,7 @@ fn to_verdict(poll: Poll, party: Party, clock: Correction, witnesses: [Witness])
     backers,
     blamed,
     share: backers.sum(at => poll.voters[at].share),
-    edge_findings: poll.tally(Region { center: clock }).edge_findings,
+    edge_findings: poll.tally(clock).edge_findings,
     is_plausible: party.clock.is_plausible(),
     is_contested: is_contested(clock, witnesses),
   }

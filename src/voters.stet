@@ -87,7 +87,7 @@ fn find_changes(pair: Pair, around: Region) -> List<Change> {
 
 fn Voter.find_best_clock(edit self, around: Region, tested: Span) {
   // A clock that's clearly worse than the rough one isn't worth looking for.
-  (roughly, _) = @own_cost(Region { center: around.center })
+  (roughly, _) = @own_cost(Region.only(around.center))
   var best = Best { clock: around.center, cost: (Flaw.slopes.allowance(roughly) + 1, 0) }
   for region in around.plausible() { region.search(tested, edit best, part => @own_cost(part)) }
   plausible = best
@@ -96,7 +96,7 @@ fn Voter.find_best_clock(edit self, around: Region, tested: Span) {
   // A large drift mustn't make up a fault inside the test, just to match what's outside it.
   if plausible.cost.1 == 0 and best.cost.1 > 0 { best = plausible }
 
-  own = Region { center: best.clock }
+  own = Region.only(best.clock)
   inside = @changes.filter(change => change.all(sample => @is_tested(sample, own)))
   lined_up = inside.filter(change => not change.any(sample => @is_mistimed(sample, own)))
   @share = if inside.is_empty() { 0.0 } else { F64(lined_up.size) / F64(inside.size) }
@@ -145,7 +145,7 @@ fn Voter.starts_or_ends_unfed(self, sample: Sample, rough: Correction) -> Bool {
   span = @pair.signal.span
   is_early = rough.bench_time(sample.time) < span.start + span.length() / 2
   outermost = all[if is_early { 0 } else { all.size - 1 }]
-  outermost != sample and @is_unfed(outermost, Region { center: rough })
+  outermost != sample and @is_unfed(outermost, Region.only(rough))
 }
 
 fn diagnose(signal: Signal, wrong: [Sample]) -> Flaw {
@@ -250,13 +250,11 @@ pub fn Voter.accepts(self, region: Region) -> Bool {
   true
 }
 
-pub fn Voter.is_blamed(self, clock: Correction) -> Bool {
-  @tally(Region { center: clock }).blamed > 0
-}
+pub fn Voter.is_blamed(self, clock: Correction) -> Bool { @tally(Region.only(clock)).blamed > 0 }
 
 // Returns true if nothing that the vote goes by is a finding under this clock.
 pub fn Voter.passes(self, clock: Correction) -> Bool {
-  tally = @tally(Region { center: clock })
+  tally = @tally(Region.only(clock))
   @flaw is :timing and tally.blamed + tally.mismatches + tally.edge_findings == 0
 }
 
@@ -268,7 +266,7 @@ pub fn Voter.has_bad_sample(self, clock: Correction) -> Bool {
   if are_all_tested and not blanks.is_empty() { return true }
 
   @doubtful.any(sample => {
-    @is_mismatch(sample, Region { center: clock }) and not @starts_or_ends_unfed(sample, clock)
+    @is_mismatch(sample, Region.only(clock)) and not @starts_or_ends_unfed(sample, clock)
   })
 }
 
@@ -290,7 +288,7 @@ pub fn Voter.defer_to(edit self, other: Voter) {
 // A vote goes by a few of the samples. If those show nothing wrong with the channel, this checks
 // all of them under the winning clock. It returns true if that turned up one more to go by.
 pub fn Voter.appeal(edit self, clock: Correction, around: Region, tested: Span) -> Bool {
-  is_known = (@samples + @doubtful).any(sample => @is_mismatch(sample, Region { center: clock }))
+  is_known = (@samples + @doubtful).any(sample => @is_mismatch(sample, Region.only(clock)))
   if is_known or @allowance > 0 or @is_elsewhere { return false }
 
   found = mismatches.find(@pair.signal, clock.apply(@pair.recorded).samples)

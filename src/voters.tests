@@ -7,7 +7,7 @@ const tested = Span { start: 0, end: 60 * second }
 const around = Region { ..offset_by(0.0), pivot: 30 * second, shift: 2 * second, tilt: 50_000_000 }
 
 fn offset_by(offset: F64) -> Region {
-  Region { center: Correction { origin: 0, offset: millionths(offset), drift: 0 } }
+  Region.only(Correction { origin: 0, offset: millionths(offset), drift: 0 })
 }
 
 // The samples are taken on whole seconds.
