@@ -6,10 +6,10 @@
 import ./clocks { Correction }
 import ./edges { Edges }
 import ./inspection { Pair }
+import ./placements
 import ./regions { Best, Region }
 import ./signals { checked_span }
 import ./units { Span }
-import ./voters
 
 // A channel's sample that was wrong under some clock, or had a dropout before it. The position may
 // also be the end of the log.
@@ -56,17 +56,9 @@ fn Search.find_clock(edit self, around: Region) -> Correction? {
 fn Search.rules_out(self, snag: Snag, region: Region) -> Bool {
   if @edges[snag.channel].has_dropout_before(snag.position, region) { return true }
 
-  signal = @pairs[snag.channel].signal
-  sample = @pairs[snag.channel].recorded.samples.get(snag.position) else return false
-  time = region.center.bench_time(sample.time)
-  leeway = region.leeway(time)
-  signal.covers(time - leeway)
-    and signal.covers(time + leeway)
-    and not signal.agrees_within(
-      min(signal.channel.slack, voters.rounding) + leeway,
-      time,
-      sample.value,
-    )
+  pair = @pairs[snag.channel]
+  sample = pair.recorded.samples.get(snag.position) else return false
+  placements.place(pair.signal, sample, region).is_mistimed_in_test()
 }
 
 // A wrong clock usually shows in many samples, so this skims them before it tries every one.

@@ -6,6 +6,7 @@ import ./edges { Edges }
 import ./inspection { Pair }
 import ./logs { Sample, Track }
 import ./mismatches
+import ./placements { Placement }
 import ./regions { Best, Region }
 import ./signals { Signal }
 import ./units { Span }
@@ -43,10 +44,6 @@ pub data Tally {
 }
 
 Tally is Ordered
-
-// A sound recorder needs no slack under its true clock, and if the vote allowed any, a clock
-// halfway to a late channel could clear it. This much is left for times that a log has rounded.
-pub const rounding = units.second / 1000
 
 const nearly_all = 0.9
 
@@ -97,8 +94,8 @@ fn Voter.find_best_clock(edit self, around: Region, tested: Span) {
   if plausible.cost.1 == 0 and best.cost.1 > 0 { best = plausible }
 
   own = Region.only(best.clock)
-  inside = @changes.filter(change => change.all(sample => @is_tested(sample, own)))
-  lined_up = inside.filter(change => not change.any(sample => @is_mistimed(sample, own)))
+  inside = @changes.filter(change => change.all(sample => @place(sample, own).is_tested()))
+  lined_up = inside.filter(change => not change.any(sample => @place(sample, own).is_mistimed()))
   @share = if inside.is_empty() { 0.0 } else { F64(lined_up.size) / F64(inside.size) }
   @middle = lined_up.get(lined_up.size / 2) else middle_step(@pair, around.center)
   for sample in replace(edit @samples, []) {
@@ -106,7 +103,7 @@ fn Voter.find_best_clock(edit self, around: Region, tested: Span) {
     if is_doubtful { @doubtful.push(sample) } else { @samples.push(sample) }
   }
 
-  wrong = @samples.filter(sample => @is_mistimed(sample, own) and @is_tested(sample, own))
+  wrong = @samples.filter(sample => @place(sample, own).is_mistimed_in_test())
   @flaw = diagnose(@pair.signal, best.clock.apply(Track { samples: wrong }).samples)
   @allowance = @flaw.allowance(wrong.size)
   @needs_large_drift = plausible.cost.0 > @flaw.allowance(best.cost.0)
@@ -118,13 +115,18 @@ fn Voter.find_best_clock(edit self, around: Region, tested: Span) {
 // Counts the mistimed samples, and then those of them that are inside the test. So it's better to
 // make a sample right than to put it outside.
 fn Voter.own_cost(self, region: Region) -> (Int, Int) {
-  mistimed = @samples.filter(sample => @is_mistimed(sample, region))
-  inside = mistimed.count(sample => @is_tested(sample, region))
+  var mistimed = 0, inside = 0
+  for sample in @samples {
+    placed = @place(sample, region)
+    if not placed.is_mistimed() { continue }
+    mistimed += 1
+    if placed.is_tested() { inside += 1 }
+  }
 
   // On a noisy channel, it would take long to rule out that some clock gains a little by luck. So
   // a region is passed over unless it could gain more than that.
   luck = if region.is_one_clock() { 0 } else { inside / 4 }
-  (mistimed.size + luck, inside)
+  (mistimed + luck, inside)
 }
 
 // A channel with no change that lines up goes by its samples on either side of the test's middle.
@@ -136,7 +138,8 @@ fn middle_step(pair: Pair, rough: Correction) -> Change? {
 }
 
 fn Voter.is_unfed(self, sample: Sample, own: Region) -> Bool {
-  @is_mistimed(sample, own) and not @is_tested(sample, own)
+  placed = @place(sample, own)
+  placed.is_mistimed() and not placed.is_tested()
 }
 
 // Returns true if at this sample's end of the log, the recorder was plainly running with no signal.
@@ -168,28 +171,12 @@ fn Flaw.allowance(self, fewest_wrong: Int) -> Int {
   wrong + (2 * wrong).isqrt()
 }
 
-// These two return true only if that's so under every clock in the region.
-fn Voter.is_tested(self, sample: Sample, region: Region) -> Bool {
-  time = region.center.bench_time(sample.time)
-  leeway = region.leeway(time)
-  @pair.signal.covers(time - leeway) and @pair.signal.covers(time + leeway)
-}
-
-fn Voter.is_wrong(self, sample: Sample, region: Region, slack: Int) -> Bool {
-  time = region.center.bench_time(sample.time)
-  not @pair.signal.agrees_within(slack + region.leeway(time), time, sample.value)
-}
-
-fn Voter.is_mistimed(self, sample: Sample, region: Region) -> Bool {
-  @is_wrong(sample, region, min(@pair.signal.channel.slack, rounding))
-}
-
-fn Voter.is_mismatch(self, sample: Sample, region: Region) -> Bool {
-  @is_tested(sample, region) and @is_wrong(sample, region, @pair.signal.channel.slack)
+fn Voter.place(self, sample: Sample, region: Region) -> Placement {
+  placements.place(@pair.signal, sample, region)
 }
 
 fn Voter.count_edge_findings(self, region: Region) -> Int {
-  @edges.count_dropouts(region) + @doubtful.count(sample => @is_mismatch(sample, region))
+  @edges.count_dropouts(region) + @doubtful.count(sample => @place(sample, region).is_mismatch())
 }
 
 // Nothing is wrong outside the test, so a clock could suit every channel by putting their changes
@@ -212,9 +199,10 @@ pub fn Voter.vote(self, region: Region, edit tally: Tally) {
 
   var mistimed = 0, wrong = 0
   for sample in @samples {
-    if not @is_mistimed(sample, region) or not @is_tested(sample, region) { continue }
+    placed = @place(sample, region)
+    if not placed.is_mistimed_in_test() { continue }
     mistimed += 1
-    if @is_mismatch(sample, region) { wrong += 1 }
+    if placed.is_mismatch() { wrong += 1 }
     if wrong > @allowance { break }
   }
 
@@ -243,7 +231,7 @@ pub fn Voter.accepts(self, region: Region) -> Bool {
 
   var mistimed = 0
   for sample in @samples {
-    if @is_mistimed(sample, region) and @is_tested(sample, region) { mistimed += 1 }
+    if @place(sample, region).is_mistimed_in_test() { mistimed += 1 }
     if mistimed > @allowance { return false }
   }
 
@@ -266,7 +254,7 @@ pub fn Voter.has_bad_sample(self, clock: Correction) -> Bool {
   if are_all_tested and not blanks.is_empty() { return true }
 
   @doubtful.any(sample => {
-    @is_mismatch(sample, Region.only(clock)) and not @starts_or_ends_unfed(sample, clock)
+    @place(sample, Region.only(clock)).is_mismatch() and not @starts_or_ends_unfed(sample, clock)
   })
 }
 
@@ -288,7 +276,7 @@ pub fn Voter.defer_to(edit self, other: Voter) {
 // A vote goes by a few of the samples. If those show nothing wrong with the channel, this checks
 // all of them under the winning clock. It returns true if that turned up one more to go by.
 pub fn Voter.appeal(edit self, clock: Correction, around: Region, tested: Span) -> Bool {
-  is_known = (@samples + @doubtful).any(sample => @is_mismatch(sample, Region.only(clock)))
+  is_known = (@samples + @doubtful).any(sample => @place(sample, Region.only(clock)).is_mismatch())
   if is_known or @allowance > 0 or @is_elsewhere { return false }
 
   found = mismatches.find(@pair.signal, clock.apply(@pair.recorded).samples)
