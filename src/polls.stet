@@ -74,7 +74,7 @@ pub fn Poll.largest_parties(self) -> List<Party> {
 // needs one by itself.
 fn Poll.search(self, to_beat: Tally, is_wanted: fn(Region) -> Bool) -> Best<Tally> {
   var searched = @around.plausible()
-  if @voters.any(voter => voter.needs_large_drift) { searched.push(@around) }
+  if @voters.any(voter => voter.baseline.needs_large_drift) { searched.push(@around) }
 
   var best = Best { clock: @around.center, cost: to_beat }, least = to_beat
   splits = (split_budget / @voters.size).clamp(min_splits, regions.max_splits)

@@ -95,7 +95,7 @@ fn to_verdict(poll: Poll, party: Party, clock: Correction, witnesses: [Witness])
     clock,
     backers,
     blamed,
-    share: backers.sum(at => poll.voters[at].share),
+    share: backers.sum(at => poll.voters[at].baseline.share),
     edge_findings: poll.tally(clock).edge_findings,
     is_plausible: party.clock.is_plausible(),
     is_contested: is_contested(clock, witnesses),

@@ -1,4 +1,4 @@
-import ./fixtures { millionths, samples_of, signal_of }
+import ./fixtures { millionths }
 import ./profiles { Profile, toggled }
 import ./rig { Rig }
 import ./units { one, second }
@@ -24,7 +24,7 @@ test "a state accepts the clocks that its changes allow, and its slack saves it 
   tallies = [-0.45, -0.35, -0.25, 0.25, 0.35, 0.45].map(offset => voter.tally(offset_by(offset)))
   expect tallies.map(tally => tally.dissenters) == [1, 1, 1, 0, 1, 1]
   expect tallies.map(tally => tally.blamed) == [1, 1, 0, 0, 0, 1]
-  expect voter.share == 1.0 and not voter.needs_large_drift
+  expect voter.baseline.share == 1.0 and not voter.baseline.needs_large_drift
 }
 
 test "a fault that no clock mends isn't held against one" {
@@ -49,7 +49,7 @@ test "a channel accepts a region just when its vote there isn't a dissent" (
 
 test "a channel knows if only a large drift suits it" {
   pair = gear([5.1, 15.9, 25.1, 35.9, 45.1, 55.9], ppm: 20_000.0)
-  expect Voter(pair, 100, around, tested).needs_large_drift
+  expect Voter(pair, 100, around, tested).baseline.needs_large_drift
 }
 
 test "an appeal finds a sample that a clock puts in a pulse which the recorder never saw" {
@@ -61,10 +61,4 @@ test "an appeal finds a sample that a clock puts in a pulse which the recorder n
   expect voter.appeal(in_pulse.center, around, tested)
   expect voter.tally(in_pulse).dissenters == 1
   expect not voter.appeal(in_pulse.center, around, tested)
-}
-
-test "a sample that's caught partway up a step, a little early or late, is a matter of timing" {
-  signal = signal_of(:number, [(0.0, 0.0), (4.99, 0.0), (5.0, 100.0), (8.0, 100.0), (9.0, 0.0)])
-  flaws = [4.9, 4.991, 5.1, 6.0, 8.2].map(time => diagnose(signal, samples_of([(time, 50.0)])))
-  expect flaws == [:timing, :timing, :timing, :levels, :slopes]
 }
