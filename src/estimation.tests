@@ -30,7 +30,7 @@ test "the best fit isn't given up for a clock that lets more noise through by lu
   rig = Rig { ..minute_rig, seed: each(0..5) }
   pairs = [zigzag, slow_turn].map(profile => Profile { ..profile, noise: 1.5 }.record(rig))
   (rough, span) = (try matching.find(pairs), inspection.tested_span(pairs))
-  around = try surroundings(rough.lines[0], rough.doubt, span)
+  around = try rough.lines[0].surroundings(rough.doubt, span)
   witnesses = thin_out(pairs.map(pair => fitting.to_witness(pair)), [0, 1], around.center)
 
   found = estimate_for(pairs)

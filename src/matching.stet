@@ -7,12 +7,8 @@
 import ./dropouts
 import ./inspection { Pair }
 import ./landmarks { Event, Landmark }
+import ./lines { Line }
 import ./units { Span, in_seconds }
-
-// A straight line from the recorder's time to the bench's.
-pub data Line { recorder_time: F64, bench_time: F64, slope: F64 }
-
-pub fn Line.at(self, time: F64) -> F64 { @bench_time + (time - @recorder_time) * @slope }
 
 // The recorder may hold much else besides the test, and none of that counts in `share` or `doubt`.
 pub data Match {

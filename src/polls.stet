@@ -35,6 +35,8 @@ pub fn Poll.new(pairs: [Pair], around: Region) -> Poll {
 
 // A channel that clearly lines up better in one poll's region accepts no clock in the other's.
 pub fn Poll.divide_voters(edit self, edit other: Poll) {
+  from constants
+
   for at, edit voter in @voters {
     voter.defer_to(other.voters[at])
     other.voters[at].defer_to(voter)
