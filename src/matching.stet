@@ -12,34 +12,28 @@ import ./units { Span, in_seconds }
 
 // The recorder may hold much else besides the test, and none of that counts in `share` or `doubt`.
 pub data Match {
-  lines: List<Line>,  // the best, and then any different ones that are about as good
-  share: F64,         // of all landmarks, how many line up, from 0 to 1
-  doubt: F64,         // that of a typical landmark, on the channel where it's largest
-  long_shots: LongShots?,
-}
-
-// If a state can fall between two samples, the true line may line up fewer landmarks than a wrong
-// one does, or none. These are the other lines to try then.
-pub data LongShots {
-  lines: List<Line>,  // every guess, best first, and then some that no anchor gives
-  lulls: List<Line>,  // these put the test where the recorder stored none of its events
-  doubt: F64,
+  lines: List<Line>,    // the best, and then any different ones that are about as good
+  guesses: List<Line>,  // every line that was tried to the end, best first
+  resolution: F64,      // how far apart two lines have to be to count as different
+  share: F64,           // of all landmarks, how many line up, from 0 to 1
+  doubt: F64,           // that of a typical landmark, on the channel where it's largest
+  clues: Clues,
 }
 
 // A recorded landmark. `channel` is where `Clues` keeps its channel, and `targets` is where it
 // keeps the signal's times for the same event. Each channel's weights add up to at most 1, so that
 // a busy channel can't outvote the others.
-data Clue { time: F64, doubt: F64, weight: F64, channel: Int, targets: Int }
+pub data Clue { time: F64, doubt: F64, weight: F64, channel: Int, targets: Int }
 
 // A channel whose signal has landmarks. The recorded ones are in order of time.
 data ChannelMarks { fed_count: Int, fed_events: Set<Event>, stored: List<Landmark> }
 
-data Clues {
-  all: List<Clue>,
-  targets: List<List<F64>>,
+pub type Clues {
+  pub readonly all: List<Clue>,
+  pub readonly targets: List<List<F64>>,
   channels: List<ChannelMarks>,
-  tested: Span,
-  blind_spot: F64? = none,  // the longest period of a channel that may miss a state
+  pub readonly tested: Span,
+  pub readonly blind_spot: F64? = none,  // the longest period of a channel that may miss a state
 }
 
 // The variances say how far off the line may be, at its `recorder_time` and in its slope.
@@ -48,7 +42,6 @@ data Guess { line: Line, time_variance: F64, slope_variance: F64, score: F64 = 0
 const plausible_drift = 0.01
 const parts_per_stretch = 4
 const max_lines = 32
-const long_silences = 16.0  // how many fit in the test
 
 // How many clues each round may try, over all of its guesses.
 const round_budget = 40_000
@@ -71,13 +64,14 @@ pub fn find(pairs: [Pair]) -> Match? {
     if is_new { lines.push(guess.line) }
   }
 
-  long_shots = clues.blind_spot.map(doubt => LongShots {
-    lines: guesses.map(guess => guess.line) + clues.lines_after_silence(),
-    lulls: clues.lulls(pairs, resolution),
-    doubt,
-  })
-
-  Match { lines, share: clues.share(best.line), doubt: clues.doubt(best.line), long_shots }
+  Match {
+    lines,
+    guesses: guesses.map(guess => guess.line),
+    resolution,
+    share: clues.share(best.line),
+    doubt: clues.doubt(best.line),
+    clues,
+  }
 }
 
 fn median(numbers: [F64]) -> F64 { numbers.sorted()[numbers.size / 2] }
@@ -126,35 +120,6 @@ fn Clues.add_channel(edit self, pair: Pair) {
   }
 
   @channels.push(ChannelMarks { fed_count: fed.size, fed_events: Set.of(positions.keys()), stored })
-}
-
-// A busy flight right beside a quiet test may get all of the anchors. So these go by the clue that
-// ends each long silence.
-fn Clues.lines_after_silence(self) -> List<Line> {
-  var lines = List<Line>()
-  for at in 1..@all.size {
-    clue = @all[at]
-    if clue.time - @all[at - 1].time < in_seconds(@tested.length()) / long_silences { continue }
-    for bench_time in @targets[clue.targets] {
-      lines.push(Line { recorder_time: clue.time, bench_time, slope: 1.0 })
-    }
-  }
-
-  lines
-}
-
-fn Clues.lulls(self, pairs: [Pair], resolution: F64) -> List<Line> {
-  first = pairs.filter_map(pair => pair.recorded.samples.first()?.time).min() else return []
-  last = pairs.filter_map(pair => pair.recorded.samples.last()?.time).max() else return []
-  times = [in_seconds(first)] + @all.map(clue => clue.time) + [in_seconds(last)]
-  bench_time = in_seconds(@tested.start + @tested.length() / 2)
-  var lines = List<Line>()
-  for at in 1..times.size {
-    if times[at] - times[at - 1] + resolution < in_seconds(@tested.length()) { continue }
-    lines.push(Line { recorder_time: (times[at - 1] + times[at]) / 2.0, bench_time, slope: 1.0 })
-  }
-
-  lines
 }
 
 // Returns the recorded landmarks that the line puts inside the test.

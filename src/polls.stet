@@ -52,7 +52,10 @@ fn Poll.tally_over(self, region: Region) -> Tally {
   tally
 }
 
-pub fn Poll.passes(self, clock: Correction) -> Bool { @voters.all(voter => voter.passes(clock)) }
+// This goes by the voters' few samples, so the report may still have a finding.
+pub fn Poll.sees_no_finding(self, clock: Correction) -> Bool {
+  @voters.all(voter => voter.sees_no_finding(clock))
+}
 
 // Returns the largest party, and one for each other channel that can gather as many. If there are
 // many channels, it's one for each group of them.

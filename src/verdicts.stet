@@ -56,7 +56,7 @@ fn settle(poll: Poll, party: Party, fitted: Correction, witnesses: [Witness]) ->
 // tolerance can drag the fit. If only the fit fails the recorder, this returns a clock that passes
 // it.
 fn acquit(poll: Poll, party: Party, fitted: Correction, witnesses: [Witness]) -> Correction? {
-  if poll.passes(fitted) or not poll.passes(party.clock) { return none }
+  if poll.sees_no_finding(fitted) or not poll.sees_no_finding(party.clock) { return none }
 
   biased = fitting.allow_bias(witnesses, party.clock)
   passing = fit_harmlessly(poll, party, biased)

@@ -138,7 +138,7 @@ pub fn Voter.accepts(self, region: Region) -> Bool {
 pub fn Voter.is_blamed(self, clock: Correction) -> Bool { @tally(Region.only(clock)).blamed > 0 }
 
 // Returns true if nothing that the vote goes by is a finding under this clock.
-pub fn Voter.passes(self, clock: Correction) -> Bool {
+pub fn Voter.sees_no_finding(self, clock: Correction) -> Bool {
   tally = @tally(Region.only(clock))
   @baseline.flaw is :timing and tally.blamed + tally.mismatches + tally.edge_findings == 0
 }
