@@ -15,7 +15,7 @@
    sample that the other values clearly put inside the test. That's reported, even if it was really
    stored just outside.
 8. When most of the changing channels are sound and one is late, the sound ones get no mismatch or
-   stuck value.
+   stuck value. README.md's limits give a known exception, where channels are exercised in turn.
 9. A mismatch's or stuck value's printed error is always beyond the channel's tolerance.
 10. A warning never adds, removes or changes a finding.
 11. A raw log gets the same clock and findings, with the same sample numbers, as that log converted

@@ -139,31 +139,85 @@ smooth, stepped or states. It's then fitted to those alone, so a late channel is
 move it. If no change shows in both logs, or the estimate would check no sample, the exit code is 2,
 and a message asks for `--offset`.
 
-There are things that the logs can't settle. For the first, give `--from` or `--until`, and
-for the rest, `--offset`:
+Steps and states fix the clock only to within a range, and the report gives one clock in it. A state
+that's briefer than a sample period may fall between samples, so the ones that were stored can fit in
+several places. A place where the recorder passes is then preferred, with a warning if it isn't the
+first choice.
 
-- **Several runs of one test.** If the recording has more than one, only the run that fits best is
-  checked. There's a warning if a later one may follow it, but none for an earlier one.
-- **Signals that repeat, or have very few changes,** may line up in the wrong place, especially if the
+## Limits
+
+### A faulty recorder can pass
+
+These give exit code 0, and no warning unless one is mentioned. The first ones can happen under any
+clock.
+
+- **A signal starts late.** A channel is unchecked until its first bench row. Log every channel when
+  the test starts.
+- **A state changes just before the end,** and its next sample comes after the test. Let the test run
+  on for a few samples after the last change.
+- **A state is dead, and its pulses are brief.** A pulse that falls between two samples isn't checked.
+  If all of them are brief, an estimated clock can also put them between samples. Have the bench hold
+  each state for at least two periods.
+- **A full turn is logged by its ends.** Bench rows of 0 and then 360 are no turn, so a heading that's
+  dead at 0 passes. Log a turn in steps of under 180 degrees.
+- **The `slack` is too long.** It's in seconds, so 100 can turn the check off. Write 100 ms as 0.1.
+- **A range cuts off a wrong first or last sample,** by too little for a dropout. Leave a margin around
+  the run with `--from` and `--until`.
+- **The fault is in another run.** Only one run is checked, by default the one that fits best. There's
+  no warning of an earlier one, or of a retest that stops within half the test's length after it. Check
+  each run with `--from` and `--until`.
+
+The rest come from estimating the clock, so giving `--offset` and `--drift` rules them out.
+
+- **A large drift hides the fault.** A ramp that's stored 10% too steep passes, and so does a clock that
+  gains 5%. Both get a warning, so have a script look for `Warning:` lines as well as at the exit code.
+- **A small drift hides a late channel,** if the bench exercises the channels in turn. Move several at
+  once, and doubt a drift of hundreds of ppm, which is far more than a crystal's.
+- **A steady turn or ramp reads wrong.** If nothing else changes, that looks like a clock that's off.
+  Give the signal level stretches too.
+- **Only a few brief states give the clock,** and the log goes on outside the test. A faulty recorder's
+  log can then be just like a sound one's under another clock. Both pass, with the warning that another
+  offset fits about as well. Hold each state for at least two periods.
+- **The fault is small enough to look sound** under some clock. That may be a lag that fits between the
+  other channels' samples and within their tolerances, or a wrong sample beside a step that could have
+  been taken partway up it. It may also be a late start or an early stop that's too short to put a
+  value out of tolerance. A steep signal is a sharper test.
+- **A wrong or unusable sample is at an end of the test.** It may be from just outside, so it's only
+  reported if the other values clearly put it inside, even allowing for channels that read high or low.
+
+### A sound channel can get a finding
+
+These all come from estimating the clock too. If you doubt a finding, run again with `--offset` and
+`--drift`.
+
+- **A sound channel is blamed in place of a late one.** If the bench exercises the channels in turn, a
+  wrong drift can fit the late one, sometimes with no warning. This is a known exception to rule 8 in
+  [NOTES.md](NOTES.md), which says that one late channel gets no sound one blamed if most are sound.
+  Move several channels at once.
+- **A real fault brings a false dropout** at an end of the test, with no warning. One wrong sample can
+  do it, if the recorder also reads a little high or low. Start the recorder before the test, and stop
+  it afterward.
+- **As many channels are on one side as on the other.** The report takes one side, which may be the
+  wrong one, and warns that another offset fits about as well. A steady ramp that reads high or low
+  counts here as early or late, since it looks just the same. The warning can be missed if a channel is
+  seconds late, and either repeats or shows no more than half of its changes.
+- **Signals repeat, or have very few changes.** They may line up in the wrong place, especially if the
   recording is much longer or shorter than the test.
-- **States that are briefer than a sample period** may fall between samples, so the ones that were
-  stored can fit in several places. A place where the recorder passes is preferred, with a warning if
-  it isn't the first choice. If they're all that changes, and the log goes on outside the test, a faulty
-  recorder's log can be just like a sound one's. Both then pass, with the warning that another offset
-  fits about as well. Very rarely, a flight full of them right beside the test still fails a sound recorder.
-- **Equal numbers.** With as many channels on one side as on the other, the report takes one side, and
-  warns that another offset fits about as well. The channels that it blames may be the sound ones.
-  A steady ramp that reads high or low counts here as early or late, since it looks just the same.
-  The warning can be missed if a channel is seconds late, and either repeats or shows no more than
-  half of its changes.
-- **Steps and states** fix the clock only to within a range, and the report gives one clock in it.
-- **A fault that looks like a sound recorder's log** under some clock passes. That may be a lag that
-  fits between the other channels' samples and within their tolerances, or a wrong sample beside a
-  step that could have been taken partway up it. It may also be a late start or an early stop that's
-  too short to put a value out of tolerance, so a steep signal is a sharper test.
-- **A wrong or unusable sample at an end of the test** may be from just outside it. It's reported if
-  the other values clearly put it inside, even allowing for channels that read high or low. So it can
-  go unnoticed, or rarely, fail a sound recorder whose errors look like a shift in time.
+- **Something is just outside the test.** Rarely, a wrong or unusable sample there is taken to be
+  inside, if the recorder's errors look like a shift in time. Very rarely, a flight full of brief states
+  right beside the test fails a sound recorder.
+
+### Other limits
+
+- **A short test in a long, noisy recording is slow to find.** Half a minute after 25 hours of noise
+  takes minutes. With `--from` or `--offset`, it takes about a second.
+- **Runs with the same times can't be picked.** If the recorder's clock restarts for a retest, the log
+  is refused because its time goes back. Split the file between the runs.
+- **A refused run leaves the last run's pages,** and no page names its logs. Give each run its own
+  folder, and don't go by the pages after exit code 2.
+- **A state's key cuts names short,** to five characters if there are over four states, so `FLAPS 5` and
+  `FLAPS 10` both read `FLAP…`. Use names that differ in their first four characters, or use
+  `--page-seconds` to make the bars wide enough for their names.
 
 ## What's proved
 
@@ -229,5 +283,5 @@ rest of a page, with its sample numbers.
 Estimating the clock is only tested too, on simulated recorders with noise, biases, faults, lost
 samples, late or broken channels, steep waves, brief states, 1,000 channels, other flights, various
 slacks and up to 2% of drift. So it isn't proved that the estimate gives a sound channel no finding,
-and [REVIEWS.md](REVIEWS.md) has cases where it does give one. The rules above judge each sample under
+and [Limits](#limits) has cases where it does give one. The rules above judge each sample under
 the report's clock, whether or not that's the true one.
