@@ -27,8 +27,6 @@
 
 ## Other rules
 - Times are kept to a microsecond, up to ±1e10 s, and values to a millionth, up to ±1e12.
-- A value that's empty, isn't a number or is beyond that range is unusable. That's a dropout in the
-  recorder's log, and an error in the bench's.
 - A decoded channel's stored number isn't rounded, or held to that range: only its result is. So
   1002.0000001 isn't whole, while 1002.0 and 1e3 are. A finding gives all of its digits, with no
   exponent or trailing zeros. As for any value, one too large for a 64-bit float isn't a number, and
@@ -38,8 +36,6 @@
   `1;2;`, is malformed. A state's name is all that follows the first `=`.
 - With `codes` and no `bits`, a stored 1.5 is a state called `code 1.5`.
 - An unknown column is named as it's written, and is refused before a missing or a repeated one is.
-- A log with a byte that isn't UTF-8 is refused. So is one in which a channel's time repeats or goes
-  back, among the rows that aren't left out.
 - A row that `--from` or `--until` leaves out still counts toward an error's line number.
 - Both options are rounded to a microsecond, as a row's time is, before anything is compared. A row's
   time beyond ±1e10 s can't be read, so that row isn't left out.

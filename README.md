@@ -1,23 +1,32 @@
 # stripchart
 
-Compares what a flight recorder stored with the test signals that it was fed on the bench. It
-estimates the offset and drift of the recorder's clock, prints each dropout, stuck value and mismatch
-with its sample numbers, and draws the channels as stacked strips on SVG pages.
+stripchart checks a flight recorder on the test bench. It compares the bench's log of the signals that
+it fed in with the recorder's log of what it stored. It works out how the recorder's clock differs from
+the bench's, prints what it finds wrong with the sample numbers, and draws the channels as stacked
+strips on SVG pages. There are three kinds of finding:
+
+- A **dropout** is a time in which the recorder lost samples, stored too few, or stored no value.
+- A **stuck value** is one that the recorder kept storing while the signal moved away from it.
+- A **mismatch** is any other sample, or run of samples, that's too far from the signal.
 
 ## Try it
+
+Run these in the project's folder. They build the program, make up the logs of a five-minute test, and
+check them.
 
     stet build
     example/make-logs.sh tmp/demo
     tmp/main tmp/demo/signals.csv tmp/demo/recorded.csv -c example/channels.csv -o tmp/demo/charts
 
-The made-up recorder has seven faults. This is one:
+The made-up recorder has seven faults, and the report has a paragraph for each. This is one of them:
 
     #5 altitude: mismatch at 201.021 s
       Wrong in recorded sample 805.
       Sample 805 has 5639 ft instead of 4615.1 ft (signal samples 2011-2012), off by +1023.9 ft.
 
-In the folder, `overview-1.svg` has all the strips on one time axis, and `details-1.svg` onward
-enlarge each finding. The exit code is 0 if nothing was found, 1 if something was, and 2 for an error.
+In tmp/demo/charts, `overview-1.svg` has all the strips on one time axis, and `details-1.svg` onward
+enlarge each finding. The exit code is 0 if nothing was found, which is a pass. It's 1 if something was
+found, and 2 for an error. Before you rely on a pass, read the [limits](#limits).
 
 | Option | |
 |-|-|
@@ -29,8 +38,8 @@ enlarge each finding. The exit code is 0 if nothing was found, 1 if something wa
 
 ## The files
 
-All three are CSV with a header. **Both logs** have a row for each sample. Channels may be mixed or
-follow one another, but each one's times have to rise.
+All three files are CSV in UTF-8, with a header. **Both logs** have a row for each sample. Channels may
+be mixed or follow one another, but a log is refused unless each channel's times rise.
 
 | Column | |
 |-|-|
@@ -41,6 +50,9 @@ follow one another, but each one's times have to rise.
 Between the bench's samples, a number moves in a straight line, a heading turns the shorter way, and
 a state holds. So that log may have just the corners and the changes. A number or a heading is only
 tested up to its last row, so log it again when the test ends.
+
+A sample is **unusable** if its value is empty, or if a number's or a heading's value isn't a number
+within ±1e12. That's a dropout in the recorder's log, and an error in the bench's.
 
 **The channel list** has a row for each strip, as in [example/channels.csv](example/channels.csv).
 
@@ -56,9 +68,21 @@ The list may also have the columns for [raw logs](#raw-logs). Any other is refus
 name, unless it has no name or one that begins with `note`. Case and surrounding spaces don't matter.
 Extra columns in the two logs are ignored.
 
-A channel with a `rate` is due as many samples as whole periods fit in its tested time. If it has no
-other dropout, and its checked samples are under nine tenths of those and at least three too few, it
-gets one dropout over that time. Its samples are still checked and drawn.
+## What's checked
+
+A channel's **tested time** runs from its own first bench row to its last. A state's runs on to the end
+of the whole test, which is the last bench row of any listed channel. The recorder's samples within a
+millisecond of that time are **checked**, and no others are. A checked sample is **wrong** if the signal
+doesn't come within tolerance of it at any time within the slack. Each wrong sample is reported in a
+stuck value or a mismatch.
+
+A channel's **period** is the time between samples at its rate. Each gap of over one and a half periods
+in its tested time is a dropout, and each checked sample that's unusable is in one.
+
+A channel can also be too slow without any such gap. One with a `rate` is due as many samples as whole
+periods fit in its tested time. If it has no other dropout, and its checked samples are under nine
+tenths of those and at least three too few, it gets one dropout over that time. Its samples are still
+checked and drawn.
 
     #1 alt: dropout from 0.000 to 60.000 s
       Too slow: 163 samples were stored, where 240 were due.
@@ -221,67 +245,72 @@ These all come from estimating the clock too. If you doubt a finding, run again 
 
 ## What's proved
 
-These rules start from the logs as they were read. Reading the files and the options, numbering the
-rows, and handing all of that to the comparison are only tested. Overflows, indexes and that a test
-signal's times rise are checked at run time.
-
-A channel's **tested time** runs from its own first bench row to its last, or for a state, to the end
-of the whole test. Samples within a millisecond of it are checked, and no others are. So a channel
-whose signal starts late is unchecked until then, with no warning.
+The compiler proves these rules for every input. They start from the logs as they were read, and judge
+each sample under the report's clock, whether or not that's the true one.
 
 - **Decoding.** A channel's `bits` are read as a binary number, in two's complement if it's signed.
   That count is unusable only if it's listed in `invalid`, or the stored number isn't a 32-bit word.
   The word's other bits make no difference. A value is count × scale + bias, rounded once as above, and
-  is unusable only if it's then beyond ±1e12. Telling which stored numbers are whole, naming states and
-  passing each row through these steps are only tested.
+  is unusable only if it's then beyond ±1e12.
 - **Listed counts.** A channel with `bits` is accepted only if they can give every count in its
-  `invalid` and `codes`. That a good list isn't refused is only tested.
-- **Picking a run.** No sample, usable or not, is read from before `--from` or after `--until`. That
-  every row between them is kept with its number, and that a left-out row's value changes nothing, are
-  only tested.
+  `invalid` and `codes`.
+- **Picking a run.** No sample, usable or not, is read from before `--from` or after `--until`.
 - **The test signal.** Between the bench's samples, a number moves in a straight line and a heading
   turns steadily the shorter way, both to the nearest millionth, and a state holds.
-- **What's wrong.** A heading's error is the shorter way around the compass, so north adds nothing to
+- **Wrong samples.** A heading's error is the shorter way around the compass, so north adds nothing to
   it. A checked sample is wrong if and only if the signal doesn't come within tolerance of it at any
   time within the slack. So the slack forgives nothing where the signal is steady, and never a state
   that the bench didn't log.
 - **The findings** cite each wrong sample once, under its own channel and by the number that it was
-  read with, and call no other wrong. Grouping the samples into findings, and telling stuck values
-  from mismatches, are only tested.
+  read with, and call no other wrong.
 - **The printed report** has one paragraph for each finding, and only a run with no findings passes.
-  A mismatch or a stuck value lists all of its wrong samples, and no others. The exit code, the lines
-  that give the clock and the totals, a finding's times, writing numbers as digits, and that replacing
-  control characters leaves the numbers alone are only tested.
+  A mismatch or a stuck value lists all of its wrong samples, and no others.
 - **The worst sample** of a mismatch or a stuck value gets a line that names it and the bench's
   samples that it was compared with. The error in that line is beyond the tolerance, and right to half
   a hundredth of the tolerance. Decoded channels, and no others, also get the "was stored in" line.
-  That these two lines reach the printed report is only tested. So are their other values, including
-  that the stored number and count are the cited row's.
 - **Warnings.** If there's none, each channel has a rate, each number and heading is tested to within
   5 s of the test's end, and an estimated clock puts no sample over half the test's length after that
-  end. The findings are as above whatever the warnings. Finding the test's start and end, a warning's
-  wording and names, printing it, and the warning of a state's last change are only tested.
+  end. The findings are as above whatever the warnings.
 - **One clock.** Every recorded sample, usable or not, gets the report's one correction, and keeps its
-  order, its number and any value. The bench's samples aren't moved. That an estimated clock leaves a
-  usable sample to check is checked on every run.
+  order, its number and any value. The bench's samples aren't moved.
 - **Dropouts.** Each checked sample that's unusable is in a dropout, and so is each gap of over one
   and a half periods in the channel's tested time. A channel with neither has a dropout if it's short
   of its `rate`, with the counts as above, so such a channel never passes. Nothing else is a dropout,
   unless the channel has no usable sample to check. Each dropout becomes a finding, and a gap has the
-  numbers of the usable samples on either side. Reading the `rate`, working out the period, citing no
-  unusable sample twice, and a dropout's wording are only tested.
+  numbers of the usable samples on either side.
 - **A heading's trace.** The strokes from one heading to the next rise or fall just as far as the
   shorter turn. That's at most half of the compass, and less than the height of a scale that's made
-  for those headings. That the scale is given all of them is only tested.
+  for those headings.
 - **Bars.** At each moment of the test, the signal's bars show the state that was fed in, and no
   other. The recorder's show each sample's state until the next sample, or for at most one period
   before a dropout or the log's end, and nothing else.
 
-Turning strokes and bars into pixels is only tested, by reading them back from the pages, as is the
-rest of a page, with its sample numbers.
+## What's checked on every run
 
-Estimating the clock is only tested too, on simulated recorders with noise, biases, faults, lost
-samples, late or broken channels, steep waves, brief states, 1,000 channels, other flights, various
-slacks and up to 2% of drift. So it isn't proved that the estimate gives a sound channel no finding,
-and [Limits](#limits) has cases where it does give one. The rules above judge each sample under
-the report's clock, whether or not that's the true one.
+The program checks that nothing overflows, that each index is in range, that a test signal's times
+rise, and that an estimated clock leaves a usable sample to check. If not, it stops with no report.
+
+## What's only tested
+
+**Estimating the clock** is tested on simulated recorders with noise, biases, faults, lost samples,
+late or broken channels, steep waves, brief states, 1,000 channels, other flights, various slacks and
+up to 2% of drift. It isn't proved that the estimate gives a sound channel no finding, and the
+[limits](#a-sound-channel-can-get-a-finding) have cases where it does give one.
+
+The work around the proved rules is only tested too:
+
+| Subject | What's only tested |
+|-|-|
+| Reading | Reading the files and the options, numbering the rows, and handing all of that to the comparison. |
+| Decoding | Telling which stored numbers are whole, naming states, and passing each row through the proved steps. |
+| Listed counts | That a good channel list isn't refused. |
+| Picking a run | That every row in the range is kept with its number, and that a left-out row's value changes nothing. |
+| The findings | Grouping the wrong samples into findings, and telling stuck values from mismatches. |
+| The printed report | The exit code, the lines that give the clock and the totals, a finding's times, writing numbers as digits, and that replacing control characters leaves the numbers alone. |
+| The worst sample | That its two lines reach the printed report, and their other values, including that the stored number and count are the cited row's. |
+| Warnings | Finding the test's start and end, a warning's wording and names, printing it, and the warning of a state's last change. |
+| Dropouts | Reading the `rate`, working out the period, citing no unusable sample twice, and a dropout's wording. |
+| The pages | That a heading's scale is given all of its headings, turning strokes and bars into pixels, and the rest of a page, with its sample numbers. The tests read these back from the pages. |
+
+A module's own tests are beside it in src/. Those of the clock, the report and the whole command are
+grouped by subject in src/tests/, and the scripts in test/ try the built program on large logs.
