@@ -11,13 +11,13 @@
    leaves it out, and none that agrees is.
 7. A recorder that stored every sample on time and within tolerance gets no finding because a state
    was too brief to be sampled. If it did so throughout the test, with a steady drift within 1,000 ppm,
-   it gets none of any kind because of the estimated clock. The one exception is a wrong or unusable
-   sample that the other values clearly put inside the test. That's reported, even if it was really
-   stored just outside.
+   it gets none of any kind because of the estimated clock, except for a wrong or unusable sample that
+   the other values clearly put inside the test. That's reported, even if it was really stored just
+   outside.
 8. When most of the changing channels are sound and one is late, the sound ones get no mismatch or
    stuck value. README.md's limits give a known exception, where channels are exercised in turn.
 9. A mismatch's or stuck value's printed error is always beyond the channel's tolerance.
-10. A warning never adds, removes or changes a finding.
+10. A warning never adds, removes or changes a finding, and never changes the exit code.
 11. A raw log gets the same clock and findings, with the same sample numbers, as that log converted
     beforehand by the channel list's rules. So the bits of a word outside a channel's `bits` never
     change that channel's value.
@@ -36,9 +36,9 @@
   `1;2;`, is malformed. A state's name is all that follows the first `=`.
 - With `codes` and no `bits`, a stored 1.5 is a state called `code 1.5`.
 - An unknown column is named as it's written, and is refused before a missing or a repeated one is.
-- A row that `--from` or `--until` leaves out still counts toward an error's line number.
-- Both options are rounded to a microsecond, as a row's time is, before anything is compared. A row's
-  time beyond ±1e10 s can't be read, so that row isn't left out.
+- `--from` and `--until` are rounded to a microsecond, as a row's time is, before anything is compared.
+  A row's time beyond ±1e10 s can't be read, so that row isn't left out. A left-out row still counts
+  toward an error's line number.
 - A range isn't refused as empty if a listed channel keeps any row, usable or not. Each channel that
   keeps none then has a dropout.
 - A heading is taken modulo 360, so a stored 3600 agrees with north.
@@ -65,9 +65,11 @@
 - The drift is given as 0 unless it clearly improves the fit, or a steady clock would cause findings.
 - Of the clocks that steps and states allow, the estimate prefers one that makes no dropout at the
   ends of the test.
-- A clock that would pass the recorder isn't taken if it puts a wrong or unusable sample outside the
-  test, and the values clearly fit one within 1,000 ppm that keeps it inside, even if they may all read
-  high or low. It is taken if the recorder goes on storing such samples outside the test.
+- A recorder passes if one clock puts every sample on time and within tolerance, and makes no dropout.
+  If most channels fit another clock better, it still passes, with a warning. But the passing clock isn't
+  taken if it puts a wrong or unusable sample outside the test, and the values clearly fit one within
+  1,000 ppm that keeps it inside, even if they may all read high or low. It is taken if the recorder
+  goes on storing such samples outside the test.
 - If as many channels back one clock as another, it goes to the side whose changes clearly line up
   or fit better, then to the one under which the recording covers the test, and then to the one that
   makes the rest late and not early.
@@ -76,8 +78,6 @@
   against a clock that gives it such a dropout by moving the test half its length.
 - With over 16 channels, the search for other clocks that as many of them back is shorter, and with over
   32, so is the search for the best. Both then settle for the best that they've found.
-- A recorder passes if one clock puts every sample on time and within tolerance, and makes no
-  dropout, except as above. If most channels fit another clock better, it still passes, with a warning.
 - A state is brief if it lasts at most one and a half periods. So is a number's or a heading's spike.
   If a signal has one, and the clock that fits best fails the recorder, one within 1,000 ppm that lines
   up some change and passes it with no slack is taken, with the warning that another offset fits about
@@ -90,7 +90,7 @@
     after its end.
   - A channel has no `rate`.
   - A test signal stops too soon. A state's only row isn't a change, so it doesn't count.
-- A page cuts each warning to 180 characters. The report has them whole.
+- Every page shows the warnings, each cut to 180 characters. The report has them whole.
 - A page has up to eight strips or four findings. A strip's name and source are cut to 22 characters.
 - In the overview, a number's scale fits its test signal, and a wild value runs along the edge. An
   enlargement's scale fits both.
