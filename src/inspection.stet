@@ -176,6 +176,8 @@ fn Strip.findings(self, at: Int) -> List<Finding> {
     times_cited(lost + wrong, at, number) == @count_wrong(number)
   } by {
     episodes_cite_the_wrong(self, number)
+
+    // A dropout calls no sample wrong.
     prove times_cited(lost, at, number) == 0
   }
 
